@@ -1,0 +1,74 @@
+// Recognizes the lines that announce a stage's start or end.
+
+pub type Kind = start | end
+pub data Marker { kind: Kind, name: Text }
+
+// The shape of a whole line, such as "[*] Finished {stage} in *".
+pub type Pattern { prefix: Text, gaps: List<Gap> }
+
+// A `*` or the `{stage}`, and the fixed text that follows it.
+type Gap { is_name: Bool, until: Text }
+
+pub table BadPattern | message: Str {
+  needs_one_name     | `a marker needs exactly one {stage}`
+  gaps_touch         | `a marker needs some text between a * and the next * or {stage}`
+}
+
+const name_gap = `{stage}`
+
+pub fn Pattern.new(text: Str) -> Pattern {
+  var prefix = "", gaps = List<Gap>()
+  for side, part in text.split_text(name_gap).list() {
+    for at, fixed in part.split('*').list() {
+      if side == 0 and at == 0 {
+        prefix = fixed
+      } else {
+        gaps.push(Gap { is_name: at == 0, until: fixed })
+      }
+    }
+  }
+
+  if gaps.count(gap => gap.is_name) != 1 { fail BadPattern.needs_one_name }
+  if gaps[..gaps.size - 1].any(gap => gap.until.is_empty()) { fail BadPattern.gaps_touch }
+  Pattern { prefix, gaps }
+}
+
+fn Pattern.name_after(prefix: Str) -> Pattern {
+  Pattern { prefix, gaps: [Gap { is_name: true, until: "" }] }
+}
+
+// Each gap takes as little as it can, except that the last reaches to the end of the line.
+fn Pattern.name_in(self, line: Str) -> Text? {
+  var rest = try line.strip_prefix(@prefix), name = ""
+  for at, gap in @gaps {
+    (filling, after) = if at == @gaps.size - 1 {
+      (try rest.strip_suffix(gap.until), some(""))
+    } else {
+      rest.cut_text(gap.until)
+    }
+
+    rest = try after
+    if gap.is_name { name = filling.trim() }
+  }
+
+  if name.is_empty() { none } else { name }
+}
+
+pub data Patterns { start: Pattern, end: Pattern }
+
+pub fn Patterns.standard() -> Patterns {
+  Patterns { start: Pattern.name_after("BEGIN "), end: Pattern.name_after("END ") }
+}
+
+// If both patterns fit, as "== {stage}" and "== {stage} done" may, the one that explains more of
+// the line wins. A tie is a start, since that can't make a stage look complete.
+pub fn Patterns.recognize(self, line: Str) -> Marker? {
+  text = line.trim()
+  starting = @start.name_in(text)
+  if @end.name_in(text) is some(name)
+      and not (starting is some(rival) and rival.size <= name.size) {
+    return Marker { kind: :end, name }
+  }
+
+  Marker { kind: :start, name: try starting }
+}
