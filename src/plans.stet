@@ -1,0 +1,118 @@
+// Reads a plan: the deadline, the markers' patterns, and the stages as an indented outline.
+import ./markers { Pattern, Patterns }
+import ./millis { Millis }
+import ./stages { Stage }
+
+pub data Plan { root: Stage, patterns: Patterns }
+pub data BadPlan { line_number: Int?, message: Text }
+
+// A line of the form "label: value".
+type Line { number: Int, indent: Size, label: Text, value: Text }
+
+fn Line.error(self, message: Str) -> BadPlan { BadPlan { line_number: @number, message } }
+
+fn Line.is_setting(self) -> Bool {
+  @indent == 0 and @label is "deadline" | "start marker" | "end marker"
+}
+
+// Leaves out blank lines and comments.
+fn split_lines(text: Str) -> List<Line> {
+  var lines = List<Line>()
+  for index, raw in text.trim_prefix("\u{feff}").lines() {
+    number = index + 1
+    if raw.is_blank() or raw.trim().starts_with("#") { continue }
+
+    indent = raw.size - raw.trim_start().size
+    if raw[..indent].has('\t') {
+      fail BadPlan { line_number: number, message: "indent with spaces, not tabs" }
+    }
+
+    (label, some(value)) = raw.cut(':') else fail BadPlan {
+      line_number: number,
+      message: "expected a name and a colon, as in \"tax: 10m\"",
+    }
+
+    lines.push(Line { number, indent, label: label.trim(), value: value.trim() })
+  }
+
+  lines
+}
+
+fn parse_time(line: Line, text: Str) -> Millis {
+  millis.parse(text.trim())
+    else fail line.error("\"{text.trim()}\" isn't a time such as 250ms, 90s or 1h30m")
+}
+
+fn parse_pattern(line: Line) -> Pattern {
+  Pattern(line.value) catch e { fail line.error(e.message) }
+}
+
+fn parse_patterns(settings: Map<Text, Line>) -> Patterns {
+  var patterns = Patterns.standard()
+  if settings.get("start marker") is some(line) { patterns.start = parse_pattern(line) }
+  if settings.get("end marker") is some(line) { patterns.end = parse_pattern(line) }
+  if patterns.start == patterns.end {
+    fail BadPlan { line_number: none, message: "the start marker and the end marker are the same" }
+  }
+
+  patterns
+}
+
+// `inside` has the lines that are indented below `line`.
+fn parse_stage(line: Line, inside: [Line], ancestors: List<Text>) -> Stage {
+  if line.label.is_empty() { fail line.error("a stage needs a name") }
+
+  // Both would be running at once, so an end marker could mean either.
+  if ancestors.has(line.label) { fail line.error("it's inside a stage of the same name") }
+
+  (budget_text, minimum_text) = line.value.cut_text(" minimum ")
+  budget = parse_time(line, budget_text)
+  minimum = minimum_text.map(text => parse_time(line, text))
+  names = ancestors + [line.label]
+  children = parse_siblings(inside, names)
+  Stage(line.label, names.join("/"), budget, minimum, children) catch e {
+    fail line.error(e.message)
+  }
+}
+
+fn parse_siblings(lines: [Line], ancestors: List<Text>) -> List<Stage> {
+  var siblings = List<Stage>(), names = Set<Text>(), rest = lines
+  while rest.first() is some(line) {
+    if line.indent != lines[0].indent {
+      fail line.error("it doesn't line up with any stage above it")
+    }
+
+    if not names.add(line.label) { fail line.error("a stage beside it has the same name") }
+
+    below = rest[1..]
+    inside_count = below.find_where(other => other.indent <= line.indent) else below.size
+    siblings.push(parse_stage(line, below[..inside_count], ancestors))
+    rest = below[inside_count..]
+  }
+
+  siblings
+}
+
+pub fn parse(text: Str) -> Plan {
+  var settings = Map<Text, Line>(), outline = List<Line>()
+  for line in split_lines(text) {
+    if not line.is_setting() {
+      outline.push(line)
+    } else if settings.has(line.label) {
+      fail line.error("the {line.label} is set twice")
+    } else {
+      settings[line.label] = line
+    }
+  }
+
+  line = settings.get("deadline")
+    else fail BadPlan { line_number: none, message: "it needs a line such as \"deadline: 2h\"" }
+  deadline = parse_time(line, line.value)
+  children = parse_siblings(outline, [])
+  root = Stage("", "the run", deadline, none, children) catch e { fail line.error(e.message) }
+  if root.minimum == deadline {
+    fail line.error("after the minimums, it leaves no time for the command to start")
+  }
+
+  Plan { root, patterns: parse_patterns(settings) }
+}

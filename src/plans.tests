@@ -1,0 +1,71 @@
+fn outline(stage: Stage) -> List<Text> {
+  ["{stage.path} {stage.budget} {stage.minimum}"] + stage.children.flat_map(child => outline(child))
+}
+
+fn complaint(text: Str) -> Text {
+  _ = parse(text) catch e {
+    return if e.line_number is some(number) { "{number}: {e.message}" } else { e.message }
+  }
+
+  "accepted"
+}
+
+test "indentation nests the stages" {
+  plan = parse("""
+    # A comment
+    deadline: 1m
+
+    extract: 30s
+      bank feeds: 10s minimum 2s
+      check: 500ms
+    publish: 20s   minimum 5s
+        check: 1s minimum 1s
+    """)
+  expect outline(plan.root) == [
+    "the run 60000 7000",
+    "extract 30000 2000",
+    "extract/bank feeds 10000 2000",
+    "extract/check 500 0",
+    "publish 20000 5000",
+    "publish/check 1000 1000",
+  ]
+}
+
+test "a plan can set its own markers" {
+  plan = parse("\u{feff}deadline: 1s\r\nstart marker: ## go: \{stage}\r\n")
+  expect plan.patterns.recognize("## go: tax")?.kind == :start
+  expect plan.patterns.recognize("END tax")?.kind == :end
+  expect plan.patterns.recognize("BEGIN tax") is none
+}
+
+test "a mistake in the settings is explained" {
+  expect complaint("") == "it needs a line such as \"deadline: 2h\""
+  expect complaint("deadline: 1s\ndeadline: 2s") == "2: the deadline is set twice"
+  expect complaint("deadline: soon") == "1: \"soon\" isn't a time such as 250ms, 90s or 1h30m"
+  expect complaint("deadline: 1s\nend marker: done") == "2: a marker needs exactly one \{stage}"
+  expect complaint("deadline: 1s\nend marker: BEGIN \{stage}")
+    == "the start marker and the end marker are the same"
+}
+
+test "a mistake in the outline is explained" {
+  expect complaint("deadline: 9s\na 1s") == "2: expected a name and a colon, as in \"tax: 10m\""
+  expect complaint("deadline: 9s\n: 1s") == "2: a stage needs a name"
+  expect complaint("deadline: 9s\na: 1s\n\tb: 1s") == "3: indent with spaces, not tabs"
+  expect complaint("deadline: 9s\na: 2s\n  b: 1s\n c: 1s")
+    == "4: it doesn't line up with any stage above it"
+  expect complaint("deadline: 9s\na: 1s\na: 1s") == "3: a stage beside it has the same name"
+  expect complaint("deadline: 9s\na: 1s\n b: 1s\n  a: 1s")
+    == "4: it's inside a stage of the same name"
+}
+
+test "a plan that promises more than it has is refused" {
+  expect complaint("deadline: 9s\na: 5s\nb: 5s")
+    == "1: the stages inside it have more time between them than it has"
+  expect complaint("deadline: 9s\na: 5s minimum 6s") == "2: its minimum is more than its budget"
+  expect complaint(each("deadline: 0s", "deadline: 9s\na: 9s minimum 9s"))
+    == "1: after the minimums, it leaves no time for the command to start"
+}
+
+test "no text crashes the parser" (lines: List<Text>) {
+  expect not complaint("deadline: 1h\n" + lines.join(": 1s\n")).is_empty()
+}
