@@ -1,0 +1,276 @@
+// The accounts of a run: which stage holds each millisecond of the deadline, or has spent it.
+//
+// A stage that starts is granted time by its parent. It sets aside its children's minimums, and the
+// rest is its reserve. The innermost stage spends its own reserve, and then borrows from those
+// around it, nearest first. When a stage ends, all that it still holds goes to its parent's
+// reserve.
+import ./millis { Millis }
+import ./stages { Stage }
+
+// Whether a marker announced a stage's start, or it was inferred from a later one.
+pub type Beginning = announced | inferred
+
+// An `unannounced` stage had no end marker, though the command carried on or succeeded. One that's
+// `cut_short` was running when the command failed or was stopped.
+pub type Ending = announced | unannounced | cut_short
+
+// A stage that's running.
+pub data Account {
+  stage: Stage,
+  beginning: Beginning,
+  started_at: Millis,
+  granted: Millis,
+  borrowed: Millis = 0,  // from outside this stage, whether for itself or for one inside it
+  own: Millis = 0,
+  reserve: Millis,
+  waiting: List<Stage>,  // the children that haven't started, in the plan's order
+  finished: List<Statement> = [],
+}
+
+// A stage that's over.
+pub type Statement {
+  pub readonly stage: Stage,
+  pub readonly beginning: Beginning,
+  pub readonly ending: Ending,
+  pub readonly started_at: Millis,
+  pub readonly ended_at: Millis,
+  pub readonly granted: Millis,
+  pub readonly borrowed: Millis,
+  pub readonly returned: Millis,
+  pub readonly own: Millis,
+  pub readonly children: List<Statement>,
+  pub readonly unstarted: List<Stage>,
+}
+  // Its own time plus its children's time is its total, as the clock measured it.
+  claim @own + @children.sum(child => child.total()) == @ended_at - @started_at
+
+  // All the time that it received was either spent or given back.
+  claim @granted + @borrowed == @ended_at - @started_at + @returned
+
+pub fn Statement.total(self) -> Int { @ended_at - @started_at }
+
+// Time is lent only as it's spent, so a loan pays for one stretch of the clock.
+pub data Loan { lender: Text, borrower: Text, from: Millis, until: Millis }
+
+pub fn Loan.amount(self) -> Int { @until - @from }
+
+pub type Ledger {
+  pub readonly now: Millis,             // the time since the run started
+  pub readonly running: List<Account>,  // the whole run first, and the innermost stage last
+  pub readonly loans: List<Loan>,
+}
+  claim @running.size > 0
+
+  // Each millisecond of the deadline is in one place: spent, in a reserve, or promised.
+  claim @now + spare(@running) + promised(@running) == @running[0].stage.budget
+
+  claim every depth in 1..@running.size { is_balanced_around(@running[depth - 1], @running[depth]) }
+  claim is_balanced(@running[@running.size - 1], @now, 0)
+
+  // No stretch of the clock is paid for by two loans.
+  claim every loan in @loans { loan.from < loan.until <= @now }
+  claim every at in 1..@loans.size { @loans[at - 1].until <= @loans[at].from }
+
+pub spec fn spare(accounts: [Account]) -> Int { accounts.sum(account => account.reserve) }
+
+pub spec fn promised(accounts: [Account]) -> Int {
+  accounts.sum(account => minimums(account.waiting))
+}
+
+spec fn minimums(waiting: [Stage]) -> Int { waiting.sum(stage => stage.minimum) }
+
+spec fn lent_by(loans: [Loan], lender: Str) -> Int {
+  loans.sum(loan => if loan.lender == lender { loan.until - loan.from } else { 0 })
+}
+
+// The account explains the clock up to `until`, and all the time that it has received, of which a
+// running child has `passed_on`.
+spec fn is_balanced(account: Account, until: Int, passed_on: Int) -> Bool {
+  spent = until - account.started_at
+  account.own + account.finished.sum(child => child.total()) == spent
+    and account.granted + account.borrowed
+      == spent + passed_on + account.reserve + minimums(account.waiting)
+}
+
+spec fn is_balanced_around(parent: Account, child: Account) -> Bool {
+  is_balanced(parent, child.started_at, child.granted + child.borrowed)
+}
+
+fn Account.new(take stage: Stage, beginning: Beginning, now: Millis, granted: Millis) -> Account {
+  proved require granted >= stage.minimum
+
+  waiting = copy stage.children
+  reserve = granted - waiting.sum(child => child.minimum)
+  Account { stage, beginning, started_at: now, granted, reserve, waiting }
+}
+
+fn Account.statement(take self, now: Millis, ending: Ending) -> Statement {
+  proved require is_balanced(self, now, 0)
+
+  returned = @reserve + @waiting.sum(stage => stage.minimum)
+  Statement {
+    stage: @stage,
+    beginning: @beginning,
+    ending,
+    started_at: @started_at,
+    ended_at: now,
+    granted: @granted,
+    borrowed: @borrowed,
+    returned,
+    own: @own,
+    children: @finished,
+    unstarted: @waiting,
+  }
+}
+
+pub fn Ledger.new(root: Stage) -> Ledger {
+  Ledger { now: 0, running: [Account(root, :announced, 0, root.budget)], loans: [] }
+}
+
+// The innermost stage's position in `running`.
+pub fn Ledger.depth(self) -> Size { @running.size - 1 }
+
+// The time at which there will be nothing left to borrow, unless a stage starts or ends first.
+pub fn Ledger.cutoff(self) -> Millis {
+  claim result == @running[0].stage.budget - promised(@running)
+
+  @now + @running.sum(account => account.reserve)
+}
+
+// Starts one of the innermost stage's waiting children.
+pub fn Ledger.open(edit self, position: Size, beginning: Beginning) {
+  require position < @running[@depth()].waiting.size
+  claim @running.size == old @running.size + 1 and @now == old @now
+  claim @running[@depth()].stage == (old @running[@depth()].waiting)[position]
+
+  // Whatever has happened before, a stage gets its minimum.
+  claim @running[@depth()].stage.minimum
+    <= @running[@depth()].granted
+    <= @running[@depth()].stage.budget
+
+  depth = @depth()
+  edit parent = @running[depth]
+  stage = parent.waiting.remove(position)
+  available = parent.reserve + stage.minimum
+  granted = min(stage.budget, available)
+  parent.reserve = available - granted
+  @running.push(Account(stage, beginning, @now, granted))
+}
+
+// Ends the innermost stage.
+pub fn Ledger.close(edit self, ending: Ending) {
+  require @depth() > 0
+  claim @running.size == old @running.size - 1 and @now == old @now
+
+  // Its unused time flows into its parent's reserve.
+  claim @running[@depth()].finished.last() is some(closed)
+    and closed.ending == ending
+    and @running[@depth()].reserve == (old @running)[@depth()].reserve + closed.returned
+
+  depth = @depth()
+  statement = @running.remove(depth).statement(@now, ending)
+  edit parent = @running[depth - 1]
+  parent.reserve += statement.returned
+  parent.finished.push(statement)
+}
+
+// Charges the innermost stage for the time up to `until`, or up to the cutoff if that's sooner.
+pub fn Ledger.advance(edit self, until: Millis) {
+  require until >= @now
+  claim @running.size == old @running.size
+
+  // An overrun can take everything but the minimums of the stages that haven't started.
+  claim promised(@running) == promised(old @running)
+  claim @now == min(until, old @running[0].stage.budget - promised(old @running))
+
+  for payer in reverse 0..@running.size {
+    invariant @running.size == old @running.size and @now <= until
+    invariant @running[0].stage.budget == old @running[0].stage.budget
+    invariant promised(@running) == promised(old @running)
+    invariant @now == until or every depth in payer..@running.size { @running[depth].reserve == 0 }
+
+    amount = min(until - @now, @running[payer].reserve)
+    if amount > 0 { @spend(payer, amount) }
+  }
+}
+
+// Pays for the innermost stage's next `amount` of time from the reserve of `running[payer]`.
+fn Ledger.spend(edit self, payer: Size, amount: Millis) {
+  proved require payer < @running.size and 0 < amount <= @running[payer].reserve
+  claim @running.size == old @running.size and @now == old @now + amount
+  claim @running[0].stage.budget == old @running[0].stage.budget
+  claim promised(@running) == promised(old @running)
+
+  // What's lent leaves the lender's reserve, so it can't be lent again.
+  claim every depth, account in @running {
+    account.reserve == (old @running)[depth].reserve - if depth == payer { amount } else { 0 }
+  }
+
+  claim every lender: Text {
+    is_lender = payer < @depth() and lender == (old @running)[payer].stage.path
+    lent_by(@loans, lender) == lent_by(old @loans, lender) + if is_lender { amount } else { 0 }
+  }
+
+  innermost = @depth()
+  if payer < innermost {
+    record_loan(edit @loans, Loan {
+      lender: @running[payer].stage.path,
+      borrower: @running[innermost].stage.path,
+      from: @now,
+      until: @now + amount,
+    })
+  }
+
+  // A loan is handed down through each stage between the lender and the borrower.
+  for depth in payer..innermost {
+    invariant every at, account in @running {
+      account.reserve + (if at == payer { amount } else { 0 })
+        == (old @running)[at].reserve + if at == depth { amount } else { 0 }
+    }
+
+    @running[depth].reserve -= amount
+    @running[depth + 1].reserve += amount
+    @running[depth + 1].borrowed += amount
+  }
+
+  @running[innermost].reserve -= amount
+  @running[innermost].own += amount
+  @now += amount
+}
+
+// Extends the latest loan if this one continues it, so that the list doesn't grow with the output.
+fn record_loan(edit loans: List<Loan>, take loan: Loan) {
+  if edit loans.last() is some(latest)
+      and latest.until == loan.from
+      and latest.lender == loan.lender
+      and latest.borrower == loan.borrower {
+    latest.until = loan.until
+  } else {
+    loans.push(loan)
+  }
+}
+
+// Ends the run, and with it each stage that's still running.
+pub fn Ledger.finish(take self, has_succeeded: Bool) -> Statement {
+  claim result.ended_at == old @now
+  claim has_succeeded or is_cut_short_down_to(result, old @depth())
+
+  while @depth() > 0 {
+    invariant @now == old @now and @depth() <= old @depth()
+    invariant has_succeeded
+      or @depth() == old @depth()
+      or (@running[@depth()].finished.last() is some(inner)
+        and is_cut_short_down_to(inner, old @depth() - @depth() - 1))
+
+    @close(if has_succeeded { :unannounced } else { :cut_short })
+  }
+
+  (copy @running[0]).statement(@now, if has_succeeded { :announced } else { :cut_short })
+}
+
+// The stage is cut short, and so is its latest child, and so on for `depth` levels.
+spec fn is_cut_short_down_to(statement: Statement, depth: Int) -> Bool {
+  statement.ending == :cut_short
+    and (depth <= 0
+      or (statement.children.last() is some(inner) and is_cut_short_down_to(inner, depth - 1)))
+}
