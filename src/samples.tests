@@ -1,0 +1,31 @@
+// A plan that several modules' tests share, and a short way to write a run of it.
+import ./markers { Marker }
+import ./millis
+import ./plans
+import ./tracking { History, Tracker }
+
+pub const plan = """
+  deadline: 100s
+  extract: 50s
+    ledgers: 20s minimum 5s
+    check: 25s minimum 10s
+  publish: 40s minimum 30s
+    check: 10s
+  """
+
+// "+a" starts a stage, "-a" ends one, and any other word is a time to let pass.
+pub fn replay(script: Str, has_succeeded: Bool = true) -> History {
+  var tracker = Tracker(plans.parse(plan).root), now = 0
+  for word in script.words() {
+    if word.strip_prefix("+") is some(name) {
+      tracker.apply(Marker { kind: :start, name })
+    } else if word.strip_prefix("-") is some(name) {
+      tracker.apply(Marker { kind: :end, name })
+    } else {
+      now += millis.parse(word) else panic("a script's word is a marker or a time")
+      if not tracker.advance(now) { return tracker.finish(false) }
+    }
+  }
+
+  tracker.finish(has_succeeded)
+}

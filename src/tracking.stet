@@ -1,0 +1,113 @@
+// Turns markers into nested stages, and makes the best of those that are missing or misplaced.
+import ./ledgers { Ledger, Loan, Statement }
+import ./markers { Marker }
+import ./millis { Millis }
+import ./stages { Stage }
+
+// A marker that fit nowhere, and so changed nothing.
+pub data Stray { marker: Marker, reason: Reason }
+pub data Sightings { first_at: Millis, count: Size }
+
+pub table Reason  | message: Str {
+  unknown         | "the plan has no such stage"
+  already_running | "it was already running"
+  already_over    | "it, or the stage around it, was already over"
+  not_running     | "it wasn't running"
+}
+
+pub data History { run: Statement, loans: List<Loan>, strays: Map<Stray, Sightings> }
+
+pub type Tracker { ledger: Ledger, strays: Map<Stray, Sightings> }
+
+pub fn Tracker.new(root: Stage) -> Tracker { Tracker { ledger: Ledger(root), strays: Map() } }
+
+pub fn Tracker.cutoff(self) -> Millis { @ledger.cutoff() }
+
+// Returns false if the run was out of time before `now`.
+pub fn Tracker.advance(edit self, now: Millis) -> Bool {
+  claim result
+    == (now + ledgers.promised(old @ledger.running) <= old @ledger.running[0].stage.budget)
+
+  @ledger.advance(now)
+  @ledger.now == now
+}
+
+pub fn Tracker.apply(edit self, marker: Marker) {
+  // Only a stage's own end marker can make it complete.
+  claim before Ledger.close(ledger, ending) {
+    if ending == :announced {
+      marker.kind == :end and ledger.running[ledger.depth()].stage.name == marker.name
+    }
+  }
+
+  is_placed = match marker.kind {
+    :start => @start(marker.name)
+    :end => @end(marker.name)
+  }
+
+  if not is_placed {
+    stray = Stray { marker, reason: @why_stray(marker) }
+    @strays.get_or_insert(stray, Sightings { first_at: @ledger.now, count: 0 }).count += 1
+  }
+}
+
+// Stages with different parents may share a name, which then means the nearest of them.
+fn Tracker.start(edit self, name: Str) -> Bool {
+  parent = @ledger.running.find_last_where(
+    account => account.stage.children.any(child => child.name == name)
+  )
+  depth = parent else return @start_with_ancestors(name)
+  position =
+    @ledger.running[depth].waiting.find_where(stage => stage.name == name) else return false
+  @close_inside(depth)
+  @ledger.open(position, :announced)
+  true
+}
+
+// Starts a stage whose parent hasn't announced its own start.
+fn Tracker.start_with_ancestors(edit self, name: Str) -> Bool {
+  ancestor =
+    @ledger.running.find_last_where(account => account.waiting.any(stage => stage.includes(name)))
+  depth = ancestor else return false
+  @close_inside(depth)
+  while @waiting().find_where(stage => stage.includes(name)) is some(position) {
+    @ledger.open(position, if @waiting()[position].name == name { :announced } else { :inferred })
+  }
+
+  true
+}
+
+fn Tracker.end(edit self, name: Str) -> Bool {
+  if not @is_running(name) {
+    // An end with no start is believed only where it contradicts no stage that's running.
+    position = @waiting().find_where(stage => stage.name == name) else return false
+    @ledger.open(position, :inferred)
+  }
+
+  while @ledger.running[@ledger.depth()].stage.name != name { @ledger.close(:unannounced) }
+  @ledger.close(:announced)
+  true
+}
+
+fn Tracker.close_inside(edit self, depth: Size) {
+  while @ledger.depth() > depth { @ledger.close(:unannounced) }
+}
+
+// The innermost stage's children that haven't started.
+fn Tracker.waiting(self) -> [Stage] { @ledger.running[@ledger.depth()].waiting }
+
+fn Tracker.is_running(self, name: Str) -> Bool {
+  @ledger.running[1..].any(account => account.stage.name == name)
+}
+
+fn Tracker.why_stray(self, marker: Marker) -> Reason {
+  if not @ledger.running[0].stage.includes(marker.name) { return :unknown }
+  if marker.kind == :end { return :not_running }
+  if @is_running(marker.name) { :already_running } else { :already_over }
+}
+
+pub fn Tracker.finish(take self, has_succeeded: Bool) -> History {
+  Tracker { ledger, strays } = take self
+  loans = copy ledger.loans
+  History { run: ledger.finish(has_succeeded), loans, strays }
+}
