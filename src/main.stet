@@ -1,2 +1,76 @@
-// phases: runs a command, and holds each of its stages to a time budget.
-fn main() {}
+// phases [--grace TIME] [--pipe] PLAN COMMAND [ARGUMENT...]
+import cli
+import io
+import sockets
+import system
+import ./launching { Job, LaunchError }
+import ./outcomes { own_failure_code }
+import ./plans { BadPlan }
+import ./running
+
+// Runs a command, holds each of its stages to a time budget, and prints where the time went.
+data Options {
+  grace: Grace = 10s,  // how long a command that's being stopped gets before it's killed
+  pipe: Bool,          // have the command write to a pipe, and not to a pseudo-terminal
+  plan: cli.File,      // the deadline, and the stages with their budgets
+  command: cli.Rest,   // the program to run, and its arguments
+}
+
+Options is cli.Cli {
+  grace as "--grace TIME", plan as "PLAN", command as "PROGRAM"
+}
+
+type Grace = Duration where it > 0s, "has to be more than 0s"
+
+fn complain(code: u8, message: Str) -> u8 {
+  io.report(code, "phases: {system.unquoted_line(message)}")
+}
+
+fn complain_of_launch(program: Str, error: LaunchError) -> u8 {
+  match error {
+    :no_terminal(cause) =>
+      complain(own_failure_code, "can't open a pseudo-terminal ({cause}), so try --pipe")
+    :not_runnable => complain(126, "can't run {program}: it isn't a program")
+    :not_started(cause) =>
+      complain(if cause == :missing { 127 } else { 126 }, "can't run {program}: {cause}")
+  }
+}
+
+fn main() -> u8 {
+  options = cli.read<Options>("phases") catch e {
+    return if cli.report(e) == 0 { 0 } else { own_failure_code }
+  }
+
+  var words = options.command.texts()
+  if words.first() == "--" { _ = words.remove(0) }
+  program =
+    words.first() else return complain(own_failure_code, "name a program to run after the plan")
+
+  plan = plans.parse(io.read_text(options.plan.path())) catch e {
+    return match e {
+      io.Error(cause) => complain(own_failure_code, "{cause}")
+      BadPlan(mistake) => {
+        place = if mistake.line_number is some(number) { ":{number}" } else { "" }
+        complain(own_failure_code, "{options.plan.text()}{place}: {mistake.message}")
+      }
+    }
+  }
+
+  job = Job {
+    program,
+    arguments: words[1..],
+    channel: if options.pipe { :pipe } else { :terminal },
+    grace: options.grace,
+  }
+
+  (run, output_error) = running.run(plan, job) catch e { return complain_of_launch(program, e) }
+
+  if output_error is some(cause) {
+    code = complain(own_failure_code, "some of the command's output was lost: {cause}")
+    if run.outcome.is_success() { return code }
+  }
+
+  // Shells expect a program to end by the signal that it received.
+  if run.outcome is :stopped(:interrupted(signal)) { Signals.exit_with_signal(signal) }
+  run.outcome.exit_code()
+}

@@ -1,0 +1,25 @@
+// The ways that a run can end. The exit codes are those of timeout(1).
+import unix { SignalKind }
+
+pub const out_of_time_code: u8 = 124
+pub const own_failure_code: u8 = 125
+
+pub type Outcome = exited(u8) | killed(unix.SignalNumber) | stopped(StopReason)
+
+// Why this program stopped the command.
+pub type StopReason = out_of_time | interrupted(SignalKind) | needs_terminal
+
+pub fn Outcome.is_success(self) -> Bool { self == :exited(0) }
+
+pub fn Outcome.exit_code(self) -> u8 {
+  // A run that crashed or was stopped never looks like a success to its caller.
+  claim (result == 0) == (self is :exited(0))
+
+  match self {
+    :exited(code) => code
+    :killed(number) => u8(128 + number)
+    :stopped(:out_of_time) => out_of_time_code
+    :stopped(:interrupted(signal)) => signal.exit_code()
+    :stopped(:needs_terminal) => own_failure_code
+  }
+}

@@ -1,0 +1,88 @@
+// Passes the command's output on to ours. A queue lies between the two, so that a slow reader of
+// ours doesn't make markers late, and a stalled one can't keep the run from being stopped.
+import io
+import net
+import queue
+import tasks
+
+const chunk_bytes = 4096
+const max_queued_chunks = 16_384
+const max_chunks_per_write = 64
+
+// How long to read once the command has ended, in case some other process holds its output open.
+const drain_time = 1s
+
+pub shared port Backlog = queue.Queue<List<u8>> { handle }
+
+pub fn new_backlog() -> queue.Queue<List<u8>> { queue.Queue<List<u8>>.new(max_queued_chunks) }
+
+fn backlog(take request: queue.Request<List<u8>>) -> queue.Response<List<u8>> {
+  Backlog.handle(request)
+}
+
+// Runs `work` while another task writes what its Relay reads. Also returns the error that lost some
+// output, if one did. That doesn't stop the work, since the command matters more than its log.
+pub fn with_writer<R: Owned, E>(work: fn() -> R fails E) -> (R, io.Error?) {
+  tasks.all(() => {
+    answer = work()
+    queue.close(backlog)
+    answer
+  }, write_backlog)
+}
+
+fn write_backlog() -> io.Error? {
+  var failure: io.Error? = none
+  while queue.pop_many(backlog, max_chunks_per_write) is :ok(chunks) {
+    if failure is none {
+      io.write_stdout(chunks.join([])) catch e { failure = e }
+    }
+  }
+
+  failure
+}
+
+pub type Relay {
+  source: net.ConnId,
+  has_ended: Bool = false,
+  unqueued: List<u8> = [],
+  pub readonly held_up: Duration = 0s,  // the time spent waiting for room in the queue
+}
+
+pub fn Relay.new(source: net.ConnId) -> Relay { Relay { source } }
+
+// Queues the last chunk, and waits for the next. If it's canceled, it returns nothing and loses
+// nothing. A command may close its output and carry on, so at the end it waits to be canceled.
+pub fn Relay.next(edit self) -> List<u8> {
+  if not @flush() { return [] }
+  if @has_ended { _ = tasks.sleep(forever) } else { _ = @read() }
+  @unqueued
+}
+
+// Returns what the command wrote before it ended that `next` hasn't returned.
+pub fn Relay.drain(edit self) -> List<u8> {
+  seen = @unqueued.size
+  tasks.limit_waits(drain_time, () => {
+    while not @has_ended and @read() {}
+  })
+
+  copy @unqueued[seen..]
+}
+
+// Queues the last of the output, however long that takes.
+pub fn Relay.finish(take self) { _ = @flush() }
+
+fn Relay.read(edit self) -> Bool {
+  answer = Net.read(@source, edit @unqueued, chunk_bytes)
+  if answer is :closed | :malformed { @has_ended = true }
+  answer is :ok(_)
+}
+
+fn Relay.flush(edit self) -> Bool {
+  if @unqueued.is_empty() { return true }
+
+  began = Clock.monotonic()
+  is_queued = queue.put(backlog, copy @unqueued)
+  @held_up += Clock.monotonic() - began
+  if is_queued { @unqueued.clear() }
+  is_queued
+}

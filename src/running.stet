@@ -1,0 +1,122 @@
+// Runs the command against the clock, and stops it when its time is up.
+import exec
+import io
+import sockets
+import tasks
+import unix { SignalKind }
+import ./launching { Job, Launched }
+import ./lines { Splitter }
+import ./markers { Patterns }
+import ./outcomes { Outcome }
+import ./plans { Plan }
+import ./relaying { Backlog, Relay }
+import ./tracking { History, Tracker }
+
+const caught_signals: List<SignalKind> = [:int, :term, :hup, :quit, :tstp]
+
+// What became of the command's processes, beyond what the outcome says.
+pub type Cleanup = clean | killed_leftovers | killed_after_grace | may_be_running
+
+pub data Run { outcome: Outcome, history: History, cleanup: Cleanup, held_up: Duration }
+
+type Observer { patterns: Patterns, splitter: Splitter, tracker: Tracker, began: MonotonicTime }
+
+fn Observer.new(plan: Plan) -> Observer {
+  Observer {
+    patterns: plan.patterns,
+    splitter: Splitter(),
+    tracker: Tracker(plan.root),
+    began: Clock.monotonic(),
+  }
+}
+
+// Returns true when the run is out of time, or false if this is canceled first.
+fn Observer.follow(edit self, edit relay: Relay) -> Bool {
+  while not tasks.is_canceled() {
+    // A marker that comes at the cutoff itself is in time.
+    overdue = @began + Duration.from_ms(@tracker.cutoff() + 1)
+    chunk = tasks.limit_waits(overdue - Clock.monotonic(), () => relay.next())
+    if not @tracker.advance((Clock.monotonic() - @began).ms()) { return true }
+    @read_chunk(chunk)
+  }
+
+  false
+}
+
+fn Observer.read_chunk(edit self, chunk: [u8]) {
+  for line in @splitter.feed(chunk) { @read_line(line) }
+}
+
+fn Observer.read_line(edit self, line: Str) {
+  if @patterns.recognize(line) is some(marker) { @tracker.apply(marker) }
+}
+
+fn Observer.finish(take self, outcome: Outcome, unread: [u8]) -> History {
+  // A command that's being stopped may print end markers from its traps.
+  if outcome is not :stopped(_) { @read_chunk(unread) }
+
+  // After a crash, a last line with no line break may be just the start of a longer one.
+  if outcome.is_success() and @splitter.take_line() is some(line) { @read_line(line) }
+  @tracker.finish(outcome.is_success())
+}
+
+// Ctrl-Z is ignored, since it would pause the timekeeping but not the command.
+fn wait_for_interruption(signals: sockets.SignalQueue) -> SignalKind? {
+  loop {
+    signal = try signals.next()
+    if signal != :tstp { return signal }
+  }
+}
+
+// Keeps relaying meanwhile, or a command that prints as it cleans up could block.
+fn stop(child: exec.Child, signal: SignalKind, grace: Duration, edit relay: Relay) -> Cleanup {
+  (_, ended) = tasks.race(
+    () => {
+      while not tasks.is_canceled() { _ = relay.next() }
+    },
+    () => exec.stop(child, signal, grace),
+  )
+  match ended {
+    :killed(number) if number == SignalKind.kill.number => :killed_after_grace
+    :exited(_) | :killed(_) | :gone => :clean
+    :timed_out => :may_be_running
+  }
+}
+
+fn supervise(plan: Plan, job: Job, signals: sockets.SignalQueue) -> Run {
+  var observer = Observer(plan)
+  Launched { child, output } = launching.launch(job)
+  var relay = Relay(output)
+  (is_out_of_time, ended, interruption) = tasks.race(
+    () => observer.follow(edit relay),
+    () => launching.wait_for_outcome(child),
+    () => wait_for_interruption(signals),
+  )
+
+  outcome: Outcome = match (is_out_of_time, ended, interruption) {
+    (true, _, _) => :stopped(:out_of_time)
+    (_, some(own_end), _) => own_end
+    (_, _, some(signal)) => :stopped(:interrupted(signal))
+    else => panic("one side of the race has won it")
+  }
+
+  cleanup: Cleanup = match outcome {
+    :stopped(:interrupted(signal)) => stop(child, signal, job.grace, edit relay)
+    :stopped(_) => stop(child, :term, job.grace, edit relay)
+    :exited(_) | :killed(_) => if Exec.killed_leftovers(child) { :killed_leftovers } else { :clean }
+  }
+
+  history = observer.finish(outcome, relay.drain())
+  held_up = relay.held_up
+  relay.finish()
+  Run { outcome, history, cleanup, held_up }
+}
+
+// Also returns the error that lost some of the command's output, if one did.
+pub fn run(plan: Plan, job: Job) -> (Run, io.Error?) {
+  with Backlog = relaying.new_backlog() {
+    relaying.with_writer(
+      () => sockets.receive_signals(caught_signals, signals => supervise(plan, job, signals))
+    )
+  }
+}

@@ -1,0 +1,73 @@
+import exec { FakeExec, FakeStreams, Script, ScriptStep, Scripts }
+import sim
+import system { FakeStdout }
+import ./plans
+import ./samples
+
+with Exec, Scripts = FakeExec.new(),
+  Net = FakeStreams.new(),
+  Signals = sockets.FakeSignals.new(),
+  Stdout, Console = FakeStdout.new()
+
+fn play(script: Script) -> Run {
+  sim.set_max_delay(0ms)  // These tests expect exact times.
+  Exec.register("close", script)
+  run(plans.parse(samples.plan), Job {
+    program: "close",
+    arguments: [],
+    channel: :pipe,
+    grace: 10s,
+  }).0
+}
+
+test "markers are timed as they arrive, on either stream" {
+  played = play(Script {
+    steps: [:sleep(1s), :stdout("BEGIN extract\nEND "), :sleep(2s), :stderr("extract\n")],
+  })
+
+  extract = played.history.run.children[0]
+  expect (extract.started_at, extract.ended_at) == (1000, 3000) and extract.ending == :announced
+  expect played.outcome == :exited(0) and played.cleanup == :clean
+}
+
+test "a silent stage is stopped once only the minimums are left" {
+  began = Clock.monotonic()
+  played = play(Script { steps: [:stdout("BEGIN extract\nBEGIN ledgers\n"), :sleep(1h)] })
+  expect played.outcome == :stopped(:out_of_time) and played.history.run.total() == 60_000
+  expect Clock.monotonic() - began == 60_001ms and Exec.signals[0] == :term
+}
+
+test "a marker at the cutoff is in time, and a later one isn't" {
+  delay = each(60_000ms, 60_001ms)
+  played =
+    play(Script { steps: [:stdout("BEGIN ledgers\n"), :sleep(delay), :stdout("END ledgers\n")] })
+  expect (played.history.run.children[0].children[0].ending == :announced) == (delay == 60s)
+  expect played.outcome.is_success() == (delay == 60s)
+}
+
+test "a command that won't stop is killed, and its markers no longer count" {
+  steps: List<ScriptStep> = [
+    :stdout("BEGIN extract\n"),
+    :sleep(56s),
+    :stdout("END extract\n"),
+    :sleep(1h),
+  ]
+  played = play(Script { steps, ignores_signals: true })
+  expect played.cleanup == :killed_after_grace
+  expect played.history.run.children[0].ending == :cut_short
+}
+
+test "a last line with no line break counts only if the command succeeds" {
+  code = each(0, 1)
+  played = play(Script { code, steps: [:stdout("BEGIN extract\nEND extract")] })
+  expect played.history.run.children[0].ending == if code == 0 { :announced } else { :cut_short }
+}
+
+test "an interruption is passed on, and Ctrl-Z is ignored" {
+  signal: SignalKind = each(:int, :term, :hup, :quit)
+  Signals.after(1s, :tstp)
+  Signals.after(2s, signal)
+  played = play(Script { steps: [:stdout("BEGIN extract\n"), :sleep(1h)] })
+  expect played.outcome == :stopped(:interrupted(signal)) and Exec.signals[0] == signal
+  expect played.history.run.children[0].ending == :cut_short
+}
