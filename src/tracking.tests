@@ -1,3 +1,4 @@
+import ./findings { flatten }
 import ./samples { replay }
 
 // Writes each stage as name[start..end children]. A ? stands for a missing marker, and a ! for a
@@ -61,10 +62,6 @@ test "a marker that fits nowhere is counted, and changes nothing" {
 type Name = extract | ledgers | check | publish | other
 type Step = start(Name) | end(Name) | wait(Seconds)
 type Seconds = Int where 0 <= it <= 40
-
-fn flatten(statement: Statement) -> List<Statement> {
-  [statement] + statement.children.flat_map(child => flatten(child))
-}
 
 test "whatever the markers, each is accounted for and the books balance" (
   steps: List<Step>,

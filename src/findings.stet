@@ -1,0 +1,124 @@
+// What a run's history shows: how each stage fared, what was wrong with the markers, and which
+// stages used up the time.
+import ./ledgers { Beginning, Ending, Statement }
+import ./millis { Millis }
+import ./stages { Stage }
+import ./tracking { History }
+
+pub table Status  | label: Str {
+  complete        | "complete"
+  no_start_marker | "no start marker"
+  no_end_marker   | "no end marker"
+  no_markers      | "no markers"
+  cut_short       | "CUT SHORT"
+  not_reached     | "not reached"
+}
+
+pub table status(beginning: Beginning, ending: Ending) -> Status {
+  _          | :cut_short   => :cut_short
+  :announced | :announced   => :complete
+  :inferred  | :announced   => :no_start_marker
+  :announced | :unannounced => :no_end_marker
+  :inferred  | :unannounced => :no_markers
+}
+
+// A stage is called complete only if both of its markers came.
+claim every beginning: Beginning, ending: Ending {
+  (status(beginning, ending).label == "complete")
+    == (beginning == :announced and ending == :announced)
+}
+
+// The children whose turn hadn't come when the run was cut short. Any others that didn't start
+// should have had markers.
+pub fn not_reached(parent: Statement) -> Set<Text> {
+  var names = Set<Text>()
+  if parent.ending != :cut_short { return names }
+
+  started = Set.of(parent.children.map(child => child.stage.name))
+  for stage in reverse parent.stage.children {
+    if started.has(stage.name) { break }
+    names.add(stage.name)
+  }
+
+  names
+}
+
+// The stage and all those that ran inside it, in the order that they started.
+pub fn flatten(statement: Statement) -> List<Statement> {
+  [statement] + statement.children.flat_map(child => flatten(child))
+}
+
+pub data Problem { at: Millis, stage: Text, message: Text }
+
+pub fn marker_problems(history: History) -> List<Problem> {
+  var problems = flatten(history.run).flat_map(parent => problems_of_children(parent))
+  for stray, seen in history.strays {
+    repeats = if seen.count > 1 { " {seen.count} times" } else { "" }
+    message = "{stray.marker.kind.name} marker ignored{repeats}: {stray.reason.message}"
+    problems.push(Problem { at: seen.first_at, stage: stray.marker.name, message })
+  }
+
+  problems.sort_by(problem => problem.at)
+  problems
+}
+
+fn problem(at: Millis, stage: Stage, message: Str) -> Problem {
+  Problem { at, stage: stage.path, message }
+}
+
+fn problems_of_children(parent: Statement) -> List<Problem> {
+  planned = parent.stage.children
+  var problems = List<Problem>(), furthest = 0
+  for child in parent.children {
+    position = planned.find_where(stage => stage.name == child.stage.name)
+      else panic("only a planned stage can run")
+    if position < furthest {
+      problems.push(
+        problem(
+          child.started_at,
+          child.stage,
+          "out of order: it came after {planned[furthest].path}",
+        )
+      )
+    }
+
+    furthest = max(furthest, position)
+    if child.beginning == :inferred {
+      problems.push(
+        problem(
+          child.started_at,
+          child.stage,
+          "start marker missing, so it may have started sooner",
+        )
+      )
+    }
+
+    if child.ending == :unannounced {
+      problems.push(
+        problem(child.ended_at, child.stage, "end marker missing, so it may not have finished")
+      )
+    }
+  }
+
+  excused = not_reached(parent)
+  for stage in parent.unstarted {
+    if not excused.has(stage.name) {
+      problems.push(problem(parent.ended_at, stage, "both markers missing, so it may not have run"))
+    }
+  }
+
+  problems
+}
+
+pub data Overrun { stage: Text, own: Millis, own_budget: Millis }
+
+pub fn Overrun.excess(self) -> Int { @own - @own_budget }
+
+// Worst first. Each stage is judged by its own time against the plan, so it isn't blamed for its
+// children, nor for borrowing back what an earlier stage took out of its grant.
+pub fn overruns(run: Statement) -> List<Overrun> {
+  flatten(run)
+    .map(ran => Overrun { stage: ran.stage.path, own: ran.own, own_budget: ran.stage.own_budget() })
+    .filter(overrun => overrun.excess() > 0)
+    .sorted_by(overrun => -overrun.excess())
+}
