@@ -48,54 +48,46 @@ pub fn flatten(statement: Statement) -> List<Statement> {
   [statement] + statement.children.flat_map(child => flatten(child))
 }
 
-pub data Problem { at: Millis, stage: Text, message: Text }
+pub data Event { at: Millis, stage: Text, message: Text }
 
-pub fn marker_problems(history: History) -> List<Problem> {
+pub fn Event.new(at: Millis, stage: Stage, message: Str) -> Event {
+  Event { at, stage: stage.path, message }
+}
+
+pub fn marker_problems(history: History) -> List<Event> {
   var problems = flatten(history.run).flat_map(parent => problems_of_children(parent))
   for stray, seen in history.strays {
     repeats = if seen.count > 1 { " {seen.count} times" } else { "" }
     message = "{stray.marker.kind.name} marker ignored{repeats}: {stray.reason.message}"
-    problems.push(Problem { at: seen.first_at, stage: stray.marker.name, message })
+    problems.push(Event { at: seen.first_at, stage: stray.marker.name, message })
   }
 
   problems.sort_by(problem => problem.at)
   problems
 }
 
-fn problem(at: Millis, stage: Stage, message: Str) -> Problem {
-  Problem { at, stage: stage.path, message }
-}
-
-fn problems_of_children(parent: Statement) -> List<Problem> {
+fn problems_of_children(parent: Statement) -> List<Event> {
   planned = parent.stage.children
-  var problems = List<Problem>(), furthest = 0
+  var problems = List<Event>(), furthest = 0
   for child in parent.children {
     position = planned.find_where(stage => stage.name == child.stage.name)
       else panic("only a planned stage can run")
     if position < furthest {
       problems.push(
-        problem(
-          child.started_at,
-          child.stage,
-          "out of order: it came after {planned[furthest].path}",
-        )
+        Event(child.started_at, child.stage, "out of order: it came after {planned[furthest].path}")
       )
     }
 
     furthest = max(furthest, position)
     if child.beginning == :inferred {
       problems.push(
-        problem(
-          child.started_at,
-          child.stage,
-          "start marker missing, so it may have started sooner",
-        )
+        Event(child.started_at, child.stage, "start marker missing, so it may have started sooner")
       )
     }
 
     if child.ending == :unannounced {
       problems.push(
-        problem(child.ended_at, child.stage, "end marker missing, so it may not have finished")
+        Event(child.ended_at, child.stage, "end marker missing, so it may not have finished")
       )
     }
   }
@@ -103,7 +95,7 @@ fn problems_of_children(parent: Statement) -> List<Problem> {
   excused = not_reached(parent)
   for stage in parent.unstarted {
     if not excused.has(stage.name) {
-      problems.push(problem(parent.ended_at, stage, "both markers missing, so it may not have run"))
+      problems.push(Event(parent.ended_at, stage, "both markers missing, so it may not have run"))
     }
   }
 

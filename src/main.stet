@@ -6,6 +6,7 @@ import system
 import ./launching { Job, LaunchError }
 import ./outcomes { own_failure_code }
 import ./plans { BadPlan }
+import ./reports
 import ./running
 
 // Runs a command, holds each of its stages to a time budget, and prints where the time went.
@@ -65,6 +66,7 @@ fn main() -> u8 {
 
   (run, output_error) = running.run(plan, job) catch e { return complain_of_launch(program, e) }
 
+  io.print_error("\n{reports.report(run)}")
   if output_error is some(cause) {
     code = complain(own_failure_code, "some of the command's output was lost: {cause}")
     if run.outcome.is_success() { return code }

@@ -1,0 +1,235 @@
+// Writes the report: a timeline, a table of the stages, any marker problems, and a verdict.
+import printf
+import unicode
+import unix { SignalKind }
+import ./findings { Event, Overrun, Status }
+import ./ledgers { Loan, Statement }
+import ./millis { Millis, format }
+import ./outcomes { Outcome }
+import ./running { Cleanup, Run }
+import ./stages { Stage }
+import ./tracking { History }
+
+const chart_width = 24
+
+pub fn report(run: Run) -> Text {
+  var sections: List<Text> = ["Timeline\n{timeline(run.history)}", stage_table(run)]
+  problems = findings.marker_problems(run.history)
+  if not problems.is_empty() { sections.push("Marker problems\n{format_events(problems)}") }
+  sections.push(verdict(run).map(line => printf.replace_control_chars(line)).join("\n"))
+  sections.join("\n")
+}
+
+fn format_events(events: [Event]) -> Text {
+  rows: List<List<Text>> = events.map(event => [format(event.at), event.stage, event.message])
+  unicode.format_table(rows, [:right])
+}
+
+fn timeline(history: History) -> Text {
+  var events = history.run.children.flat_map(child => starts_and_ends(child))
+  for loan in history.loans {
+    events.push(Event {
+      at: loan.from,
+      stage: loan.borrower,
+      message: "borrows {format(loan.amount())} from {loan.lender}",
+    })
+  }
+
+  // The sort is stable, so at a tie the stages stay nested, and a loan follows its borrower's
+  // start.
+  events.sort_by(event => event.at)
+  run = history.run
+  events.push(Event(run.ended_at, run.stage, "ends with {format(run.returned)} unspent"))
+  format_events(events)
+}
+
+fn starts_and_ends(ran: Statement) -> List<Event> {
+  shortfall = if ran.granted < ran.stage.budget {
+    " of its {format(ran.stage.budget)} budget"
+  } else {
+    ""
+  }
+
+  refund = if ran.returned > 0 { ", and returns {format(ran.returned)}" } else { "" }
+  ending = match ran.ending {
+    :announced => "ends after {format(ran.total())}{refund}"
+    :unannounced => "is closed with no end marker after {format(ran.total())}{refund}"
+    :cut_short => "is cut short after {format(ran.total())}"
+  }
+
+  var events: List<Event> = [
+    Event(ran.started_at, ran.stage, "starts with {format(ran.granted)}{shortfall}"),
+  ]
+  for child in ran.children { events.append(starts_and_ends(child)) }
+  events.push(Event(ran.ended_at, ran.stage, ending))
+  events
+}
+
+fn stage_table(run: Run) -> Text {
+  whole = run.history.run
+  var rows: List<List<Text>> = [
+    [
+      "Stage",
+      "Result",
+      "Budget",
+      "Own",
+      "Children",
+      "Total",
+      "Borrowed",
+      "Lent",
+      "= running, + borrowing",
+    ],
+    row(whole.stage.path, summary(run.outcome), whole, run.history),
+  ]
+  add_children(edit rows, whole, "  ", run.history)
+  unicode.format_table(rows, [:left, :left, :right, :right, :right, :right, :right, :right])
+}
+
+// Lists them in the plan's order, whether or not they ran.
+fn add_children(edit rows: List<List<Text>>, parent: Statement, indent: Str, history: History) {
+  not_reached = findings.not_reached(parent)
+  for stage in parent.stage.children {
+    if parent.children.first_where(child => child.stage.name == stage.name) is some(ran) {
+      rows.push(
+        row("{indent}{stage.name}", findings.status(ran.beginning, ran.ending).label, ran, history)
+      )
+      add_children(edit rows, ran, "{indent}  ", history)
+    } else {
+      add_unstarted(
+        edit rows,
+        stage,
+        indent,
+        if not_reached.has(stage.name) { :not_reached } else { :no_markers },
+      )
+    }
+  }
+}
+
+fn add_unstarted(edit rows: List<List<Text>>, stage: Stage, indent: Str, status: Status) {
+  rows.push(["{indent}{stage.name}", status.label, format(stage.budget)])
+  for child in stage.children { add_unstarted(edit rows, child, "{indent}  ", status) }
+}
+
+fn row(name: Str, status: Str, ran: Statement, history: History) -> List<Text> {
+  in_children = ran.children.sum(child => child.total())
+  lent = history.loans.sum(loan => if loan.lender == ran.stage.path { loan.amount() } else { 0 })
+  [
+    name,
+    status,
+    format(ran.stage.budget),
+    format(ran.own),
+    format_unless_zero(in_children),
+    format(ran.total()),
+    format_unless_zero(ran.borrowed),
+    format_unless_zero(lent),
+    chart(ran, history.loans, history.run.total()),
+  ]
+}
+
+fn format_unless_zero(length: Millis) -> Text {
+  if length == 0 { "-" } else { format(length) }
+}
+
+// Draws the stage's part of the whole run.
+fn chart(ran: Statement, loans: [Loan], run_length: Millis) -> Text {
+  var cells: List<Text> = List.filled(chart_width, ".")
+  paint(edit cells, ran.started_at, ran.ended_at, run_length, "=")
+  for loan in loans {
+    if loan.borrower == ran.stage.path { paint(edit cells, loan.from, loan.until, run_length, "+") }
+  }
+
+  cells.join("")
+}
+
+// Even the shortest stretch gets a cell.
+fn paint(edit cells: List<Text>, from: Millis, until: Millis, run_length: Millis, mark: Str) {
+  first = from * chart_width / (run_length + 1)
+  last = until * chart_width / (run_length + 1)
+  for at in first..=last { cells[at] = mark }
+}
+
+fn summary(outcome: Outcome) -> Text {
+  match outcome {
+    :exited(code) => "exit {code}"
+    :killed(_) => "CRASHED"
+    :stopped(_) => "STOPPED"
+  }
+}
+
+fn verdict(run: Run) -> List<Text> {
+  whole = run.history.run
+  is_out_of_time = run.outcome == :stopped(:out_of_time)
+  var lines: List<Text> = [
+    "{headline(run.outcome)}{whereabouts(whole)} after {format(whole.total())} of {format(whole.stage.budget)}.",
+  ]
+  if is_out_of_time and whole.returned > 0 {
+    lines.push("The other {format(whole.returned)} was promised to {promises(whole).join(", ")}.")
+  }
+
+  for rank, overrun in findings.overruns(whole) {
+    heading = if is_out_of_time and rank == 0 { "Used up the deadline" } else { "Over budget" }
+    lines.push("{heading}: {describe(overrun)}.")
+  }
+
+  if cleanup_warning(run.cleanup) is some(warning) { lines.push(warning) }
+  if run.held_up >= 1s {
+    lines.push(
+      "A slow reader of the output held the run up for as much as {format(run.held_up.ms())}."
+    )
+  }
+
+  lines
+}
+
+fn headline(outcome: Outcome) -> Text {
+  match outcome {
+    :exited(0) => "The command succeeded"
+    :exited(code) => "The command failed with exit code {code}"
+    :killed(number) => "The command was killed by {signal_name(number)}"
+    :stopped(:out_of_time) => "With nothing left to borrow, the run was stopped"
+    :stopped(:interrupted(signal)) => "The run was interrupted by {signal_name(signal.number)}"
+    :stopped(:needs_terminal) => "The command tried to use your terminal, and was stopped"
+  }
+}
+
+fn signal_name(number: Int) -> Text {
+  if SignalKind.of_number(number) is some(signal) {
+    "SIG{signal.name.upper_ascii()}"
+  } else {
+    "signal {number}"
+  }
+}
+
+// Names the innermost stage that was cut short, if any was.
+fn whereabouts(run: Statement) -> Text {
+  stages = findings.flatten(run)
+  if stages[1..].last_where(ran => ran.ending == :cut_short) is some(ran) {
+    " in {ran.stage.path}"
+  } else {
+    ""
+  }
+}
+
+// The minimums that were still set aside when the run was cut short.
+fn promises(run: Statement) -> List<Text> {
+  var owed = List<Text>()
+  for ran in reverse findings.flatten(run) {
+    if ran.ending != :cut_short { continue }
+    for stage in ran.unstarted {
+      if stage.minimum > 0 { owed.push("{stage.path} ({format(stage.minimum)})") }
+    }
+  }
+
+  owed
+}
+
+fn describe(overrun: Overrun) -> Text {
+  "{overrun.stage}, whose own work took {format(overrun.own)}, {format(overrun.excess())} more than planned"
+}
+
+table cleanup_warning(cleanup: Cleanup) -> Str? {
+  :clean              => none
+  :killed_leftovers   => "The command left processes running, which were stopped."
+  :killed_after_grace => "The command didn't stop when asked, and was killed."
+  :may_be_running     => "Some of the command's processes couldn't be killed, and may still be running."
+}
