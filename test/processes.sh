@@ -1,0 +1,48 @@
+#!/bin/sh
+# How real processes start, crash and are stopped.
+set -eu
+. "$(dirname "$0")/helpers.sh"
+
+expect_exit 127 roomy ./missing
+expect_exit 126 roomy ./roomy
+
+# A crash cuts its stage short, even partway through a line that looks like its end marker.
+expect_exit 137 roomy sh -c 'echo BEGIN a; printf "END a"; kill -KILL $$'
+expect_report '^  a +CUT SHORT'
+expect_report 'killed by SIGKILL in a '
+
+# A stopped command may clean up and print, but can't turn the stop into a success.
+expect_exit 124 tight sh -c 'trap "seq 50000; echo END a; exit 0" TERM; echo BEGIN a; sleep 60 & wait'
+expect_report '^  a +CUT SHORT'
+expect_report 'stopped in a after 2s of 1m2s'
+[ "$(tail -n 1 out)" = "END a" ] || fail "the cleanup's output was lost"
+
+# Processes are killed even if they ignore SIGTERM and leave the session.
+expect_exit 124 --grace 200ms tight sh -c 'trap "" TERM; setsid sleep 60 & echo $! > escaped; wait'
+expect_report "didn't stop when asked"
+is_gone escaped || fail "a process outlived the stop"
+
+# A process that's left behind doesn't keep the run waiting.
+expect_exit 0 roomy sh -c 'sleep 60 & echo $! > leftover'
+expect_report 'left processes running'
+is_gone leftover || fail "a process outlived the run"
+
+# SIGTERM reaches the command, and there's still a report.
+"$PROGRAM" roomy sh -c 'echo $$ > terminated; echo BEGIN a; exec sleep 60' > live 2> err &
+eventually test -s live
+kill -TERM $!
+code=0
+wait $! || code=$?
+[ "$code" = 143 ] || fail "SIGTERM gave exit code $code"
+expect_report 'interrupted by SIGTERM in a '
+is_gone terminated || fail "the command outlived SIGTERM"
+
+# The command doesn't run on unwatched if this program is killed.
+"$PROGRAM" roomy sh -c 'sleep 60 & echo $! > orphan; wait' > out 2> err &
+eventually test -s orphan
+kill -KILL $!
+eventually is_gone orphan
+
+# A command that the kernel pauses for using the terminal doesn't wait for the deadline.
+expect_exit 125 --grace 200ms roomy sh -c 'kill -TTIN $$'
+expect_report 'tried to use your terminal'
