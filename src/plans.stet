@@ -3,6 +3,8 @@ import ./markers { Pattern, Patterns }
 import ./millis { Millis }
 import ./stages { Stage }
 
+const root_path = "the run"
+
 pub data Plan { root: Stage, patterns: Patterns }
 pub data BadPlan { line_number: Int?, message: Text }
 
@@ -59,7 +61,7 @@ fn parse_patterns(settings: Map<Text, Line>) -> Patterns {
 }
 
 // `inside` has the lines that are indented below `line`.
-fn parse_stage(line: Line, inside: [Line], ancestors: List<Text>) -> Stage {
+fn parse_stage(line: Line, inside: [Line], ancestors: List<Text>, edit paths: Set<Text>) -> Stage {
   if line.label.is_empty() { fail line.error("a stage needs a name") }
 
   // Both would be running at once, so an end marker could mean either.
@@ -69,24 +71,25 @@ fn parse_stage(line: Line, inside: [Line], ancestors: List<Text>) -> Stage {
   budget = parse_time(line, budget_text)
   minimum = minimum_text.map(text => parse_time(line, text))
   names = ancestors + [line.label]
-  children = parse_siblings(inside, names)
-  Stage(line.label, names.join("/"), budget, minimum, children) catch e {
-    fail line.error(e.message)
-  }
+  path = names.join("/")
+
+  // Loans name stages by their paths, which a slash in a name could make the same.
+  if not paths.add(path) { fail line.error("the name \"{path}\" is already taken") }
+
+  children = parse_siblings(inside, names, edit paths)
+  Stage(line.label, path, budget, minimum, children) catch e { fail line.error(e.message) }
 }
 
-fn parse_siblings(lines: [Line], ancestors: List<Text>) -> List<Stage> {
-  var siblings = List<Stage>(), names = Set<Text>(), rest = lines
+fn parse_siblings(lines: [Line], ancestors: List<Text>, edit paths: Set<Text>) -> List<Stage> {
+  var siblings = List<Stage>(), rest = lines
   while rest.first() is some(line) {
     if line.indent != lines[0].indent {
       fail line.error("it doesn't line up with any stage above it")
     }
 
-    if not names.add(line.label) { fail line.error("a stage beside it has the same name") }
-
     below = rest[1..]
     inside_count = below.find_where(other => other.indent <= line.indent) else below.size
-    siblings.push(parse_stage(line, below[..inside_count], ancestors))
+    siblings.push(parse_stage(line, below[..inside_count], ancestors, edit paths))
     rest = below[inside_count..]
   }
 
@@ -108,8 +111,10 @@ pub fn parse(text: Str) -> Plan {
   line = settings.get("deadline")
     else fail BadPlan { line_number: none, message: "it needs a line such as \"deadline: 2h\"" }
   deadline = parse_time(line, line.value)
-  children = parse_siblings(outline, [])
-  root = Stage("", "the run", deadline, none, children) catch e { fail line.error(e.message) }
+  var paths = Set<Text>()
+  paths.add(root_path)
+  children = parse_siblings(outline, [], edit paths)
+  root = Stage("", root_path, deadline, none, children) catch e { fail line.error(e.message) }
   if root.minimum == deadline {
     fail line.error("after the minimums, it leaves no time for the command to start")
   }

@@ -53,7 +53,9 @@ test "a mistake in the outline is explained" {
   expect complaint("deadline: 9s\na: 1s\n\tb: 1s") == "3: indent with spaces, not tabs"
   expect complaint("deadline: 9s\na: 2s\n  b: 1s\n c: 1s")
     == "4: it doesn't line up with any stage above it"
-  expect complaint("deadline: 9s\na: 1s\na: 1s") == "3: a stage beside it has the same name"
+  expect complaint("deadline: 9s\na: 1s\na: 1s") == "3: the name \"a\" is already taken"
+  expect complaint("deadline: 9s\na/b: 1s\na: 1s\n b: 1s") == "4: the name \"a/b\" is already taken"
+  expect complaint("deadline: 9s\nthe run: 1s") == "2: the name \"the run\" is already taken"
   expect complaint("deadline: 9s\na: 1s\n b: 1s\n  a: 1s")
     == "4: it's inside a stage of the same name"
 }
