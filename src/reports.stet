@@ -132,6 +132,8 @@ fn format_unless_zero(length: Millis) -> Text {
 
 // Draws the stage's part of the whole run.
 fn chart(ran: Statement, loans: [Loan], run_length: Millis) -> Text {
+  if run_length == 0 { return "=".repeat(chart_width) }
+
   var cells: List<Text> = List.filled(chart_width, ".")
   paint(edit cells, ran.started_at, ran.ended_at, run_length, "=")
   for loan in loans {
@@ -143,8 +145,8 @@ fn chart(ran: Statement, loans: [Loan], run_length: Millis) -> Text {
 
 // Even the shortest stretch gets a cell.
 fn paint(edit cells: List<Text>, from: Millis, until: Millis, run_length: Millis, mark: Str) {
-  first = from * chart_width / (run_length + 1)
-  last = until * chart_width / (run_length + 1)
+  first = min(from * chart_width / run_length, chart_width - 1)
+  last = max((until * chart_width).ceil_div(run_length) - 1, first)
   for at in first..=last { cells[at] = mark }
 }
 

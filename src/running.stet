@@ -70,17 +70,17 @@ fn wait_for_interruption(signals: sockets.SignalQueue) -> SignalKind? {
 
 // Keeps relaying meanwhile, or a command that prints as it cleans up could block.
 fn stop(child: exec.Child, signal: SignalKind, grace: Duration, edit relay: Relay) -> Cleanup {
+  asked_at = Clock.monotonic()
   (_, ended) = tasks.race(
     () => {
       while not tasks.is_canceled() { _ = relay.next() }
     },
     () => exec.stop(child, signal, grace),
   )
-  match ended {
-    :killed(number) if number == SignalKind.kill.number => :killed_after_grace
-    :exited(_) | :killed(_) | :gone => :clean
-    :timed_out => :may_be_running
-  }
+  if ended is :timed_out { return :may_be_running }
+
+  // The command's own status wouldn't show that one of its descendants had to be killed.
+  if Clock.monotonic() - asked_at >= grace { :killed_after_grace } else { :clean }
 }
 
 fn supervise(plan: Plan, job: Job, signals: sockets.SignalQueue) -> Run {

@@ -9,6 +9,10 @@ with Exec, Scripts = FakeExec.new(),
   Signals = sockets.FakeSignals.new(),
   Stdout, Console = FakeStdout.new()
 
+fn job() -> Job {
+  Job { program: "close", arguments: [], channel: :pipe, grace: 10s }
+}
+
 fn play(script: Script) -> Run {
   sim.set_max_delay(0ms)  // These tests expect exact times.
   Exec.register("close", script)
@@ -70,4 +74,25 @@ test "an interruption is passed on, and Ctrl-Z is ignored" {
   played = play(Script { steps: [:stdout("BEGIN extract\n"), :sleep(1h)] })
   expect played.outcome == :stopped(:interrupted(signal)) and Exec.signals[0] == signal
   expect played.history.run.children[0].ending == :cut_short
+}
+
+test "if the command dies or hangs, the deadline holds and only ended stages are complete" {
+  steps: List<ScriptStep> = [
+    :stdout("BEGIN extract\n"),
+    :sleep(5s),
+    :stdout("END extract\nBEGIN publish\n"),
+    :sleep(5s),
+    :stdout("END publish\n"),
+  ]
+  Exec.register("close", Script { steps })
+  simulate(() => {
+    (played, output_error) = run(plans.parse(samples.plan), job()) catch _ { return }
+    expect played.history.run.total() <= 100_000
+    if output_error is not none { return }
+
+    printed = Stdout.write_unbuffered.calls.flat_map(call => copy call.args.data)
+    for ran in played.history.run.children {
+      if ran.ending == :announced { expect printed.contains("END {ran.stage.name}\n") }
+    }
+  })
 }

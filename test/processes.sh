@@ -21,6 +21,8 @@ expect_report 'stopped in a after 2s of 1m2s'
 expect_exit 124 --grace 200ms tight sh -c 'trap "" TERM; setsid sleep 60 & echo $! > escaped; wait'
 expect_report "didn't stop when asked"
 is_gone escaped || fail "a process outlived the stop"
+expect_exit 124 --grace 200ms tight sh -c '(trap "" TERM; sleep 60) & wait'
+expect_report "didn't stop when asked"
 
 # A process that's left behind doesn't keep the run waiting.
 expect_exit 0 roomy sh -c 'sleep 60 & echo $! > leftover'
