@@ -14,3 +14,18 @@
 5. A stage cut short by a crash is never shown as complete.
 6. Every missing or misplaced marker is reported.
 7. When the run is stopped, none of its processes is left running.
+
+## Other rules
+- Stages with different parents may share a name, and a marker then means the nearest. A stage can't share one with a sibling or an ancestor, and a name can't contain a colon.
+- A plan whose minimums take the whole deadline is refused, since its command would have no time to start.
+- A stage with no end marker is closed when a stage outside it starts, or one around it ends. One with no start marker starts with its first child, or else takes no time, and its work counts as its parent's.
+- A stage that's out of order is timed and reported. A stage runs once, so a repeated marker is reported and ignored, as is one that the plan doesn't know.
+- Color codes and surrounding spaces don't hide a marker, and a carriage return ends a line. A line of over 64 KiB is passed on, but is never a marker.
+- Each `*` or `{stage}` in a pattern takes as little text as it can. If a line fits both patterns, the one that gives the shorter name wins, and a tie is a start.
+- Markers don't count once the run is being stopped. A last line with no line break counts only if the command succeeds.
+- The stage that's blamed is the one whose own time is furthest over its budget less its children's budgets. It may not be the one that was stopped.
+- Time is counted in milliseconds, from when a marker is read, and not while the machine sleeps. A marker exactly at the cutoff is in time. The grace period comes on top of the deadline.
+- Processes that outlive the command get a second to finish, and are then stopped and reported. That time counts as part of the run.
+- Ctrl-Z is ignored. The command gets our standard input unless that's a terminal, and if it reads from /dev/tty, as for a password, the run is stopped with exit code 125.
+- Up to 16,384 reads of output, 64 MiB at most, wait for a slow reader. After that the command waits too, with its clock running, and the report says so if that came to a second or more.
+- If output can't be written, the command still runs to its end, and a success becomes exit code 125.

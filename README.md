@@ -1,3 +1,88 @@
 # phases
 
-Runs a long command under a deadline, and gives each of its nested stages a time budget.
+Runs a long command on Linux under a deadline. It turns the start and end messages in the command's output into nested stages, gives each a time budget, and lends spare time between them. When there's nothing left to borrow, it stops the run, and shows which stage used up the deadline.
+
+    stet build -o tmp/phases
+    tmp/phases demo/close.plan demo/close.sh        # borrows a little, and finishes
+    tmp/phases demo/close.plan demo/close.sh 4.8    # runs out of time
+
+The second run is stopped in `currency`, but the report blames `bank feeds`:
+
+```text
+Timeline
+0.002s  extract               starts with 4s
+0.003s  extract/ledgers       starts with 2s
+1.005s  extract/ledgers       ends after 1.002s, and returns 0.998s
+1.007s  extract/bank feeds    starts with 1.500s
+2.507s  extract/bank feeds    borrows 1.495s from extract
+4.002s  extract/bank feeds    borrows 1.808s from the run
+5.810s  extract/bank feeds    ends after 4.803s
+5.810s  extract               borrows 0.001s from the run
+5.811s  extract               ends after 5.809s
+5.812s  consolidate           starts with 2.188s of its 3.500s budget
+5.813s  consolidate/currency  starts with 1.187s of its 2s budget
+    7s  consolidate/currency  is cut short after 1.187s
+    7s  consolidate           is cut short after 1.188s
+    7s  the run               ends with 3s unspent
+
+Stage             Result       Budget     Own  Children   Total  Borrowed    Lent  = running, + borrowing
+the run           STOPPED         10s  0.003s    6.997s      7s         -  1.809s  ========================
+  extract         complete         4s  0.004s    5.805s  5.809s    1.809s  1.495s  ===================+....
+    ledgers       complete         2s  1.002s         -  1.002s         -       -  ====....................
+    bank feeds    complete     1.500s  4.803s         -  4.803s    3.303s       -  ...=====++++++++++++....
+  consolidate     CUT SHORT    3.500s  0.001s    1.187s  1.188s         -       -  ...................=====
+    currency      CUT SHORT        2s  1.187s         -  1.187s         -       -  ...................=====
+    eliminations  not reached      1s
+  publish         not reached      2s
+
+With nothing left to borrow, the run was stopped in consolidate/currency after 7s of 10s.
+The other 3s was promised to consolidate/eliminations (1s), publish (2s).
+Used up the deadline: extract/bank feeds, whose own work took 4.803s, 3.303s more than planned.
+```
+
+## Usage
+
+    phases [--grace TIME] [--pipe] PLAN PROGRAM [ARGUMENT...]
+
+Both of the command's output streams go to standard output, and the report goes to standard error. The command writes to a pseudo-terminal, so that buffering doesn't make its markers late. If that makes it start a pager or print colors that you don't want, pass `--pipe`.
+
+To stop the command, phases sends SIGTERM, and kills all its processes after `--grace` (10s). SIGINT, SIGTERM, SIGHUP and SIGQUIT are passed on in the same way.
+
+The exit code is the command's own, or 128 plus the signal that ended the run. Otherwise it's 124 if time ran out, 125 if phases itself failed, 126 if the command can't be run, and 127 if it doesn't exist.
+
+## The plan
+
+```text
+# A quarterly close, with seconds in place of hours.
+deadline: 10s
+start marker: [*] Starting {stage}
+end marker: [*] Finished {stage}
+
+extract: 4s
+  ledgers: 2s
+  bank feeds: 1.5s
+consolidate: 3.5s
+  currency: 2s minimum 1s
+  eliminations: 1s minimum 1s
+publish: 2s minimum 2s
+```
+
+Indentation nests the stages, and the budgets inside a stage have to fit in its own. A stage's minimum is by default the sum of its children's. A marker matches a whole line, in which `*` stands for any text. The default markers are `BEGIN {stage}` and `END {stage}`.
+
+- A stage that starts is granted its budget, or as much of it as its parent can spare, but never less than its minimum.
+- It sets aside its children's minimums. The rest is its reserve, which pays for its own work and for its children's grants above their minimums.
+- When its reserve is empty, it borrows from its parent's, then its grandparent's, and so on.
+- When it ends, its unused time goes to its parent's reserve.
+
+In the table, Borrowed is what came from outside a stage, for itself or its children, and Lent is what overruns took from its own reserve.
+
+## What's proved
+
+These hold for the accounts, with any plan, markers and timing:
+- Every millisecond of the deadline is in exactly one place: spent, in a reserve, or promised. What's lent leaves the lender's reserve, and no two loans pay for the same moment.
+- Each stage's own time plus its children's time equals its total. What it was granted and borrowed equals what it spent and returned.
+- Every stage that starts is granted at least its minimum, and an overrun never touches the minimums of those that are waiting.
+- Time runs out exactly when the time spent, plus those minimums, would pass the deadline.
+- When a run fails or is stopped, every stage that's still running is recorded as cut short. No marker but a stage's own end marker completes it, and it's labeled "complete" only if both of its markers were recorded.
+
+The rest is only tested: reading the plan, recognizing markers and choosing the stage that one starts, reporting missing and misplaced markers, choosing the stage to blame, printing the report, and all that involves real processes, signals, terminals and the clock.

@@ -1,4 +1,4 @@
-// phases [--grace TIME] [--pipe] PLAN COMMAND [ARGUMENT...]
+// phases [--grace TIME] [--pipe] PLAN PROGRAM [ARGUMENT...]
 import cli
 import io
 import sockets
