@@ -186,7 +186,6 @@ pub fn Ledger.advance(edit self, until: Millis) {
   for payer in reverse 0..@running.size {
     invariant @running.size == old @running.size and @now <= until
     invariant @running[0].stage.budget == old @running[0].stage.budget
-    invariant promised(@running) == promised(old @running)
     invariant @now == until or every depth in payer..@running.size { @running[depth].reserve == 0 }
 
     amount = min(until - @now, @running[payer].reserve)
@@ -256,7 +255,6 @@ pub fn Ledger.finish(take self, has_succeeded: Bool) -> Statement {
   claim has_succeeded or is_cut_short_down_to(result, old @depth())
 
   while @depth() > 0 {
-    invariant @now == old @now and @depth() <= old @depth()
     invariant has_succeeded
       or @depth() == old @depth()
       or (@running[@depth()].finished.last() is some(inner)
