@@ -83,6 +83,6 @@ These hold for the accounts, with any plan, markers and timing:
 - Each stage's own time plus its children's time equals its total. What it was granted and borrowed equals what it spent and returned.
 - Every stage that starts is granted at least its minimum, and an overrun never touches the minimums of those that are waiting.
 - Time runs out exactly when the time spent, plus those minimums, would pass the deadline.
-- When a run fails or is stopped, every stage that's still running is recorded as cut short. No marker but a stage's own end marker completes it, and it's labeled "complete" only if both of its markers were recorded.
+- When a run fails or is stopped, every stage that's still running is recorded as cut short. Only an end marker with a stage's name can complete it, and it's labeled "complete" only if both of its markers were recorded.
 
 The rest is only tested: reading the plan, recognizing markers and choosing the stage that one starts, reporting missing and misplaced markers, choosing the stage to blame, printing the report, and all that involves real processes, signals, terminals and the clock.

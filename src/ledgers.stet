@@ -143,6 +143,13 @@ pub fn Ledger.open(edit self, position: Size, beginning: Beginning) {
   claim @running.size == old @running.size + 1 and @now == old @now
   claim @running[@depth()].stage == (old @running[@depth()].waiting)[position]
 
+  // Its children's minimums are set aside in place of its own, and no other promise changes.
+  claim @running[@depth()].waiting == @running[@depth()].stage.children
+  claim promised(@running)
+    == promised(old @running)
+      - @running[@depth()].stage.minimum
+      + minimums(@running[@depth()].waiting)
+
   // Whatever has happened before, a stage gets its minimum.
   claim @running[@depth()].stage.minimum
     <= @running[@depth()].granted
@@ -161,6 +168,9 @@ pub fn Ledger.open(edit self, position: Size, beginning: Beginning) {
 pub fn Ledger.close(edit self, ending: Ending) {
   require @depth() > 0
   claim @running.size == old @running.size - 1 and @now == old @now
+
+  // Only the promises to its own children are released.
+  claim promised(@running) == promised(old @running) - minimums(old @running[@depth()].waiting)
 
   // Its unused time flows into its parent's reserve.
   claim @running[@depth()].finished.last() is some(closed)
