@@ -1,10 +1,7 @@
 # Notes
 
 ## Open questions
-- **May an overrun take a later stage's time above its minimum?** We say yes, since a minimum would otherwise mean nothing. The later stage is then granted less than its budget, and may borrow in turn.
-- **Does a stage that was passed over keep its minimum?** We say yes, until its parent ends, since it may only be out of order. So a run that skips a stage can be stopped that much before the deadline. Give an optional stage no minimum.
-- **Should bad markers fail a run whose command succeeded?** We say no. They're reported, and the exit code stays 0, so that a scheduler doesn't repeat a close that worked.
-- **What if a stage prints its end marker as it fails,** say from a `finally` block? That can't be told from a stage that finished just before a crash, so the marker is believed. A command should print it only on success.
+None.
 
 ## Rules that must always hold
 1. A unit of spare time is lent at most once, and no time is made up or lost.
@@ -16,6 +13,8 @@
 7. When the run is stopped, none of its processes is left running.
 
 ## Other rules
+- An overrun may take a later stage's time above its minimum. The later stage is then granted less than its budget, and may borrow in turn.
+- Bad markers don't change the exit code, so that a scheduler doesn't repeat a close that worked.
 - Stages with different parents may share a name, and a marker then means the nearest. A stage can't share one with a sibling or an ancestor, and a name can't contain a colon.
 - A plan whose minimums take the whole deadline is refused, since its command would have no time to start.
 - A stage with no end marker is closed when a stage outside it starts, or one around it ends. One with no start marker starts with its first child, or else takes no time, and its work counts as its parent's.

@@ -76,6 +76,11 @@ Indentation nests the stages, and the budgets inside a stage have to fit in its 
 
 In the table, Borrowed is what came from outside a stage, for itself or its children, and Lent is what overruns took from its own reserve.
 
+## Limits
+
+- A skipped stage keeps its minimum until its parent ends, since it may only be out of order. So the run can be stopped that much early. Give an optional stage no minimum.
+- An end marker that a stage prints as it fails, say from a `finally` block, is believed, so the stage is shown as complete. Have the command print it only on success.
+
 ## What's proved
 
 These hold for the accounts, with any plan, markers and timing:
