@@ -14,8 +14,8 @@ pub const plan = """
   """
 
 // "+a" starts a stage, "-a" ends one, and any other word is a time to let pass.
-pub fn replay(script: Str, has_succeeded: Bool = true) -> History {
-  var tracker = Tracker(plans.parse(plan).root), now = 0
+pub fn replay(script: Str, has_succeeded: Bool = true, outline: Str = plan) -> History {
+  var tracker = Tracker(plans.parse(outline).root), now = 0
   for word in script.words() {
     if word.strip_prefix("+") is some(name) {
       tracker.apply(Marker { kind: :start, name })

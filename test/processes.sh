@@ -11,6 +11,15 @@ expect_exit 137 roomy sh -c 'echo BEGIN a; printf "END a"; kill -KILL $$'
 expect_report '^  a +CUT SHORT'
 expect_report 'killed by SIGKILL in a '
 
+# A second attempt isn't complete if it crashes or runs out of time.
+printf 'deadline: 10s\nload: 4s\npublish: 4s\n' > plan
+expect_exit 137 plan sh -c 'echo BEGIN load; echo END load; echo BEGIN load; kill -KILL $$'
+expect_report '^  load +RESTARTED'
+expect_report '^  publish +not reached'
+printf 'deadline: 2s\nload: 1s\n' > plan
+expect_exit 124 plan sh -c 'echo BEGIN load; echo END load; echo BEGIN load; exec sleep 8'
+expect_report '^  load +RESTARTED'
+
 # A stopped command may clean up and print, but can't turn the stop into a success.
 expect_exit 124 tight sh -c 'trap "seq 50000; echo END a; exit 0" TERM; echo BEGIN a; sleep 60 & wait'
 expect_report '^  a +CUT SHORT'
