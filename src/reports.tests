@@ -1,3 +1,4 @@
+import ./markers { Kind }
 import ./samples { replay }
 
 test "the run's bar is full, however short the run" {
@@ -70,4 +71,93 @@ test "the last attempt decides, even if the run carries on" {
 test "just the nearest stage of a shared name is restarted" {
   expect results(regions_plan, "+emea +load -load -emea +apac +load -load +load")
     == ["complete", "complete", "CUT SHORT", "RESTARTED"]
+}
+
+// One name is shared both between branches and between depths.
+const shared_plan = """
+  deadline: 100s
+  emea: 40s
+    banks: 20s
+      load: 10s
+    load: 10s
+  apac: 40s
+    load: 40s
+  """
+
+const shared_paths: List<Text> = [
+  "emea", "emea/banks", "emea/banks/load", "emea/load", "apac", "apac/load",
+]
+
+const flawless = "+emea +banks +load -load -banks +load -load -emea +apac +load -load -apac"
+
+type Progress = Int where 0 <= it <= 12  // a number of markers from the flawless run
+type Name = emea | apac | banks | load
+type Markers = List<(Kind, Name)> where it.size <= 12
+
+fn word(kind: Kind, name: Name) -> Text { "{if kind == :start { "+" } else { "-" }}{name.name}" }
+
+// The stage that a marker would mean if it came after `script`, provided that stage is over. This
+// works from the stages that a crash at that point shows to have been running.
+fn repeated_stage(script: Str, kind: Kind, name: Str) -> Text? {
+  all = findings.flatten(replay(script, false, shared_plan).run)
+  open = all.filter(ran => ran.ending == :cut_short)
+  over = all
+    .filter(ran => ran.ending != :cut_short and ran.stage.name == name)
+    .map(ran => ran.stage.path)
+  nearby = open.flat_map(ran => ran.stage.children)
+  if nearby.last_where(stage => stage.name == name) is some(nearest) {
+    return if over.has(nearest.path) { nearest.path } else { none }
+  }
+
+  can_start = open.any(ran => ran.unstarted.any(stage => stage.includes(name)))
+  if kind == :start and can_start { none } else { over.last() }
+}
+
+// The Result that a stage's first attempt earns it.
+fn first_result(run: Statement, path: Str) -> Text? {
+  all = findings.flatten(run)
+  ran = try all.first_where(other => other.stage.path == path)
+  match (ran.beginning, ran.ending) {
+    (_, :cut_short) => "CUT SHORT"
+    (:announced, :announced) => "complete"
+    (:inferred, :announced) => "no start marker"
+    (:announced, :unannounced) => "no end marker"
+    (:inferred, :unannounced) => "no markers"
+  }
+}
+
+test "wherever a run crashes, just the stages with an unfinished repeat are RESTARTED" (
+  progress: Progress,
+  extra: Markers,
+) {
+  var script = flawless.words().list()[..progress].join(" "), unfinished = Set<Text>()
+  for (kind, name) in extra {
+    if repeated_stage(script, kind, name.name) is some(path) {
+      if kind == :start { _ = unfinished.add(path) } else { _ = unfinished.swap_remove(path) }
+    }
+
+    script.add(" {word(kind, name)}")
+    run = replay(script, false, shared_plan).run
+    shown = results(shared_plan, script, :killed(9))
+    for at, path in shared_paths {
+      if unfinished.has(path) {
+        expect shown[at] == "RESTARTED"
+      } else if first_result(run, path) is some(earned) {
+        expect shown[at] == earned
+      } else {
+        expect shown[at] is "not reached" | "no markers"
+      }
+    }
+  }
+}
+
+test "whatever the markers, a stage is complete only if the last of its own is an end" (
+  printed: Markers,
+) {
+  outline = "deadline: 9s\nemea: 3s\napac: 3s\n  banks: 2s\n    load: 1s"
+  shown = results(outline, printed.map(((kind, name)) => word(kind, name)).join(" "))
+  for at, name in Name.all {
+    has_ended = printed.last_where(marker => marker.1 == name) is some((:end, _))
+    expect shown[at] != "complete" or has_ended
+  }
 }
