@@ -1,24 +1,26 @@
 # Notes
 
 ## Open questions
-None.
+- **Should a restart count if its start marker comes while the run is being stopped, or is a crashed command's last line and has no line break?** We say no, since no marker counts there. The stage keeps its earlier Result, which may be "complete".
+- **When a parent is run again, should a shared name mean that parent's child?** We say no, and keep to the nearest or the last to end, since times must not change. So if emea is repeated after apac and crashes in `load`, emea and apac/load are RESTARTED, and emea/load stays complete.
 
 ## Rules that must always hold
 1. A unit of spare time is lent at most once, and no time is made up or lost.
 2. Each stage's own time plus its children's time equals its total.
 3. No overrun takes the minimum that was promised to a later stage.
 4. The run is stopped when nothing can be borrowed, and no sooner.
-5. A stage cut short by a crash is never shown as complete.
+5. A stage cut short by a crash is never shown as complete, on whichever attempt.
 6. Every missing or misplaced marker is reported.
 7. When the run is stopped, none of its processes is left running.
 
 ## Other rules
 - An overrun may take a later stage's time above its minimum. The later stage is then granted less than its budget, and may borrow in turn.
 - Bad markers don't change the exit code, so that a scheduler doesn't repeat a close that worked.
-- Stages with different parents may share a name, and a marker then means the nearest. A stage can't share one with a sibling or an ancestor, and a name can't contain a colon.
+- Stages with different parents may share a name, and a marker then means the nearest. If none is a child of a running stage, and the marker starts none, it means the one that ended last. A stage can't share one with a sibling or an ancestor, and a name can't contain a colon.
 - A plan whose minimums take the whole deadline is refused, since its command would have no time to start.
 - A stage with no end marker is closed when a stage outside it starts, or one around it ends. One with no start marker starts with its first child, or else takes no time, and its work counts as its parent's.
-- A stage that's out of order is timed and reported. A stage runs once, so a repeated marker is reported and ignored, as is one that the plan doesn't know.
+- A stage that's out of order is timed and reported. A stage is timed once, so a repeated marker is reported and doesn't change the accounts, like one that the plan doesn't know.
+- A stage can be RESTARTED even if its first attempt lacked a marker. One that hadn't run when its parent ended can't be, and stays "no markers".
 - Color codes and surrounding spaces don't hide a marker, and a carriage return ends a line. A line of over 64 KiB is passed on, but is never a marker.
 - Each `*` or `{stage}` in a pattern takes as little text as it can. If a line fits both patterns, the one that gives the shorter name wins, and a tie is a start.
 - Markers don't count once the run is being stopped. A last line with no line break counts only if the command succeeds.

@@ -11,21 +11,27 @@ pub table Status  | label: Str {
   no_end_marker   | "no end marker"
   no_markers      | "no markers"
   cut_short       | "CUT SHORT"
+  restarted       | "RESTARTED"
   not_reached     | "not reached"
 }
 
-pub table status(beginning: Beginning, ending: Ending) -> Status {
-  _          | :cut_short   => :cut_short
-  :announced | :announced   => :complete
-  :inferred  | :announced   => :no_start_marker
-  :announced | :unannounced => :no_end_marker
-  :inferred  | :unannounced => :no_markers
+table status(beginning: Beginning, ending: Ending, is_restarted: Bool) -> Status {
+  _          | _            | true  => :restarted
+  _          | :cut_short   | false => :cut_short
+  :announced | :announced   | false => :complete
+  :inferred  | :announced   | false => :no_start_marker
+  :announced | :unannounced | false => :no_end_marker
+  :inferred  | :unannounced | false => :no_markers
 }
 
-// A stage is called complete only if both of its markers came.
-claim every beginning: Beginning, ending: Ending {
-  (status(beginning, ending).label == "complete")
-    == (beginning == :announced and ending == :announced)
+// A stage is called complete only if both of its markers came, and no later attempt is unfinished.
+claim every beginning: Beginning, ending: Ending, is_restarted: Bool {
+  (status(beginning, ending, is_restarted).label == "complete")
+    == (beginning == :announced and ending == :announced and not is_restarted)
+}
+
+pub fn status_of(ran: Statement, history: History) -> Status {
+  status(ran.beginning, ran.ending, history.restarted.has(ran.stage.path))
 }
 
 // The children whose turn hadn't come when the run was cut short. Any others that didn't start

@@ -27,7 +27,7 @@ test "any one marker that's lost, repeated or moved is reported" {
 test "after a crash at any point, just the stages that ended are complete, and no marker is missed" {
   seen = copy flawless.words().list()[..each(0..=10)]
   history = replay(seen.join(" "), has_succeeded: false)
-  expect flatten(history.run).count(ran => status(ran.beginning, ran.ending) == :complete)
+  expect flatten(history.run).count(ran => status_of(ran, history) == :complete)
     == seen.count(word => word.starts_with("-"))
   expect marker_problems(history).is_empty()
 }

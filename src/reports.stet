@@ -90,9 +90,7 @@ fn add_children(edit rows: List<List<Text>>, parent: Statement, indent: Str, his
   not_reached = findings.not_reached(parent)
   for stage in parent.stage.children {
     if parent.children.first_where(child => child.stage.name == stage.name) is some(ran) {
-      rows.push(
-        row("{indent}{stage.name}", findings.status(ran.beginning, ran.ending).label, ran, history)
-      )
+      rows.push(row("{indent}{stage.name}", findings.status_of(ran, history).label, ran, history))
       add_children(edit rows, ran, "{indent}  ", history)
     } else {
       add_unstarted(

@@ -73,6 +73,17 @@ test "just the nearest stage of a shared name is restarted" {
     == ["complete", "complete", "CUT SHORT", "RESTARTED"]
 }
 
+test "with none nearby, the stage that ended last is restarted, even in the same millisecond" {
+  expect results(regions_plan, "+apac +load -load -apac +emea +load -load -emea +load")
+    == ["complete", "RESTARTED", "complete", "complete"]
+}
+
+test "an end marker for another stage of the same name doesn't finish a restart" {
+  outline = "{regions_plan}\n  tax: 1s"
+  script = "+emea +load -load +load -emea +apac {each("+load -load", "-load", "+tax -load")}"
+  expect results(outline, script)[1] == "RESTARTED"
+}
+
 // One name is shared both between branches and between depths.
 const shared_plan = """
   deadline: 100s

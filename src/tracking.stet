@@ -1,10 +1,10 @@
 // Turns markers into nested stages, and makes the best of those that are missing or misplaced.
-import ./ledgers { Ledger, Loan, Statement }
+import ./ledgers { Ending, Ledger, Loan, Statement }
 import ./markers { Marker }
 import ./millis { Millis }
 import ./stages { Stage }
 
-// A marker that fit nowhere, and so changed nothing.
+// A marker that fit nowhere, and so didn't change the accounts.
 pub data Stray { marker: Marker, reason: Reason }
 pub data Sightings { first_at: Millis, count: Size }
 
@@ -15,11 +15,21 @@ pub table Reason  | message: Str {
   not_running     | "it wasn't running"
 }
 
-pub data History { run: Statement, loans: List<Loan>, strays: Map<Stray, Sightings> }
+pub data History {
+  run: Statement,
+  loans: List<Loan>,
+  strays: Map<Stray, Sightings>,
+  restarted: Set<Text>,  // the paths of the stages that started again, and didn't end again
+}
 
-pub type Tracker { ledger: Ledger, strays: Map<Stray, Sightings> }
+pub type Tracker {
+  ledger: Ledger,
+  strays: Map<Stray, Sightings> = Map(),
+  restarted: Set<Text> = Set(),
+  last_ended: Map<Text, Text> = Map(),  // for each name, the path of the latest stage to end
+}
 
-pub fn Tracker.new(root: Stage) -> Tracker { Tracker { ledger: Ledger(root), strays: Map() } }
+pub fn Tracker.new(root: Stage) -> Tracker { Tracker { ledger: Ledger(root) } }
 
 pub fn Tracker.cutoff(self) -> Millis { @ledger.cutoff() }
 
@@ -46,17 +56,39 @@ pub fn Tracker.apply(edit self, marker: Marker) {
   }
 
   if not is_placed {
-    stray = Stray { marker, reason: @why_stray(marker) }
+    reason = @why_stray(marker)
+    stray = Stray { marker, reason }
     @strays.get_or_insert(stray, Sightings { first_at: @ledger.now, count: 0 }).count += 1
+    if reason != :unknown { @note_attempt(marker) }
   }
 }
 
-// Stages with different parents may share a name, which then means the nearest of them.
-fn Tracker.start(edit self, name: Str) -> Bool {
-  parent = @ledger.running.find_last_where(
+// The ledger times only a stage's first attempt, but the last decides whether it finished.
+fn Tracker.note_attempt(edit self, marker: Marker) {
+  path = @finished_path(marker.name) else return
+  match marker.kind {
+    :start => _ = @restarted.add(path)
+    :end => _ = @restarted.swap_remove(path)
+  }
+}
+
+// A repeated marker means the nearest stage of its name, or else the one that ended last. Returns
+// none if the nearest is still running or waiting.
+fn Tracker.finished_path(self, name: Str) -> Text? {
+  depth = @nearest_parent(name) else return @last_ended.get(name)
+  @ledger.running[depth].finished.first_where(ran => ran.stage.name == name)?.stage.path
+}
+
+// Stages with different parents may share a name, which then means the nearest of them. Returns
+// the depth of the innermost running stage that has a child of this name.
+fn Tracker.nearest_parent(self, name: Str) -> Size? {
+  @ledger.running.find_last_where(
     account => account.stage.children.any(child => child.name == name)
   )
-  depth = parent else return @start_with_ancestors(name)
+}
+
+fn Tracker.start(edit self, name: Str) -> Bool {
+  depth = @nearest_parent(name) else return @start_with_ancestors(name)
   position =
     @ledger.running[depth].waiting.find_where(stage => stage.name == name) else return false
   @close_inside(depth)
@@ -84,13 +116,19 @@ fn Tracker.end(edit self, name: Str) -> Bool {
     @ledger.open(position, :inferred)
   }
 
-  while @ledger.running[@ledger.depth()].stage.name != name { @ledger.close(:unannounced) }
-  @ledger.close(:announced)
+  while @ledger.running[@ledger.depth()].stage.name != name { @close(:unannounced) }
+  @close(:announced)
   true
 }
 
+fn Tracker.close(edit self, ending: Ending) {
+  stage = @ledger.running[@ledger.depth()].stage
+  @last_ended[stage.name] = stage.path
+  @ledger.close(ending)
+}
+
 fn Tracker.close_inside(edit self, depth: Size) {
-  while @ledger.depth() > depth { @ledger.close(:unannounced) }
+  while @ledger.depth() > depth { @close(:unannounced) }
 }
 
 // The innermost stage's children that haven't started.
@@ -107,7 +145,7 @@ fn Tracker.why_stray(self, marker: Marker) -> Reason {
 }
 
 pub fn Tracker.finish(take self, has_succeeded: Bool) -> History {
-  Tracker { ledger, strays } = take self
+  Tracker { ledger, strays, restarted, .. } = take self
   loans = copy ledger.loans
-  History { run: ledger.finish(has_succeeded), loans, strays }
+  History { run: ledger.finish(has_succeeded), loans, strays, restarted }
 }
