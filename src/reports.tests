@@ -172,3 +172,26 @@ test "whatever the markers, a stage is complete only if the last of its own is a
     expect shown[at] != "complete" or has_ended
   }
 }
+
+// The lines that say which stages took too long.
+fn blame(outline: Str, script: Str, outcome: Outcome = :exited(0)) -> List<Text> {
+  report_lines(outline, script, outcome)
+    .filter(line => line.starts_with("Over budget") or line.starts_with("Used up the deadline"))
+}
+
+test "a parent whose children have all its budget isn't over it for doing some work itself" {
+  outline = "deadline: 10s\nextract: 10s\n  ledgers: 10s"
+  expect blame(outline, "100ms +extract 100ms +ledgers 1s -ledgers -extract") == []
+}
+
+test "a slow stage is over budget, and the stages around it that kept to theirs aren't" {
+  outline = "deadline: 10s\nextract: 10s\n  ledgers: 100ms\n  feeds: 9900ms"
+  expect blame(outline, "100ms +extract 100ms +ledgers 1s -ledgers +feeds -feeds -extract")
+    == ["Over budget: extract/ledgers, whose own work took 1s, 0.900s more than planned."]
+}
+
+test "a stage can use up the deadline while it's within its budget" {
+  outline = "deadline: 5s\nextract: 5s\n  ledgers: 4s minimum 2s"
+  expect blame(outline, "100ms +extract 8s", :stopped(:out_of_time))
+    == ["Used up the deadline: extract, whose own work took 2.900s, 1.900s more than planned."]
+}
