@@ -195,3 +195,35 @@ test "a stage can use up the deadline while it's within its budget" {
   expect blame(outline, "100ms +extract 8s", :stopped(:out_of_time))
     == ["Used up the deadline: extract, whose own work took 2.900s, 1.900s more than planned."]
 }
+
+// Tries every mix of a few lengths, so that each total falls below, on and just above its budget.
+test "just the stages whose own work and total both ran over are over budget, worst first" {
+  outline = "deadline: 8ms\nouter: 4ms\n  inner: 2ms"
+  in_run = each(0, 1, 5)
+  in_outer = each(0..=5)
+  in_inner = each(0..=5)
+  script = "{in_run}ms +outer {in_outer}ms +inner {in_inner}ms -inner -outer"
+
+  // The deadline cuts the later ones short.
+  outer = min(in_outer, 8 - in_run)
+  inner = min(in_inner, 8 - in_run - outer)
+  stages: List<(Str, Int, Bool)> = [
+    ("the run", in_run - 4, false),
+    ("outer", outer - 2, outer + inner > 4),
+    ("outer/inner", inner - 2, inner > 2),
+  ]
+
+  is_stopped = in_run + in_outer + in_inner > 8
+  var expected = List<Text>()
+  for (path, own_excess, is_total_over) in stages.sorted_by(stage => -stage.1) {
+    if own_excess <= 0 { break }
+    if is_stopped and expected.is_empty() {
+      expected.push("Used up the deadline: {path}")
+    } else if is_total_over {
+      expected.push("Over budget: {path}")
+    }
+  }
+
+  lines = blame(outline, script, if is_stopped { :stopped(:out_of_time) } else { :exited(0) })
+  expect lines.map(line => copy line.cut(',').0) == expected
+}
