@@ -12,6 +12,7 @@
 5. A stage cut short by a crash is never shown as complete, on whichever attempt.
 6. Every missing or misplaced marker is reported.
 7. When the run is stopped, none of its processes is left running.
+8. Nothing is called over budget unless it took longer than its budget.
 
 ## Other rules
 - An overrun may take a later stage's time above its minimum. The later stage is then granted less than its budget, and may borrow in turn.

@@ -78,6 +78,8 @@ In the table, Borrowed is what came from outside a stage, for itself or its chil
 
 If a stage's start marker comes again after the stage is over, and no end marker for it follows, its Result is RESTARTED, however the run ends. No other stage's Result changes, not even its parent's. Only the first attempt is timed as that stage, and a later one counts toward whichever stage is running.
 
+A stage gets an "Over budget" line if its Total is more than its Budget, and its own work also took more than its children's budgets leave for it. So a parent isn't listed just because a child was slow. The stage that "Used up the deadline" may be within its Budget.
+
 ## Limits
 
 - A skipped stage keeps its minimum until its parent ends, since it may only be out of order. So the run can be stopped that much early. Give an optional stage no minimum.
@@ -92,4 +94,4 @@ These hold for the accounts, with any plan, markers and timing:
 - Time runs out exactly when the time spent, plus those minimums, would pass the deadline.
 - When a run fails or is stopped, every stage that's still running is recorded as cut short. Only an end marker with a stage's name can complete it, and it's labeled "complete" only if both of its markers were recorded and no unfinished restart was.
 
-The rest is only tested: reading the plan, recognizing markers and choosing the stage that one starts, noticing restarts, reporting missing and misplaced markers, choosing the stage to blame, printing the report, and all that involves real processes, signals, terminals and the clock.
+The rest is only tested: reading the plan, recognizing markers and choosing the stage that one starts, noticing restarts, reporting missing and misplaced markers, choosing the stage to blame and those to call over budget, printing the report, and all that involves real processes, signals, terminals and the clock.

@@ -108,7 +108,9 @@ fn problems_of_children(parent: Statement) -> List<Event> {
   problems
 }
 
-pub data Overrun { stage: Text, own: Millis, own_budget: Millis }
+// A stage whose own work took longer than planned. Its children may have made up the time, and then
+// it isn't over budget.
+pub data Overrun { stage: Text, own: Millis, own_budget: Millis, is_over_budget: Bool }
 
 pub fn Overrun.excess(self) -> Int { @own - @own_budget }
 
@@ -116,7 +118,12 @@ pub fn Overrun.excess(self) -> Int { @own - @own_budget }
 // children, nor for borrowing back what an earlier stage took out of its grant.
 pub fn overruns(run: Statement) -> List<Overrun> {
   flatten(run)
-    .map(ran => Overrun { stage: ran.stage.path, own: ran.own, own_budget: ran.stage.own_budget() })
+    .map(ran => Overrun {
+      stage: ran.stage.path,
+      own: ran.own,
+      own_budget: ran.stage.own_budget(),
+      is_over_budget: ran.total() > ran.stage.budget,
+    })
     .filter(overrun => overrun.excess() > 0)
     .sorted_by(overrun => -overrun.excess())
 }

@@ -50,7 +50,8 @@ test "a stage that was passed over before a crash is reported" {
 test "the stage that used up the time is blamed, and not the one that it squeezed" {
   run = replay("+extract +ledgers 58s -ledgers +check 1h").run
   expect run.children[0].children[1].ending == :cut_short
-  expect overruns(run) == [Overrun { stage: "extract/ledgers", own: 58_000, own_budget: 20_000 }]
+  expect overruns(run)
+    == [Overrun { stage: "extract/ledgers", own: 58_000, own_budget: 20_000, is_over_budget: true }]
 }
 
 test "the worst overrun comes first, and time between stages counts too" {

@@ -167,8 +167,11 @@ fn verdict(run: Run) -> List<Text> {
   }
 
   for rank, overrun in findings.overruns(whole) {
-    heading = if is_out_of_time and rank == 0 { "Used up the deadline" } else { "Over budget" }
-    lines.push("{heading}: {describe(overrun)}.")
+    if is_out_of_time and rank == 0 {
+      lines.push("Used up the deadline: {describe(overrun)}.")
+    } else if overrun.is_over_budget {
+      lines.push("Over budget: {describe(overrun)}.")
+    }
   }
 
   if cleanup_warning(run.cleanup) is some(warning) { lines.push(warning) }
