@@ -83,6 +83,10 @@ spec fn lent_by(loans: [Loan], lender: Str) -> Int {
   loans.sum(loan => if loan.lender == lender { loan.until - loan.from } else { 0 })
 }
 
+spec fn held_by(accounts: [Account], path: Str) -> Int {
+  accounts.sum(account => if account.stage.path == path { account.reserve } else { 0 })
+}
+
 // The account explains the clock up to `until`, and all the time that it has received, of which a
 // running child has `passed_on`.
 spec fn is_balanced(account: Account, until: Int, passed_on: Int) -> Bool {
@@ -155,6 +159,18 @@ pub fn Ledger.open(edit self, position: Size, beginning: Beginning) {
     <= @running[@depth()].granted
     <= @running[@depth()].stage.budget
 
+  // It gets less than its budget only if its parent has nothing more to spare, and the parent's
+  // reserve pays for just what it gets above its minimum.
+  claim @running[@depth()].granted == @running[@depth()].stage.budget
+    or @running[@depth() - 1].reserve == 0
+  claim @running[@depth() - 1].reserve
+    == old @running[@depth()].reserve
+      - (@running[@depth()].granted - @running[@depth()].stage.minimum)
+
+  // Nothing is taken from further out, and nothing is lent.
+  claim @running[..@depth() - 1] == old @running[..@depth()]
+  claim @running[@depth()].borrowed == 0 and @loans == old @loans
+
   depth = @depth()
   edit parent = @running[depth]
   stage = parent.waiting.remove(position)
@@ -176,6 +192,7 @@ pub fn Ledger.close(edit self, ending: Ending) {
   claim @running[@depth()].finished.last() is some(closed)
     and closed.ending == ending
     and @running[@depth()].reserve == (old @running)[@depth()].reserve + closed.returned
+  claim @running[..@depth()] == old @running[..@depth() - 1] and @loans == old @loans
 
   depth = @depth()
   statement = @running.remove(depth).statement(@now, ending)
@@ -193,7 +210,41 @@ pub fn Ledger.advance(edit self, until: Millis) {
   claim promised(@running) == promised(old @running)
   claim @now == min(until, old @running[0].stage.budget - promised(old @running))
 
+  // The nearest reserve lends first: one is touched only when all those inside it are empty.
+  claim every depth, account in @running { account.reserve <= (old @running)[depth].reserve }
+  claim every outer in 0..@running.size {
+    if @running[outer].reserve < (old @running)[outer].reserve {
+      every inner in outer + 1..@running.size { @running[inner].reserve == 0 }
+    }
+  }
+
+  // The time counts as the innermost stage's own.
+  claim @running[@depth()].own == old @running[@depth()].own + (@now - old @now)
+
+  // Each stage has borrowed just what left the reserves outside it.
+  claim every depth, account in @running {
+    account.borrowed - (old @running)[depth].borrowed
+      == spare((old @running)[..depth]) - spare(@running[..depth])
+  }
+
+  // The loans name each lender for just what left its reserve.
+  claim every lender: Text {
+    lent_by(@loans, lender) + held_by(@running[..@depth()], lender)
+      == lent_by(old @loans, lender) + held_by(old @running[..@depth()], lender)
+  }
+
   for payer in reverse 0..@running.size {
+    invariant every depth in 0..payer { @running[depth].reserve == (old @running)[depth].reserve }
+    invariant every depth, account in @running {
+      account.borrowed + spare(@running[..depth])
+        == (old @running)[depth].borrowed + spare((old @running)[..depth])
+    }
+
+    invariant every lender: Text {
+      lent_by(@loans, lender) + held_by(@running[..@depth()], lender)
+        == lent_by(old @loans, lender) + held_by(old @running[..@depth()], lender)
+    }
+
     invariant @running.size == old @running.size and @now <= until
     invariant @running[0].stage.budget == old @running[0].stage.budget
     invariant @now == until or every depth in payer..@running.size { @running[depth].reserve == 0 }
@@ -218,6 +269,23 @@ fn Ledger.spend(edit self, payer: Size, amount: Millis) {
   claim every lender: Text {
     is_lender = payer < @depth() and lender == (old @running)[payer].stage.path
     lent_by(@loans, lender) == lent_by(old @loans, lender) + if is_lender { amount } else { 0 }
+  }
+
+  claim every depth, account in @running {
+    was = (old @running)[depth]
+    account.stage == was.stage
+      and account.borrowed == was.borrowed + if depth > payer { amount } else { 0 }
+  }
+
+  claim every depth in 0..@running.size {
+    spare(@running[..depth])
+      == spare((old @running)[..depth]) - if depth > payer { amount } else { 0 }
+  }
+
+  claim every lender: Text {
+    is_lender = payer < @depth() and lender == (old @running)[payer].stage.path
+    held_by(@running[..@depth()], lender)
+      == held_by(old @running[..@depth()], lender) - if is_lender { amount } else { 0 }
   }
 
   innermost = @depth()
