@@ -47,6 +47,15 @@ pub type Statement {
   // All the time that it received was either spent or given back.
   claim @granted + @borrowed == @ended_at - @started_at + @returned
 
+  // Whatever came before it, it had its minimum.
+  claim @stage.minimum <= @granted <= @stage.budget
+
+  // Each of its planned children either ran, once, or is listed as unstarted.
+  claim every stage: Stage {
+    @children.count(child => child.stage == stage) + @unstarted.count_of(stage)
+      == @stage.children.count_of(stage)
+  }
+
 pub fn Statement.total(self) -> Int { @ended_at - @started_at }
 
 // Time is lent only as it's spent, so a loan pays for one stretch of the clock.
@@ -66,6 +75,14 @@ pub type Ledger {
 
   claim every depth in 1..@running.size { is_balanced_around(@running[depth - 1], @running[depth]) }
   claim is_balanced(@running[@running.size - 1], @now, 0)
+
+  claim every account in @running {
+    account.stage.minimum <= account.granted <= account.stage.budget
+  }
+
+  // No planned stage is dropped, and its promise with it. Each is finished, running or waiting.
+  claim every depth in 1..@running.size { follows_plan(@running[depth - 1], @running[depth].stage) }
+  claim follows_plan(@running[@running.size - 1], none)
 
   // No stretch of the clock is paid for by two loans.
   claim every loan in @loans { loan.from < loan.until <= @now }
@@ -100,6 +117,15 @@ spec fn is_balanced_around(parent: Account, child: Account) -> Bool {
   is_balanced(parent, child.started_at, child.granted + child.borrowed)
 }
 
+spec fn follows_plan(account: Account, running_child: Stage?) -> Bool {
+  every stage: Stage {
+    account.finished.count(child => child.stage == stage)
+        + (if running_child == stage { 1 } else { 0 })
+        + account.waiting.count_of(stage)
+      == account.stage.children.count_of(stage)
+  }
+}
+
 fn Account.new(take stage: Stage, beginning: Beginning, now: Millis, granted: Millis) -> Account {
   proved require granted >= stage.minimum
 
@@ -109,7 +135,8 @@ fn Account.new(take stage: Stage, beginning: Beginning, now: Millis, granted: Mi
 }
 
 fn Account.statement(take self, now: Millis, ending: Ending) -> Statement {
-  proved require is_balanced(self, now, 0)
+  proved require is_balanced(self, now, 0) and follows_plan(self, none)
+  proved require @stage.minimum <= @granted <= @stage.budget
 
   returned = @reserve + @waiting.sum(stage => stage.minimum)
   Statement {
