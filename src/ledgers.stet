@@ -94,6 +94,45 @@ pub spec fn promised(accounts: [Account]) -> Int {
   accounts.sum(account => minimums(account.waiting))
 }
 
+// All the stages that are over, at any depth, in the order that they ended.
+pub spec fn ended(accounts: [Account]) -> [Statement] {
+  accounts.flat_map(account => account.finished.flat_map(child => whole_tree(child)))
+}
+
+// The stage and all those that ran inside it, in the order that they ended.
+pub spec fn whole_tree(statement: Statement) -> [Statement] {
+  statement.children.flat_map(child => whole_tree(child)) + [statement]
+}
+
+// The statement is the one for this account, and has this ending.
+pub spec fn settles(statement: Statement, account: Account, ending: Ending) -> Bool {
+  statement.ending == ending
+    and statement.beginning == account.beginning
+    and statement.stage == account.stage
+    and statement.started_at == account.started_at
+    and statement.granted == account.granted
+    and statement.borrowed == account.borrowed
+    and statement.own == account.own
+    and statement.unstarted == account.waiting
+}
+
+// The run has the stages that were already over, just as they were, and then those that were still
+// running, innermost first. None of those is given an end marker. Only the run itself, which has no
+// markers, ends as `announced`, and only if it succeeded.
+pub spec fn winds_up(run: Statement, running: [Account], has_succeeded: Bool) -> Bool {
+  all = whole_tree(run)
+  all.size == ended(running).size + running.size
+    and ended(running).is_prefix_of(all)
+    and settles(run, running[0], if has_succeeded { :announced } else { :cut_short })
+    and every depth in 1..running.size {
+      settles(
+        all[all.size - 1 - depth],
+        running[depth],
+        if has_succeeded { :unannounced } else { :cut_short },
+      )
+    }
+}
+
 spec fn minimums(waiting: [Stage]) -> Int { waiting.sum(stage => stage.minimum) }
 
 spec fn lent_by(loans: [Loan], lender: Str) -> Int {
@@ -198,6 +237,9 @@ pub fn Ledger.open(edit self, position: Size, beginning: Beginning) {
   claim @running[..@depth() - 1] == old @running[..@depth()]
   claim @running[@depth()].borrowed == 0 and @loans == old @loans
 
+  claim @running[@depth()].beginning == beginning and @running[@depth()].started_at == @now
+  claim ended(@running) == ended(old @running)
+
   depth = @depth()
   edit parent = @running[depth]
   stage = parent.waiting.remove(position)
@@ -221,6 +263,11 @@ pub fn Ledger.close(edit self, ending: Ending) {
     and @running[@depth()].reserve == (old @running)[@depth()].reserve + closed.returned
   claim @running[..@depth()] == old @running[..@depth() - 1] and @loans == old @loans
 
+  // It joins the stages that are over, and no other stage does.
+  claim @running[@depth()].finished.last() is some(closed)
+    and settles(closed, old @running[@depth()], ending)
+    and ended(@running) == ended(old @running) + [closed]
+
   depth = @depth()
   statement = @running.remove(depth).statement(@now, ending)
   edit parent = @running[depth - 1]
@@ -243,6 +290,13 @@ pub fn Ledger.advance(edit self, until: Millis) {
     if @running[outer].reserve < (old @running)[outer].reserve {
       every inner in outer + 1..@running.size { @running[inner].reserve == 0 }
     }
+  }
+
+  // Passing time doesn't start or end a stage, or change one that's over.
+  claim ended(@running) == ended(old @running)
+  claim every depth, account in @running {
+    account.stage == (old @running)[depth].stage
+      and account.beginning == (old @running)[depth].beginning
   }
 
   // The time counts as the innermost stage's own.
@@ -301,6 +355,8 @@ fn Ledger.spend(edit self, payer: Size, amount: Millis) {
   claim every depth, account in @running {
     was = (old @running)[depth]
     account.stage == was.stage
+      and account.beginning == was.beginning
+      and account.finished == was.finished
       and account.borrowed == was.borrowed + if depth > payer { amount } else { 0 }
   }
 
@@ -358,8 +414,25 @@ fn record_loan(edit loans: List<Loan>, take loan: Loan) {
 pub fn Ledger.finish(take self, has_succeeded: Bool) -> Statement {
   claim result.ended_at == old @now
   claim has_succeeded or is_cut_short_down_to(result, old @depth())
+  claim winds_up(result, old @running, has_succeeded)
 
   while @depth() > 0 {
+    invariant @running.size <= old @running.size
+    invariant ended(@running).size + @running.size == ended(old @running).size + old @running.size
+    invariant ended(old @running).is_prefix_of(ended(@running))
+    invariant every depth, account in @running {
+      was = (old @running)[depth]
+      account == Account { ..was, reserve: account.reserve, finished: account.finished }
+    }
+
+    invariant every depth in @running.size..old @running.size {
+      settles(
+        ended(@running)[ended(old @running).size + old @running.size - 1 - depth],
+        (old @running)[depth],
+        if has_succeeded { :unannounced } else { :cut_short },
+      )
+    }
+
     invariant has_succeeded
       or @depth() == old @depth()
       or (@running[@depth()].finished.last() is some(inner)
