@@ -38,6 +38,8 @@ fn complain_of_launch(program: Str, error: LaunchError) -> u8 {
 }
 
 fn main() -> u8 {
+  claim before reports.report(run) { running.matches_outcome(run.history, run.outcome) }
+
   options = cli.read<Options>("phases") catch e {
     return if cli.report(e) == 0 { 0 } else { own_failure_code }
   }

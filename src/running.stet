@@ -5,6 +5,7 @@ import sockets
 import tasks
 import unix { SignalKind }
 import ./launching { Job, Launched }
+import ./ledgers
 import ./lines { Splitter }
 import ./markers { Patterns }
 import ./outcomes { Outcome }
@@ -18,6 +19,11 @@ const caught_signals: List<SignalKind> = [:int, :term, :hup, :quit, :tstp]
 pub type Cleanup = clean | killed_leftovers | killed_after_grace | may_be_running
 
 pub data Run { outcome: Outcome, history: History, cleanup: Cleanup, held_up: Duration }
+
+// The run is cut short, and with it each stage that was running, unless the command exited with 0.
+pub spec fn matches_outcome(history: History, outcome: Outcome) -> Bool {
+  history.run.ending == if outcome is :exited(0) { :announced } else { :cut_short }
+}
 
 type Observer { patterns: Patterns, splitter: Splitter, tracker: Tracker, began: MonotonicTime }
 
@@ -52,6 +58,15 @@ fn Observer.read_line(edit self, line: Str) {
 }
 
 fn Observer.finish(take self, outcome: Outcome, unread: [u8]) -> History {
+  claim matches_outcome(result, outcome)
+  claim last Tracker.finish(tracker, _) returned _
+    and ledgers.winds_up(result.run, tracker.ledger.running, outcome is :exited(0))
+
+  // Nothing that a command prints as it's being stopped can save its stages.
+  claim if outcome is :stopped(_) {
+    ledgers.winds_up(result.run, old @tracker.ledger.running, false)
+  }
+
   // A command that's being stopped may print end markers from its traps.
   if outcome is not :stopped(_) { @read_chunk(unread) }
 
@@ -84,6 +99,13 @@ fn stop(child: exec.Child, signal: SignalKind, grace: Duration, edit relay: Rela
 }
 
 fn supervise(plan: Plan, job: Job, signals: sockets.SignalQueue) -> Run {
+  claim if succeeds { matches_outcome(result.history, result.outcome) }
+
+  // A command that was seen to fail or crash is never taken for a success.
+  claim if succeeds and result.outcome is :exited(code) {
+    any Exec.wait(_) returned :exited(real) { real == code }
+  }
+
   var observer = Observer(plan)
   Launched { child, output } = launching.launch(job)
   var relay = Relay(output)
@@ -114,6 +136,8 @@ fn supervise(plan: Plan, job: Job, signals: sockets.SignalQueue) -> Run {
 
 // Also returns the error that lost some of the command's output, if one did.
 pub fn run(plan: Plan, job: Job) -> (Run, io.Error?) {
+  claim if succeeds { matches_outcome(result.0.history, result.0.outcome) }
+
   with Backlog = relaying.new_backlog() {
     relaying.with_writer(
       () => sockets.receive_signals(caught_signals, signals => supervise(plan, job, signals))

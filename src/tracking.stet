@@ -15,15 +15,17 @@ pub table Reason  | message: Str {
   not_running     | "it wasn't running"
 }
 
-pub data History {
-  run: Statement,
-  loans: List<Loan>,
-  strays: Map<Stray, Sightings>,
-  restarted: Set<Text>,  // the paths of the stages that started again, and didn't end again
+// Only `Tracker.finish` makes one.
+pub type History {
+  pub readonly run: Statement,
+  pub readonly loans: List<Loan>,
+  pub readonly strays: Map<Stray, Sightings>,
+  // the paths of the stages that started again, and didn't end again
+  pub readonly restarted: Set<Text>,
 }
 
 pub type Tracker {
-  ledger: Ledger,
+  pub readonly ledger: Ledger,
   strays: Map<Stray, Sightings> = Map(),
   restarted: Set<Text> = Set(),
   last_ended: Map<Text, Text> = Map(),  // for each name, the path of the latest stage to end
@@ -145,6 +147,12 @@ fn Tracker.why_stray(self, marker: Marker) -> Reason {
 }
 
 pub fn Tracker.finish(take self, has_succeeded: Bool) -> History {
+  claim ledgers.winds_up(result.run, old @ledger.running, has_succeeded)
+
+  // Nothing that was recorded is lost, however the run ends.
+  claim result.run.ended_at == old @ledger.now and result.loans == old @ledger.loans
+  claim identical(result.strays, old @strays) and identical(result.restarted, old @restarted)
+
   Tracker { ledger, strays, restarted, .. } = take self
   loans = copy ledger.loans
   History { run: ledger.finish(has_succeeded), loans, strays, restarted }
