@@ -31,6 +31,19 @@ claim every beginning: Beginning, ending: Ending, is_restarted: Bool {
 }
 
 pub fn status_of(ran: Statement, history: History) -> Status {
+  claim (result.label == "complete")
+    == (ran.beginning == :announced
+      and ran.ending == :announced
+      and not history.restarted.has(ran.stage.path))
+  claim (result.label == "RESTARTED") == history.restarted.has(ran.stage.path)
+  claim if ran.ending == :cut_short { result.label is "CUT SHORT" | "RESTARTED" }
+
+  // However the run ended, no stage is complete unless both of its markers really came.
+  claim if history.stages().has(ran) and result.label == "complete" {
+    tracking.has_marker(history.seen, :start, ran.stage.name)
+      and tracking.has_marker(history.seen, :end, ran.stage.name)
+  }
+
   status(ran.beginning, ran.ending, history.restarted.has(ran.stage.path))
 }
 

@@ -1,6 +1,6 @@
 // Turns markers into nested stages, and makes the best of those that are missing or misplaced.
 import ./ledgers { Ending, Ledger, Loan, Statement }
-import ./markers { Marker }
+import ./markers { Kind, Marker }
 import ./millis { Millis }
 import ./stages { Stage }
 
@@ -22,6 +22,23 @@ pub type History {
   pub readonly strays: Map<Stray, Sightings>,
   // the paths of the stages that started again, and didn't end again
   pub readonly restarted: Set<Text>,
+  pub readonly seen: ProofOnly<List<Marker>>,  // all the markers that were applied
+}
+  claim every ran in @stages() { is_backed_by(ran, @seen) }
+
+// All the stages that ran, without the run itself.
+pub spec fn History.stages(self) -> [Statement] {
+  @run.children.flat_map(child => ledgers.whole_tree(child))
+}
+
+// Each marker that the stage is recorded to have had really came.
+pub spec fn is_backed_by(ran: Statement, seen: [Marker]) -> Bool {
+  (ran.beginning != :announced or has_marker(seen, :start, ran.stage.name))
+    and (ran.ending != :announced or has_marker(seen, :end, ran.stage.name))
+}
+
+pub spec fn has_marker(seen: [Marker], kind: Kind, name: Str) -> Bool {
+  seen.count(marker => marker.kind == kind and marker.name == name) > 0
 }
 
 pub type Tracker {
@@ -29,7 +46,15 @@ pub type Tracker {
   strays: Map<Stray, Sightings> = Map(),
   restarted: Set<Text> = Set(),
   last_ended: Map<Text, Text> = Map(),  // for each name, the path of the latest stage to end
+  pub readonly seen: ProofOnly<List<Marker>> = proof_only([]),
 }
+  claim every ran in @ended() { is_backed_by(ran, @seen) and ran.ending != :cut_short }
+  claim every depth in 1..@ledger.running.size {
+    account = @ledger.running[depth]
+    account.beginning != :announced or has_marker(@seen, :start, account.stage.name)
+  }
+
+spec fn Tracker.ended(self) -> [Statement] { ledgers.ended(@ledger.running) }
 
 pub fn Tracker.new(root: Stage) -> Tracker { Tracker { ledger: Ledger(root) } }
 
@@ -39,6 +64,7 @@ pub fn Tracker.cutoff(self) -> Millis { @ledger.cutoff() }
 pub fn Tracker.advance(edit self, now: Millis) -> Bool {
   claim result
     == (now + ledgers.promised(old @ledger.running) <= old @ledger.running[0].stage.budget)
+  claim @seen == old @seen
 
   @ledger.advance(now)
   @ledger.now == now
@@ -52,6 +78,9 @@ pub fn Tracker.apply(edit self, marker: Marker) {
     }
   }
 
+  claim @seen == old @seen + [marker]
+
+  @seen = proof_only(@seen + [marker])
   is_placed = match marker.kind {
     :start => @start(marker.name)
     :end => @end(marker.name)
@@ -90,6 +119,10 @@ fn Tracker.nearest_parent(self, name: Str) -> Size? {
 }
 
 fn Tracker.start(edit self, name: Str) -> Bool {
+  proved require has_marker(@seen, :start, name)
+  claim before Ledger.close(_, ending) { ending == :unannounced }
+  claim @seen == old @seen
+
   depth = @nearest_parent(name) else return @start_with_ancestors(name)
   position =
     @ledger.running[depth].waiting.find_where(stage => stage.name == name) else return false
@@ -100,6 +133,9 @@ fn Tracker.start(edit self, name: Str) -> Bool {
 
 // Starts a stage whose parent hasn't announced its own start.
 fn Tracker.start_with_ancestors(edit self, name: Str) -> Bool {
+  proved require has_marker(@seen, :start, name)
+  claim @seen == old @seen
+
   ancestor =
     @ledger.running.find_last_where(account => account.waiting.any(stage => stage.includes(name)))
   depth = ancestor else return false
@@ -112,6 +148,13 @@ fn Tracker.start_with_ancestors(edit self, name: Str) -> Bool {
 }
 
 fn Tracker.end(edit self, name: Str) -> Bool {
+  proved require has_marker(@seen, :end, name)
+  claim before Ledger.close(ledger, ending) {
+    if ending == :announced { ledger.running[ledger.depth()].stage.name == name }
+  }
+
+  claim @seen == old @seen
+
   if not @is_running(name) {
     // An end with no start is believed only where it contradicts no stage that's running.
     position = @waiting().find_where(stage => stage.name == name) else return false
@@ -124,13 +167,26 @@ fn Tracker.end(edit self, name: Str) -> Bool {
 }
 
 fn Tracker.close(edit self, ending: Ending) {
+  proved require ending == :unannounced
+    or (ending == :announced
+      and has_marker(@seen, :end, @ledger.running[@ledger.depth()].stage.name))
+
   stage = @ledger.running[@ledger.depth()].stage
   @last_ended[stage.name] = stage.path
   @ledger.close(ending)
 }
 
 fn Tracker.close_inside(edit self, depth: Size) {
-  while @ledger.depth() > depth { @close(:unannounced) }
+  proved require depth <= @ledger.depth()
+  claim @ledger.depth() == depth and @waiting() == (old @ledger.running)[depth].waiting
+  claim @seen == old @seen
+
+  while @ledger.depth() > depth {
+    invariant @ledger.depth() >= depth
+      and @ledger.running[depth].waiting == (old @ledger.running)[depth].waiting
+
+    @close(:unannounced)
+  }
 }
 
 // The innermost stage's children that haven't started.
@@ -152,8 +208,9 @@ pub fn Tracker.finish(take self, has_succeeded: Bool) -> History {
   // Nothing that was recorded is lost, however the run ends.
   claim result.run.ended_at == old @ledger.now and result.loans == old @ledger.loans
   claim identical(result.strays, old @strays) and identical(result.restarted, old @restarted)
+  claim result.seen == old @seen
 
-  Tracker { ledger, strays, restarted, .. } = take self
+  Tracker { ledger, strays, restarted, seen, .. } = take self
   loans = copy ledger.loans
-  History { run: ledger.finish(has_succeeded), loans, strays, restarted }
+  History { run: ledger.finish(has_succeeded), loans, strays, restarted, seen }
 }
