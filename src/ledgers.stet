@@ -99,6 +99,16 @@ pub spec fn ended(accounts: [Account]) -> [Statement] {
   accounts.flat_map(account => account.finished.flat_map(child => whole_tree(child)))
 }
 
+pub proof fn finished_have_ended(accounts: [Account], depth: Size) {
+  require depth < accounts.size
+  claim every child in accounts[depth].finished { ended(accounts).has(child) }
+
+  prove every child in accounts[depth].finished { whole_tree(child).has(child) }
+  prove every child in accounts[depth].finished {
+    accounts[depth].finished.flat_map(each => whole_tree(each)).has(child)
+  }
+}
+
 // The stage and all those that ran inside it, in the order that they ended.
 pub spec fn whole_tree(statement: Statement) -> [Statement] {
   statement.children.flat_map(child => whole_tree(child)) + [statement]

@@ -54,6 +54,12 @@ pub type Tracker {
     account.beginning != :announced or has_marker(@seen, :start, account.stage.name)
   }
 
+  claim every name, path in @last_ended { has_stage(@ended(), name, path) }
+
+spec fn has_stage(stages: [Statement], name: Str, path: Str) -> Bool {
+  any ran in stages { ran.stage.name == name and ran.stage.path == path }
+}
+
 spec fn Tracker.ended(self) -> [Statement] { ledgers.ended(@ledger.running) }
 
 pub fn Tracker.new(root: Stage) -> Tracker { Tracker { ledger: Ledger(root) } }
@@ -64,7 +70,7 @@ pub fn Tracker.cutoff(self) -> Millis { @ledger.cutoff() }
 pub fn Tracker.advance(edit self, now: Millis) -> Bool {
   claim result
     == (now + ledgers.promised(old @ledger.running) <= old @ledger.running[0].stage.budget)
-  claim @seen == old @seen
+  claim @seen == old @seen and identical(@restarted, old @restarted)
 
   @ledger.advance(now)
   @ledger.now == now
@@ -79,6 +85,17 @@ pub fn Tracker.apply(edit self, marker: Marker) {
   }
 
   claim @seen == old @seen + [marker]
+
+  // A restart stays recorded until an end marker with that stage's name comes.
+  claim every path in old @restarted {
+    @restarted.has(path) or (marker.kind == :end and has_stage(old @ended(), marker.name, path))
+  }
+
+  // One is recorded only for a stage that's over, and by a start marker with its name.
+  claim every path in @restarted {
+    (old @restarted).has(path)
+      or (marker.kind == :start and has_stage(old @ended(), marker.name, path))
+  }
 
   @seen = proof_only(@seen + [marker])
   is_placed = match marker.kind {
@@ -106,7 +123,10 @@ fn Tracker.note_attempt(edit self, marker: Marker) {
 // A repeated marker means the nearest stage of its name, or else the one that ended last. Returns
 // none if the nearest is still running or waiting.
 fn Tracker.finished_path(self, name: Str) -> Text? {
+  claim if result is some(path) { has_stage(@ended(), name, path) }
+
   depth = @nearest_parent(name) else return @last_ended.get(name)
+  proof ledgers.finished_have_ended(@ledger.running, depth)
   @ledger.running[depth].finished.first_where(ran => ran.stage.name == name)?.stage.path
 }
 
@@ -121,7 +141,8 @@ fn Tracker.nearest_parent(self, name: Str) -> Size? {
 fn Tracker.start(edit self, name: Str) -> Bool {
   proved require has_marker(@seen, :start, name)
   claim before Ledger.close(_, ending) { ending == :unannounced }
-  claim @seen == old @seen
+  claim @seen == old @seen and identical(@restarted, old @restarted)
+  claim result or identical(self, old self)
 
   depth = @nearest_parent(name) else return @start_with_ancestors(name)
   position =
@@ -134,7 +155,8 @@ fn Tracker.start(edit self, name: Str) -> Bool {
 // Starts a stage whose parent hasn't announced its own start.
 fn Tracker.start_with_ancestors(edit self, name: Str) -> Bool {
   proved require has_marker(@seen, :start, name)
-  claim @seen == old @seen
+  claim @seen == old @seen and identical(@restarted, old @restarted)
+  claim result or identical(self, old self)
 
   ancestor =
     @ledger.running.find_last_where(account => account.waiting.any(stage => stage.includes(name)))
@@ -153,7 +175,8 @@ fn Tracker.end(edit self, name: Str) -> Bool {
     if ending == :announced { ledger.running[ledger.depth()].stage.name == name }
   }
 
-  claim @seen == old @seen
+  claim @seen == old @seen and identical(@restarted, old @restarted)
+  claim result or identical(self, old self)
 
   if not @is_running(name) {
     // An end with no start is believed only where it contradicts no stage that's running.
@@ -179,7 +202,7 @@ fn Tracker.close(edit self, ending: Ending) {
 fn Tracker.close_inside(edit self, depth: Size) {
   proved require depth <= @ledger.depth()
   claim @ledger.depth() == depth and @waiting() == (old @ledger.running)[depth].waiting
-  claim @seen == old @seen
+  claim @seen == old @seen and identical(@restarted, old @restarted)
 
   while @ledger.depth() > depth {
     invariant @ledger.depth() >= depth
