@@ -47,6 +47,16 @@ pub fn status_of(ran: Statement, history: History) -> Status {
   status(ran.beginning, ran.ending, history.restarted.has(ran.stage.path))
 }
 
+// If the latest marker with a name is a start, whichever attempt that was, the stage isn't shown as
+// complete. Where stages share the name, this holds for one of them, and doesn't say which.
+pub proof fn unfinished_work_is_never_complete(history: History, ran: Statement) {
+  require tracking.has_distinct_paths(history.stages())
+  require history.stages().has(ran) and history.unanswered.has(ran.stage.name)
+  claim any namesake in history.stages() {
+    namesake.stage.name == ran.stage.name and status_of(namesake, history).label != "complete"
+  }
+}
+
 // The children whose turn hadn't come when the run was cut short. Any others that didn't start
 // should have had markers.
 pub fn not_reached(parent: Statement) -> Set<Text> {

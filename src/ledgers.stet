@@ -5,7 +5,9 @@
 // around it, nearest first. When a stage ends, all that it still holds goes to its parent's
 // reserve.
 import ./millis { Millis }
-import ./stages { Stage }
+import ./stages { Stage, has_name }
+
+part proofs/ledgers
 
 // Whether a marker announced a stage's start, or it was inferred from a later one.
 pub type Beginning = announced | inferred
@@ -97,16 +99,6 @@ pub spec fn promised(accounts: [Account]) -> Int {
 // All the stages that are over, at any depth, in the order that they ended.
 pub spec fn ended(accounts: [Account]) -> [Statement] {
   accounts.flat_map(account => account.finished.flat_map(child => whole_tree(child)))
-}
-
-pub proof fn finished_have_ended(accounts: [Account], depth: Size) {
-  require depth < accounts.size
-  claim every child in accounts[depth].finished { ended(accounts).has(child) }
-
-  prove every child in accounts[depth].finished { whole_tree(child).has(child) }
-  prove every child in accounts[depth].finished {
-    accounts[depth].finished.flat_map(each => whole_tree(each)).has(child)
-  }
 }
 
 // The stage and all those that ran inside it, in the order that they ended.
@@ -265,6 +257,7 @@ pub fn Ledger.close(edit self, ending: Ending) {
   claim @running.size == old @running.size - 1 and @now == old @now
 
   // Only the promises to its own children are released.
+  claim every depth, account in @running { account.waiting == (old @running)[depth].waiting }
   claim promised(@running) == promised(old @running) - minimums(old @running[@depth()].waiting)
 
   // Its unused time flows into its parent's reserve.

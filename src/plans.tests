@@ -71,3 +71,34 @@ test "a plan that promises more than it has is refused" {
 test "no text crashes the parser" (lines: List<Text>) {
   expect not complaint("deadline: 1h\n" + lines.join(": 1s\n")).is_empty()
 }
+
+type Label = a | b | a_slash_b | the_run
+type Indent = Int where 0 <= it <= 2
+type Outline = List<(Indent, Label)> where it.size <= 6
+
+table label_text(label: Label) -> Str {
+  :a         => "a"
+  :b         => "b"
+  :a_slash_b => "a/b"
+  :the_run   => "the run"
+}
+
+fn paths(stage: Stage) -> List<Text> {
+  [stage.path] + stage.children.flat_map(child => paths(child))
+}
+
+// Loans and restarts name stages by their paths, and the proofs take it that those are distinct.
+test "a plan that's accepted has all its stages, and no two have the same path" (lines: Outline) {
+  var text = "deadline: 1s", depth = -1
+  for (indent, label) in lines {
+    depth = min(indent, depth + 1)
+    text.add("\n{" ".repeat(depth)}{label_text(label)}: 0s")
+  }
+
+  plan = parse(text) catch e {
+    expect e.message.ends_with("is already taken") or e.message.ends_with("of the same name")
+    return
+  }
+
+  expect Set.of(paths(plan.root)).size == lines.size + 1
+}

@@ -42,5 +42,11 @@ pub fn Stage.own_budget(self) -> Millis { @budget - @children.sum(child => child
 
 // Whether this stage, or one at any depth inside it, has this name.
 pub fn Stage.includes(self, name: Str) -> Bool {
+  claim result == has_name(self, name)
+
   @name == name or @children.any(child => child.includes(name))
+}
+
+pub spec fn has_name(stage: Stage, name: Str) -> Bool {
+  stage.name == name or any child in stage.children { has_name(child, name) }
 }

@@ -4,6 +4,8 @@ import ./markers { Kind, Marker }
 import ./millis { Millis }
 import ./stages { Stage }
 
+part proofs/tracking
+
 // A marker that fit nowhere, and so didn't change the accounts.
 pub data Stray { marker: Marker, reason: Reason }
 pub data Sightings { first_at: Millis, count: Size }
@@ -22,9 +24,15 @@ pub type History {
   pub readonly strays: Map<Stray, Sightings>,
   // the paths of the stages that started again, and didn't end again
   pub readonly restarted: Set<Text>,
-  pub readonly seen: ProofOnly<List<Marker>>,  // all the markers that were applied
+  pub readonly seen: ProofOnly<List<Marker>>,         // all the markers that were applied
+  pub readonly unanswered: ProofOnly<SpecSet<Text>>,  // the names whose latest marker is a start
 }
   claim every ran in @stages() { is_backed_by(ran, @seen) }
+  claim if has_distinct_paths(@stages()) {
+    every name: Text {
+      if @unanswered.has(name) { shows_unfinished(@stages(), @restarted, name) }
+    }
+  }
 
 // All the stages that ran, without the run itself.
 pub spec fn History.stages(self) -> [Statement] {
@@ -41,12 +49,29 @@ pub spec fn has_marker(seen: [Marker], kind: Kind, name: Str) -> Bool {
   seen.count(marker => marker.kind == kind and marker.name == name) > 0
 }
 
+// If any stage of this name has ended, one of them lacks its end marker or has a restart recorded.
+pub spec fn shows_unfinished(all: [Statement], restarted: Set<Text>, name: Str) -> Bool {
+  (every ran in all { ran.stage.name != name }) or any ran in all {
+    ran.stage.name == name and (ran.ending != :announced or restarted.has(ran.stage.path))
+  }
+}
+
+// Restarts are recorded by path. `plans.parse` refuses a plan in which this could be false.
+pub spec fn has_distinct_paths(all: [Statement]) -> Bool {
+  every one in all {
+    every other in all {
+      one.stage.path != other.stage.path or one.stage.name == other.stage.name
+    }
+  }
+}
+
 pub type Tracker {
   pub readonly ledger: Ledger,
   strays: Map<Stray, Sightings> = Map(),
   restarted: Set<Text> = Set(),
   last_ended: Map<Text, Text> = Map(),  // for each name, the path of the latest stage to end
   pub readonly seen: ProofOnly<List<Marker>> = proof_only([]),
+  unanswered: ProofOnly<SpecSet<Text>> = proof_only(SpecSet<Text>()),
 }
   claim every ran in @ended() { is_backed_by(ran, @seen) and ran.ending != :cut_short }
   claim every depth in 1..@ledger.running.size {
@@ -55,9 +80,25 @@ pub type Tracker {
   }
 
   claim every name, path in @last_ended { has_stage(@ended(), name, path) }
+  claim every ran in @ended() { @last_ended.has(ran.stage.name) }
 
-spec fn has_stage(stages: [Statement], name: Str, path: Str) -> Bool {
-  any ran in stages { ran.stage.name == name and ran.stage.path == path }
+  // A start marker with no end marker after it always leaves a trace.
+  claim if has_distinct_paths(@ended()) {
+    every name: Text {
+      if @unanswered.has(name) { @has_trace(name) }
+    }
+  }
+
+spec fn Tracker.has_trace(self, name: Str) -> Bool {
+  @has_running(name) or shows_unfinished(@ended(), @restarted, name)
+}
+
+spec fn Tracker.has_running(self, name: Str) -> Bool {
+  any depth in 1..@ledger.running.size { @ledger.running[depth].stage.name == name }
+}
+
+spec fn has_stage(all: [Statement], name: Str, path: Str) -> Bool {
+  any ran in all { ran.stage.name == name and ran.stage.path == path }
 }
 
 spec fn Tracker.ended(self) -> [Statement] { ledgers.ended(@ledger.running) }
@@ -70,7 +111,7 @@ pub fn Tracker.cutoff(self) -> Millis { @ledger.cutoff() }
 pub fn Tracker.advance(edit self, now: Millis) -> Bool {
   claim result
     == (now + ledgers.promised(old @ledger.running) <= old @ledger.running[0].stage.budget)
-  claim @seen == old @seen and identical(@restarted, old @restarted)
+  claim @has_same_notes(old self)
 
   @ledger.advance(now)
   @ledger.now == now
@@ -85,6 +126,10 @@ pub fn Tracker.apply(edit self, marker: Marker) {
   }
 
   claim @seen == old @seen + [marker]
+  claim every name: Text {
+    @unanswered.has(name)
+      == if name == marker.name { marker.kind == :start } else { (old @unanswered).has(name) }
+  }
 
   // A restart stays recorded until an end marker with that stage's name comes.
   claim every path in old @restarted {
@@ -97,7 +142,9 @@ pub fn Tracker.apply(edit self, marker: Marker) {
       or (marker.kind == :start and has_stage(old @ended(), marker.name, path))
   }
 
+  // The helpers have to keep the type's claims, so a start counts as unanswered only after them.
   @seen = proof_only(@seen + [marker])
+  @unanswered = proof_only(@unanswered.without(marker.name))
   is_placed = match marker.kind {
     :start => @start(marker.name)
     :end => @end(marker.name)
@@ -109,10 +156,25 @@ pub fn Tracker.apply(edit self, marker: Marker) {
     @strays.get_or_insert(stray, Sightings { first_at: @ledger.now, count: 0 }).count += 1
     if reason != :unknown { @note_attempt(marker) }
   }
+
+  prove marker.kind != :start or @has_trace(marker.name)
+  if marker.kind == :start { @unanswered = proof_only(@unanswered.with_key(marker.name)) }
 }
 
 // The ledger times only a stage's first attempt, but the last decides whether it finished.
 fn Tracker.note_attempt(edit self, marker: Marker) {
+  proved require not @unanswered.has(marker.name)
+  claim identical(self, Tracker { ..old self, restarted: @restarted })
+  claim every path: Text {
+    @restarted.has(path) == (old @restarted).has(path)
+      or (@restarted.has(path) == (marker.kind == :start)
+        and has_stage(@ended(), marker.name, path))
+  }
+
+  claim if marker.kind == :start and not (old self).is_waiting_nearby(marker.name) {
+    @has_trace(marker.name)
+  }
+
   path = @finished_path(marker.name) else return
   match marker.kind {
     :start => _ = @restarted.add(path)
@@ -124,9 +186,11 @@ fn Tracker.note_attempt(edit self, marker: Marker) {
 // none if the nearest is still running or waiting.
 fn Tracker.finished_path(self, name: Str) -> Text? {
   claim if result is some(path) { has_stage(@ended(), name, path) }
+  claim result is not none or @has_trace(name) or @is_waiting_nearby(name)
 
   depth = @nearest_parent(name) else return @last_ended.get(name)
   proof ledgers.finished_have_ended(@ledger.running, depth)
+  proof ledgers.children_have_places(@ledger, depth)
   @ledger.running[depth].finished.first_where(ran => ran.stage.name == name)?.stage.path
 }
 
@@ -141,7 +205,8 @@ fn Tracker.nearest_parent(self, name: Str) -> Size? {
 fn Tracker.start(edit self, name: Str) -> Bool {
   proved require has_marker(@seen, :start, name)
   claim before Ledger.close(_, ending) { ending == :unannounced }
-  claim @seen == old @seen and identical(@restarted, old @restarted)
+  claim if result { @has_running(name) } else { not @is_waiting_nearby(name) }
+  claim @has_same_notes(old self)
   claim result or identical(self, old self)
 
   depth = @nearest_parent(name) else return @start_with_ancestors(name)
@@ -155,7 +220,8 @@ fn Tracker.start(edit self, name: Str) -> Bool {
 // Starts a stage whose parent hasn't announced its own start.
 fn Tracker.start_with_ancestors(edit self, name: Str) -> Bool {
   proved require has_marker(@seen, :start, name)
-  claim @seen == old @seen and identical(@restarted, old @restarted)
+  claim if result { @has_running(name) }
+  claim @has_same_notes(old self)
   claim result or identical(self, old self)
 
   ancestor =
@@ -163,6 +229,8 @@ fn Tracker.start_with_ancestors(edit self, name: Str) -> Bool {
   depth = ancestor else return false
   @close_inside(depth)
   while @waiting().find_where(stage => stage.includes(name)) is some(position) {
+    invariant @has_running(name) or any stage in @waiting() { stages.has_name(stage, name) }
+
     @ledger.open(position, if @waiting()[position].name == name { :announced } else { :inferred })
   }
 
@@ -170,12 +238,12 @@ fn Tracker.start_with_ancestors(edit self, name: Str) -> Bool {
 }
 
 fn Tracker.end(edit self, name: Str) -> Bool {
-  proved require has_marker(@seen, :end, name)
+  proved require has_marker(@seen, :end, name) and not @unanswered.has(name)
   claim before Ledger.close(ledger, ending) {
     if ending == :announced { ledger.running[ledger.depth()].stage.name == name }
   }
 
-  claim @seen == old @seen and identical(@restarted, old @restarted)
+  claim @has_same_notes(old self)
   claim result or identical(self, old self)
 
   if not @is_running(name) {
@@ -190,6 +258,8 @@ fn Tracker.end(edit self, name: Str) -> Bool {
 }
 
 fn Tracker.close(edit self, ending: Ending) {
+  proved require ending != :announced
+    or not @unanswered.has(@ledger.running[@ledger.depth()].stage.name)
   proved require ending == :unannounced
     or (ending == :announced
       and has_marker(@seen, :end, @ledger.running[@ledger.depth()].stage.name))
@@ -202,7 +272,7 @@ fn Tracker.close(edit self, ending: Ending) {
 fn Tracker.close_inside(edit self, depth: Size) {
   proved require depth <= @ledger.depth()
   claim @ledger.depth() == depth and @waiting() == (old @ledger.running)[depth].waiting
-  claim @seen == old @seen and identical(@restarted, old @restarted)
+  claim @has_same_notes(old self)
 
   while @ledger.depth() > depth {
     invariant @ledger.depth() >= depth
@@ -220,6 +290,11 @@ fn Tracker.is_running(self, name: Str) -> Bool {
 }
 
 fn Tracker.why_stray(self, marker: Marker) -> Reason {
+  claim if result == :unknown {
+    every ran in @ended() { ran.stage.name != marker.name }
+  }
+
+  proof ledgers.ended_are_planned(@ledger)
   if not @ledger.running[0].stage.includes(marker.name) { return :unknown }
   if marker.kind == :end { return :not_running }
   if @is_running(marker.name) { :already_running } else { :already_over }
@@ -231,9 +306,9 @@ pub fn Tracker.finish(take self, has_succeeded: Bool) -> History {
   // Nothing that was recorded is lost, however the run ends.
   claim result.run.ended_at == old @ledger.now and result.loans == old @ledger.loans
   claim identical(result.strays, old @strays) and identical(result.restarted, old @restarted)
-  claim result.seen == old @seen
+  claim result.seen == old @seen and identical(result.unanswered, old @unanswered)
 
-  Tracker { ledger, strays, restarted, seen, .. } = take self
+  Tracker { ledger, strays, restarted, seen, unanswered, .. } = take self
   loans = copy ledger.loans
-  History { run: ledger.finish(has_succeeded), loans, strays, restarted, seen }
+  History { run: ledger.finish(has_succeeded), loans, strays, restarted, seen, unanswered }
 }

@@ -1,0 +1,74 @@
+// Facts about the accounts that the tracker's proofs need.
+part of ledgers
+
+pub proof fn finished_have_ended(accounts: [Account], depth: Size) {
+  require depth < accounts.size
+  claim every child in accounts[depth].finished { ended(accounts).has(child) }
+
+  prove every child in accounts[depth].finished { whole_tree(child).has(child) }
+  prove every child in accounts[depth].finished {
+    accounts[depth].finished.flat_map(each => whole_tree(each)).has(child)
+  }
+}
+
+// A child that isn't waiting is either finished or running.
+pub proof fn children_have_places(ledger: Ledger, depth: Size) {
+  require depth < ledger.running.size
+  claim every stage in ledger.running[depth].stage.children {
+    ledger.running[depth].waiting.has(stage)
+      or (depth < ledger.depth() and ledger.running[depth + 1].stage == stage)
+      or any child in ledger.running[depth].finished { child.stage == stage }
+  }
+}
+
+pub proof fn ended_are_planned(ledger: Ledger) {
+  claim every ran in ended(ledger.running) { has_name(ledger.running[0].stage, ran.stage.name) }
+
+  prove every depth, account in ledger.running {
+    every child in account.finished {
+      every ran in whole_tree(child) { has_name(ledger.running[0].stage, ran.stage.name) }
+    }
+  } by {
+    tree_is_planned(child)
+    finished_is_a_child(ledger, depth, child)
+    running_is_planned(ledger, depth)
+  }
+}
+
+proof fn finished_is_a_child(ledger: Ledger, depth: Size, child: Statement) {
+  require depth < ledger.running.size and ledger.running[depth].finished.has(child)
+  claim ledger.running[depth].stage.children.has(child.stage)
+
+  account = ledger.running[depth]
+  prove if depth < ledger.depth() {
+    follows_plan(account, ledger.running[depth + 1].stage)
+  } else {
+    follows_plan(account, none)
+  }
+
+  prove account.finished.count(each => each.stage == child.stage) > 0
+  prove account.stage.children.count_of(child.stage) > 0
+}
+
+proof fn tree_is_planned(statement: Statement) {
+  claim every ran in whole_tree(statement) { has_name(statement.stage, ran.stage.name) }
+
+  prove every child in statement.children {
+    every ran in whole_tree(child) { has_name(statement.stage, ran.stage.name) }
+  } by {
+    tree_is_planned(child)
+    prove statement.stage.children.has(child.stage)
+  }
+}
+
+proof fn running_is_planned(ledger: Ledger, depth: Size) {
+  require depth < ledger.running.size
+  claim every name: Text {
+    if has_name(ledger.running[depth].stage, name) { has_name(ledger.running[0].stage, name) }
+  }
+
+  if depth > 0 {
+    running_is_planned(ledger, depth - 1)
+    prove ledger.running[depth - 1].stage.children.has(ledger.running[depth].stage)
+  }
+}
