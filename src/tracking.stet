@@ -97,6 +97,37 @@ spec fn Tracker.has_running(self, name: Str) -> Bool {
   any depth in 1..@ledger.running.size { @ledger.running[depth].stage.name == name }
 }
 
+spec fn Tracker.has_placed(self, marker: Marker, earlier: Tracker) -> Bool {
+  match marker.kind {
+    :start => @has_just_started(marker.name)
+    :end => @has_just_ended(marker.name, earlier)
+  }
+}
+
+spec fn Tracker.has_just_started(self, name: Str) -> Bool {
+  any account in @ledger.running {
+    account.stage.name == name
+      and account.beginning == :announced
+      and account.started_at == @ledger.now
+  }
+}
+
+spec fn Tracker.has_just_ended(self, name: Str, earlier: Tracker) -> Bool {
+  @ended().size > earlier.ended().size
+    and @ended().last() is some(ran)
+    and ran.stage.name == name
+    and ran.ending == :announced
+}
+
+// One of the marker's counts has gone up by one, and no other count has changed.
+spec fn Tracker.has_counted(self, marker: Marker, earlier: Tracker) -> Bool {
+  counted = Stray { marker, reason: earlier.why_stray(marker) }
+  every stray: Stray {
+    (@strays.get(stray)?.count else 0)
+      == (earlier.strays.get(stray)?.count else 0) + if stray == counted { 1 } else { 0 }
+  }
+}
+
 spec fn has_stage(all: [Statement], name: Str, path: Str) -> Bool {
   any ran in all { ran.stage.name == name and ran.stage.path == path }
 }
@@ -130,6 +161,11 @@ pub fn Tracker.apply(edit self, marker: Marker) {
     @unanswered.has(name)
       == if name == marker.name { marker.kind == :start } else { (old @unanswered).has(name) }
   }
+
+  // No marker is dropped. It starts or ends a stage of its name, or else it's counted as a stray
+  // and leaves the accounts alone.
+  claim (@has_placed(marker, old self) and identical(@strays, old @strays))
+    or (@has_counted(marker, old self) and identical(@ledger, old @ledger))
 
   // A restart stays recorded until an end marker with that stage's name comes.
   claim every path in old @restarted {
@@ -206,6 +242,7 @@ fn Tracker.start(edit self, name: Str) -> Bool {
   proved require has_marker(@seen, :start, name)
   claim before Ledger.close(_, ending) { ending == :unannounced }
   claim if result { @has_running(name) } else { not @is_waiting_nearby(name) }
+  claim if result { @has_just_started(name) }
   claim @has_same_notes(old self)
   claim result or identical(self, old self)
 
@@ -220,7 +257,7 @@ fn Tracker.start(edit self, name: Str) -> Bool {
 // Starts a stage whose parent hasn't announced its own start.
 fn Tracker.start_with_ancestors(edit self, name: Str) -> Bool {
   proved require has_marker(@seen, :start, name)
-  claim if result { @has_running(name) }
+  claim if result { @has_running(name) and @has_just_started(name) }
   claim @has_same_notes(old self)
   claim result or identical(self, old self)
 
@@ -229,7 +266,8 @@ fn Tracker.start_with_ancestors(edit self, name: Str) -> Bool {
   depth = ancestor else return false
   @close_inside(depth)
   while @waiting().find_where(stage => stage.includes(name)) is some(position) {
-    invariant @has_running(name) or any stage in @waiting() { stages.has_name(stage, name) }
+    invariant (@has_running(name) and @has_just_started(name))
+      or any stage in @waiting() { stages.has_name(stage, name) }
 
     @ledger.open(position, if @waiting()[position].name == name { :announced } else { :inferred })
   }
@@ -243,6 +281,7 @@ fn Tracker.end(edit self, name: Str) -> Bool {
     if ending == :announced { ledger.running[ledger.depth()].stage.name == name }
   }
 
+  claim if result { @has_just_ended(name, old self) }
   claim @has_same_notes(old self)
   claim result or identical(self, old self)
 
@@ -252,7 +291,12 @@ fn Tracker.end(edit self, name: Str) -> Bool {
     @ledger.open(position, :inferred)
   }
 
-  while @ledger.running[@ledger.depth()].stage.name != name { @close(:unannounced) }
+  while @ledger.running[@ledger.depth()].stage.name != name {
+    invariant @ended().size >= (old @ended()).size
+
+    @close(:unannounced)
+  }
+
   @close(:announced)
   true
 }

@@ -5,6 +5,7 @@ spec fn Tracker.has_same_notes(self, other: Tracker) -> Bool {
   @seen == other.seen
     and identical(@unanswered, other.unanswered)
     and identical(@restarted, other.restarted)
+    and identical(@strays, other.strays)
 }
 
 spec fn Tracker.is_waiting_nearby(self, name: Str) -> Bool {
