@@ -60,11 +60,23 @@ pub proof fn unfinished_work_is_never_complete(history: History, ran: Statement)
 // The children whose turn hadn't come when the run was cut short. Any others that didn't start
 // should have had markers.
 pub fn not_reached(parent: Statement) -> Set<Text> {
+  claim every name in result { may_be_unreached(parent, name) }
+
   var names = Set<Text>()
   if parent.ending != :cut_short { return names }
 
   started = Set.of(parent.children.map(child => child.stage.name))
-  for stage in reverse parent.stage.children {
+  for at, stage in reverse parent.stage.children {
+    invariant every later in at..parent.stage.children.size {
+      not has_started(parent, parent.stage.children[later].name)
+    }
+
+    invariant every name in names {
+      any position in at..parent.stage.children.size {
+        parent.stage.children[position].name == name
+      }
+    }
+
     if started.has(stage.name) { break }
     names.add(stage.name)
   }
@@ -72,9 +84,34 @@ pub fn not_reached(parent: Statement) -> Set<Text> {
   names
 }
 
+// The parent was cut short before it started this child, or any that the plan puts after it.
+spec fn may_be_unreached(parent: Statement, name: Str) -> Bool {
+  planned = parent.stage.children
+  parent.ending == :cut_short and any at in 0..planned.size {
+    planned[at].name == name
+      and every later in at..planned.size { not has_started(parent, planned[later].name) }
+  }
+}
+
+spec fn has_started(parent: Statement, name: Str) -> Bool {
+  any child in parent.children { child.stage.name == name }
+}
+
 // The stage and all those that ran inside it, in the order that they started.
 pub fn flatten(statement: Statement) -> List<Statement> {
-  [statement] + statement.children.flat_map(child => flatten(child))
+  claim is_permutation(result, ledgers.whole_tree(statement))
+
+  var all: List<Statement> = [statement]
+  for at, child in statement.children {
+    invariant is_permutation(
+      all,
+      statement.children[..at].flat_map(each => ledgers.whole_tree(each)) + [statement],
+    )
+
+    all.append(flatten(child))
+  }
+
+  all
 }
 
 pub data Event { at: Millis, stage: Text, message: Text }
@@ -83,9 +120,61 @@ pub fn Event.new(at: Millis, stage: Stage, message: Str) -> Event {
   Event { at, stage: stage.path, message }
 }
 
+spec fn mentions(problems: [Event], stage: Str, words: Str) -> Bool {
+  any problem in problems {
+    problem.stage == stage and problem.message.starts_with(words)
+  }
+}
+
+// Each child that lacks a marker is reported, unless the run was cut short before that was due.
+spec fn has_missing_markers(problems: [Event], parent: Statement) -> Bool {
+  (every child in parent.children {
+    (child.beginning != :inferred or mentions(problems, child.stage.path, "start marker missing"))
+      and (child.ending != :unannounced
+        or mentions(problems, child.stage.path, "end marker missing"))
+  })
+    and every stage in parent.unstarted {
+      may_be_unreached(parent, stage.name) or mentions(problems, stage.path, "both markers missing")
+    }
+}
+
+// Each child that ran after one that the plan puts later is reported.
+spec fn has_misplaced_stages(problems: [Event], parent: Statement) -> Bool {
+  every at, child in parent.children {
+    every sooner in 0..at {
+      place(parent, parent.children[sooner]) <= place(parent, child)
+        or mentions(problems, child.stage.path, "out of order")
+    }
+  }
+}
+
+spec fn place(parent: Statement, child: Statement) -> Int {
+  parent.stage.children.find_where(stage => stage.name == child.stage.name) else -1
+}
+
 pub fn marker_problems(history: History) -> List<Event> {
+  claim every parent in ledgers.whole_tree(history.run) {
+    has_missing_markers(result, parent) and has_misplaced_stages(result, parent)
+  }
+
+  claim every stray, _ in history.strays {
+    mentions(
+      result,
+      stray.marker.name,
+      if stray.marker.kind == :start { "start marker ignored" } else { "end marker ignored" },
+    )
+  }
+
   var problems = flatten(history.run).flat_map(parent => problems_of_children(parent))
   for stray, seen in history.strays {
+    invariant every parent in ledgers.whole_tree(history.run) {
+      has_missing_markers(problems, parent)
+    }
+
+    invariant every parent in ledgers.whole_tree(history.run) {
+      has_misplaced_stages(problems, parent)
+    }
+
     repeats = if seen.count > 1 { " {seen.count} times" } else { "" }
     message = "{stray.marker.kind.name} marker ignored{repeats}: {stray.reason.message}"
     problems.push(Event { at: seen.first_at, stage: stray.marker.name, message })
@@ -96,9 +185,19 @@ pub fn marker_problems(history: History) -> List<Event> {
 }
 
 fn problems_of_children(parent: Statement) -> List<Event> {
+  claim has_missing_markers(result, parent) and has_misplaced_stages(result, parent)
+
   planned = parent.stage.children
   var problems = List<Event>(), furthest = 0
-  for child in parent.children {
+  for done, child in parent.children {
+    invariant every sooner in 0..done { place(parent, parent.children[sooner]) <= furthest }
+    invariant every at in 0..done {
+      every sooner in 0..at {
+        place(parent, parent.children[sooner]) <= place(parent, parent.children[at])
+          or mentions(problems, parent.children[at].stage.path, "out of order")
+      }
+    }
+
     position = planned.find_where(stage => stage.name == child.stage.name)
       else panic("only a planned stage can run")
     if position < furthest {
@@ -123,6 +222,8 @@ fn problems_of_children(parent: Statement) -> List<Event> {
 
   excused = not_reached(parent)
   for stage in parent.unstarted {
+    invariant has_misplaced_stages(problems, parent)
+
     if not excused.has(stage.name) {
       problems.push(Event(parent.ended_at, stage, "both markers missing, so it may not have run"))
     }
