@@ -238,9 +238,33 @@ pub data Overrun { stage: Text, own: Millis, own_budget: Millis, is_over_budget:
 
 pub fn Overrun.excess(self) -> Int { @own - @own_budget }
 
+pub spec fn own_excess(ran: Statement) -> Int {
+  ran.own - (ran.stage.budget - ran.stage.children.sum(child => child.budget))
+}
+
+pub spec fn is_overrun_of(overrun: Overrun, ran: Statement) -> Bool {
+  overrun.stage == ran.stage.path
+    and overrun.own == ran.own
+    and overrun.own - overrun.own_budget == own_excess(ran)
+    and own_excess(ran) > 0
+    and overrun.is_over_budget == (ran.ended_at - ran.started_at > ran.stage.budget)
+}
+
 // Worst first. Each stage is judged by its own time against the plan, so it isn't blamed for its
 // children, nor for borrowing back what an earlier stage took out of its grant.
 pub fn overruns(run: Statement) -> List<Overrun> {
+  claim every overrun in result {
+    any ran in ledgers.whole_tree(run) { is_overrun_of(overrun, ran) }
+  }
+
+  claim every ran in ledgers.whole_tree(run) {
+    if own_excess(ran) > 0 {
+      any overrun in result { is_overrun_of(overrun, ran) }
+    }
+  }
+
+  claim every overrun in result { overrun.excess() <= result[0].excess() }
+
   flatten(run)
     .map(ran => Overrun {
       stage: ran.stage.path,

@@ -66,6 +66,13 @@ fn starts_and_ends(ran: Statement) -> List<Event> {
 }
 
 fn stage_table(run: Run) -> Text {
+  // A stage's row has its own Result.
+  claim before row(name, status, ran, _) {
+    if status == "complete" {
+      findings.status_of(ran, run.history) == :complete and name.ends_with(ran.stage.name)
+    }
+  }
+
   whole = run.history.run
   var rows: List<List<Text>> = [
     [
@@ -104,11 +111,19 @@ fn add_children(edit rows: List<List<Text>>, parent: Statement, indent: Str, his
 }
 
 fn add_unstarted(edit rows: List<List<Text>>, stage: Stage, indent: Str, status: Status) {
+  proved require status is :not_reached | :no_markers
+
   rows.push(["{indent}{stage.name}", status.label, format(stage.budget)])
   for child in stage.children { add_unstarted(edit rows, child, "{indent}  ", status) }
 }
 
 fn row(name: Str, status: Str, ran: Statement, history: History) -> List<Text> {
+  claim result[0] == name and result[1] == status
+
+  // The times in the columns Own and Children add up to the one in Total.
+  claim result[3] == format(ran.own) and result[5] == format(ran.total())
+  claim result[4] == format_unless_zero(ran.total() - ran.own)
+
   in_children = ran.children.sum(child => child.total())
   lent = history.loans.sum(loan => if loan.lender == ran.stage.path { loan.amount() } else { 0 })
   [
@@ -157,6 +172,11 @@ fn summary(outcome: Outcome) -> Text {
 }
 
 fn verdict(run: Run) -> List<Text> {
+  // Nothing is called over budget unless it took longer than its budget.
+  claim every line in result {
+    if line.starts_with("Over budget") { calls_out_a_slow_stage(line, run.history.run) }
+  }
+
   whole = run.history.run
   is_out_of_time = run.outcome == :stopped(:out_of_time)
   var lines: List<Text> = [
@@ -167,6 +187,10 @@ fn verdict(run: Run) -> List<Text> {
   }
 
   for rank, overrun in findings.overruns(whole) {
+    invariant every line in lines {
+      if line.starts_with("Over budget") { calls_out_a_slow_stage(line, whole) }
+    }
+
     if is_out_of_time and rank == 0 {
       lines.push("Used up the deadline: {describe(overrun)}.")
     } else if overrun.is_over_budget {
@@ -182,6 +206,13 @@ fn verdict(run: Run) -> List<Text> {
   }
 
   lines
+}
+
+spec fn calls_out_a_slow_stage(line: Str, run: Statement) -> Bool {
+  any ran in ledgers.whole_tree(run) {
+    line.starts_with("Over budget: {ran.stage.path}, ")
+      and ran.ended_at - ran.started_at > ran.stage.budget
+  }
 }
 
 fn headline(outcome: Outcome) -> Text {
