@@ -40,6 +40,12 @@ fn complain_of_launch(program: Str, error: LaunchError) -> u8 {
 fn main() -> u8 {
   claim before reports.report(run) { running.matches_outcome(run.history, run.outcome) }
 
+  // Once the command has run, the exit code is 0 only if its own was, and no output was lost.
+  claim every running.run(_, _) returned answer {
+    (run, output_error) = answer
+    (result == 0) == (run.outcome is :exited(0) and output_error is none)
+  }
+
   options = cli.read<Options>("phases") catch e {
     return if cli.report(e) == 0 { 0 } else { own_failure_code }
   }

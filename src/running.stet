@@ -38,6 +38,13 @@ fn Observer.new(plan: Plan) -> Observer {
 
 // Returns true when the run is out of time, or false if this is canceled first.
 fn Observer.follow(edit self, edit relay: Relay) -> Bool {
+  // It gives up on the run only when no reserve has anything left.
+  claim if result { ledgers.spare(@tracker.ledger.running) == 0 }
+  claim result == (Tracker.advance returned false)
+
+  // A marker is timed by the clock, and none counts once time is up.
+  claim before Observer.read_chunk(_, _) { last Tracker.advance returned true }
+
   while not tasks.is_canceled() {
     // A marker that comes at the cutoff itself is in time.
     overdue = @began + Duration.from_ms(@tracker.cutoff() + 1)
@@ -85,6 +92,8 @@ fn wait_for_interruption(signals: sockets.SignalQueue) -> SignalKind? {
 
 // Keeps relaying meanwhile, or a command that prints as it cleans up could block.
 fn stop(child: exec.Child, signal: SignalKind, grace: Duration, edit relay: Relay) -> Cleanup {
+  claim exec.stop(_, signal, grace) called
+
   asked_at = Clock.monotonic()
   (_, ended) = tasks.race(
     () => {
@@ -105,6 +114,9 @@ fn supervise(plan: Plan, job: Job, signals: sockets.SignalQueue) -> Run {
   claim if succeeds and result.outcome is :exited(code) {
     any Exec.wait(_) returned :exited(real) { real == code }
   }
+
+  claim if succeeds and result.outcome is :stopped(:out_of_time) { Observer.follow returned true }
+  claim if succeeds { (result.outcome is :stopped(_)) == (stop called) }
 
   var observer = Observer(plan)
   Launched { child, output } = launching.launch(job)

@@ -136,12 +136,17 @@ spec fn Tracker.ended(self) -> [Statement] { ledgers.ended(@ledger.running) }
 
 pub fn Tracker.new(root: Stage) -> Tracker { Tracker { ledger: Ledger(root) } }
 
-pub fn Tracker.cutoff(self) -> Millis { @ledger.cutoff() }
+pub fn Tracker.cutoff(self) -> Millis {
+  claim result == @ledger.running[0].stage.budget - ledgers.promised(@ledger.running)
+
+  @ledger.cutoff()
+}
 
 // Returns false if the run was out of time before `now`.
 pub fn Tracker.advance(edit self, now: Millis) -> Bool {
   claim result
     == (now + ledgers.promised(old @ledger.running) <= old @ledger.running[0].stage.budget)
+  claim if result { @ledger.now == now } else { ledgers.spare(@ledger.running) == 0 }
   claim @has_same_notes(old self)
 
   @ledger.advance(now)
