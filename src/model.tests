@@ -1,0 +1,287 @@
+// A slow, plain version of the rules in README.md and NOTES.md. It keeps the stages in one flat
+// list, and passes time a millisecond at a time. It shares only the format of a time with the code.
+import ./millis { format }
+
+pub type Ending = marked | unmarked | cut
+
+// A stage, or the whole run.
+pub data Node {
+  name: Text,
+  path: Text,
+  parent: Size?,
+  budget: Int,
+  own_budget: Int,
+  minimum: Int,
+  has_start_marker: Bool = false,
+  ending: Ending? = none,
+  is_restarted: Bool = false,
+  reserve: Int = 0,
+  own: Int = 0,
+  total: Int = 0,
+  borrowed: Int = 0,
+  lent: Int = 0,
+}
+
+// A line of the report. Its `count` is a loan's length, or how often a stray marker came.
+type Note { at: Int, stage: Text, text: Text, count: Int = 0 }
+
+// A Size here is a position in `nodes`, which is in the plan's order with the whole run first.
+pub type Model {
+  nodes: List<Node>,
+  running: List<Size> = [0],
+  started: List<Size> = [0],
+  ended: List<Size> = [],
+  now: Int = 0,
+  events: List<Note> = [],
+  problems: List<Note> = [],
+}
+
+pub fn Model.new(take nodes: List<Node>) -> Model {
+  var model = Model { nodes }
+  model.nodes[0].reserve = model.nodes[0].budget - model.promised_by(0)
+  model
+}
+
+fn Model.all(self) -> List<Size> { List.filled_by(@nodes.size, at => Size(at)) }
+
+fn Model.children(self, parent: Size) -> List<Size> {
+  @all().filter(at => @nodes[at].parent == parent)
+}
+
+fn Model.waiting(self, parent: Size) -> List<Size> {
+  @children(parent).filter(at => not @started.has(at))
+}
+
+fn Model.promised_by(self, parent: Size) -> Int { @waiting(parent).sum(at => @nodes[at].minimum) }
+
+fn Model.parent(self, at: Size) -> Size { @nodes[at].parent else panic("only the run has none") }
+
+fn Model.innermost(self) -> Size { @running[@running.size - 1] }
+
+fn Model.note(self, at: Size, text: Str) -> Note { Note { at: @now, stage: @nodes[at].path, text } }
+
+// Lets a millisecond pass. Returns false if there's nothing left to borrow.
+pub fn Model.tick(edit self) -> Bool {
+  depth = @running.find_last_where(at => @nodes[at].reserve > 0) else return false
+  (payer, worker) = (@running[depth], @innermost())
+  @nodes[payer].reserve -= 1
+  @nodes[worker].own += 1
+  for at in @running { @nodes[at].total += 1 }
+  for at in @running[depth + 1..] { @nodes[at].borrowed += 1 }
+  if payer != worker {
+    @nodes[payer].lent += 1
+    loan = @note(worker, "from {@nodes[payer].path}")
+    count(edit @events, loan, earlier => earlier.at + earlier.count == loan.at)
+  }
+
+  @now += 1
+  true
+}
+
+// Adds one to the count of an earlier note that says the same, or else adds this note.
+fn count(edit notes: List<Note>, note: Note, continues: fn(Note) -> Bool) {
+  found = notes.find_where(
+    earlier => earlier.stage == note.stage and earlier.text == note.text and continues(earlier)
+  )
+  if found is some(at) { notes[at].count += 1 } else { notes.push(Note { ..note, count: 1 }) }
+}
+
+fn Model.open(edit self, at: Size, has_start_marker: Bool) {
+  parent = @parent(at)
+  while @innermost() != parent { @close(:unmarked) }
+  if @children(parent).last_where(other => other > at and @started.has(other)) is some(later) {
+    @problems.push(@note(at, "out of order: it came after {@nodes[later].path}"))
+  }
+
+  if not has_start_marker {
+    @problems.push(@note(at, "start marker missing, so it may have started sooner"))
+  }
+
+  var granted = @nodes[at].minimum
+  while granted < @nodes[at].budget and @nodes[parent].reserve > 0 {
+    granted += 1
+    @nodes[parent].reserve -= 1
+  }
+
+  budget = @nodes[at].budget
+  shortfall = if granted == budget { "" } else { " of its {format(budget)} budget" }
+  @events.push(@note(at, "starts with {format(granted)}{shortfall}"))
+  @nodes[at].reserve = granted - @promised_by(at)
+  @nodes[at].has_start_marker = has_start_marker
+  @running.push(at)
+  @started.push(at)
+}
+
+fn Model.close(edit self, ending: Ending) {
+  at = @running.pop() else panic("something is running")
+  @nodes[at].ending = ending
+  @ended.push(at)
+  for child in @waiting(at) {
+    if @is_overdue(child) {
+      @problems.push(@note(child, "both markers missing, so it may not have run"))
+    }
+  }
+
+  unused = @nodes[at].reserve + @promised_by(at)
+  if at == 0 {
+    @events.push(@note(at, "ends with {format(unused)} unspent"))
+    return
+  }
+
+  @nodes[@parent(at)].reserve += unused
+  after = "after {format(@nodes[at].total)}"
+  refund = if unused == 0 { "" } else { ", and returns {format(unused)}" }
+  @events.push(@note(at, match ending {
+    :marked => "ends {after}{refund}"
+    :unmarked => "is closed with no end marker {after}{refund}"
+    :cut => "is cut short {after}"
+  }))
+
+  if ending == :unmarked {
+    @problems.push(@note(at, "end marker missing, so it may not have finished"))
+  }
+}
+
+// Whether a stage that never started should have.
+fn Model.is_overdue(self, at: Size) -> Bool {
+  parent = @parent(at)
+  if not @started.has(parent) { return @is_overdue(parent) }
+  @nodes[parent].ending != :cut
+    or @children(parent).any(other => other > at and @started.has(other))
+}
+
+// The stage of this name whose parent is running and is furthest in.
+fn Model.nearest(self, name: Str) -> Size? {
+  @running.flat_map(at => @children(at)).last_where(at => @nodes[at].name == name)
+}
+
+// The stage and those around it that haven't started, outermost first.
+fn Model.unstarted_line(self, at: Size) -> List<Size> {
+  if @started.has(at) { [] } else { @unstarted_line(@parent(at)) + [at] }
+}
+
+pub fn Model.start(edit self, name: Str) {
+  candidates: List<Size> = if @nearest(name) is some(at) {
+    [at]
+  } else {
+    @all().filter(at => @nodes[at].name == name)
+  }
+
+  lines = candidates.map(at => @unstarted_line(at))
+  for parent in reverse copy @running {
+    line =
+      lines.first_where(each => each.first() is some(top) and @parent(top) == parent) else continue
+    for at in line { @open(at, at == line.last()) }
+    return
+  }
+
+  is_running = @running.any(at => @nodes[at].name == name)
+  @ignore(
+    "start",
+    name,
+    if is_running {
+      "it was already running"
+    } else {
+      "it, or the stage around it, was already over"
+    },
+  )
+}
+
+pub fn Model.end(edit self, name: Str) {
+  if not @running.any(at => @nodes[at].name == name) {
+    child = @waiting(@innermost()).first_where(at => @nodes[at].name == name)
+      else return @ignore("end", name, "it wasn't running")
+    @open(child, false)
+  }
+
+  while @nodes[@innermost()].name != name { @close(:unmarked) }
+  @close(:marked)
+}
+
+fn Model.ignore(edit self, kind: Str, name: Str, reason: Str) {
+  why = if @nodes.any(node => node.name == name) { reason } else { "the plan has no such stage" }
+  count(
+    edit @problems,
+    Note { at: @now, stage: name, text: "{kind} marker ignored: {why}" },
+    _ => true,
+  )
+
+  meant = @nearest(name) else @ended.last_where(at => @nodes[at].name == name)
+  if meant is some(at) and @ended.has(at) { @nodes[at].is_restarted = kind == "start" }
+}
+
+pub fn Model.finish(edit self, has_succeeded: Bool) {
+  while not @running.is_empty() {
+    @close(if has_succeeded { :unmarked } else { :cut })
+  }
+}
+
+// In the lines that follow, a | stands for the gap between two columns.
+pub fn Model.timeline(self) -> List<Text> {
+  @events.map(event => {
+    loan = if event.count == 0 { "" } else { "borrows {format(event.count)} " }
+    "{format(event.at)}|{event.stage}|{loan}{event.text}"
+  })
+}
+
+pub fn Model.marker_problems(self) -> List<Text> {
+  @problems.map(problem => {
+    repeats = if problem.count > 1 { " {problem.count} times" } else { "" }
+    "{format(problem.at)}|{problem.stage}|{problem.text.replace("ignored", "ignored{repeats}")}"
+  })
+}
+
+// The rows of the table, without the chart.
+pub fn Model.rows(self, run_result: Str) -> List<Text> {
+  @all().map(at => {
+    node = @nodes[at]
+    start = if at == 0 { "the run|{run_result}" } else { "{node.name}|{@result(at)}" }
+    times: List<Text> = [
+      format(node.own),
+      dash_if_zero(@children(at).sum(child => @nodes[child].total)),
+      format(node.total),
+      dash_if_zero(node.borrowed),
+      dash_if_zero(node.lent),
+    ]
+    "{start}|{format(node.budget)}{if @started.has(at) { "|{times.join("|")}" } else { "" }}"
+  })
+}
+
+fn dash_if_zero(length: Int) -> Text {
+  if length == 0 { "-" } else { format(length) }
+}
+
+fn Model.result(self, at: Size) -> Text {
+  node = @nodes[at]
+  if node.is_restarted { return "RESTARTED" }
+  match node.ending {
+    none => if @is_overdue(at) { "no markers" } else { "not reached" }
+    some(:cut) => "CUT SHORT"
+    some(:marked) => if node.has_start_marker { "complete" } else { "no start marker" }
+    some(:unmarked) => if node.has_start_marker { "no end marker" } else { "no markers" }
+  }
+}
+
+pub fn Model.verdict(self, headline: Str, is_out_of_time: Bool) -> List<Text> {
+  cut = @ended.filter(at => @nodes[at].ending == :cut)
+  place = if cut.size > 1 { " in {@nodes[cut[0]].path}" } else { "" }
+  var lines: List<Text> = ["{headline}{place} after {format(@now)} of {format(@nodes[0].budget)}."]
+  owed = cut.flat_map(at => @waiting(at)).map(at => @nodes[at]).filter(node => node.minimum > 0)
+  if is_out_of_time and not owed.is_empty() {
+    promises = owed.map(node => "{node.path} ({format(node.minimum)})").join(", ")
+    lines.push("The other {format(owed.sum(node => node.minimum))} was promised to {promises}.")
+  }
+
+  slow = @started.map(at => @nodes[at]).filter(node => node.own > node.own_budget)
+  for rank, node in slow.sorted_by(each => each.own_budget - each.own) {
+    excess = format(node.own - node.own_budget)
+    words = "{node.path}, whose own work took {format(node.own)}, {excess} more than planned."
+    if is_out_of_time and rank == 0 {
+      lines.push("Used up the deadline: {words}")
+    } else if node.total > node.budget {
+      lines.push("Over budget: {words}")
+    }
+  }
+
+  lines
+}

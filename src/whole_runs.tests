@@ -1,0 +1,166 @@
+// Plays generated plans and commands, and compares the printed report with the model's.
+import exec { FakeExec, FakeStreams, Script, ScriptStep, Scripts }
+import sim
+import sockets
+import system { FakeStdout }
+import ./launching { Job }
+import ./model { Model, Node }
+import ./plans
+import ./reports
+import ./running
+
+with Exec, Scripts = FakeExec.new(),
+  Net = FakeStreams.new(),
+  Signals = sockets.FakeSignals.new(),
+  Stdout, Console = FakeStdout.new()
+
+// With so few names and milliseconds, names are often shared and times often tie.
+type Name = load | check | post | sign
+type Few = Int where 0 <= it <= 3
+
+// A stage's budget and its minimum are each this much more than its children's.
+data Entry { indent: Few, name: Name, own_budget: Few, own_minimum: Few }
+type Outline = List<Entry> where it.size <= 8
+
+// `next` prints the next marker of a flawless run, and `skip` loses it. Then the time passes.
+type Step = next | skip | start(Name) | end(Name)
+type Steps = List<(Step, Few)> where it.size <= 16
+type Pauses = List<Few> where it.size <= 16
+type Finale = succeed | crash | hang
+
+fn nodes_of(outline: Outline, spare: Few) -> List<Node> {
+  own_budget = spare + 1  // A plan has to leave time for the command to start.
+  var nodes: List<Node> = [
+    Node { name: "", path: "the run", parent: none, budget: own_budget, own_budget, minimum: 0 },
+  ]
+  var around: List<Size> = [0]
+  for entry in outline {
+    above = copy around[..min(entry.indent + 1, around.size)]
+    parent = above[above.size - 1]
+    name = entry.name.name
+    path = (above[1..].map(at => nodes[at].name) + [name]).join("/")
+    if above.any(at => nodes[at].name == name) or nodes.any(node => node.path == path) { continue }
+
+    (budget, minimum) = (entry.own_budget, min(entry.own_minimum, entry.own_budget))
+    for at in above {
+      nodes[at].budget += budget
+      nodes[at].minimum += minimum
+    }
+
+    around = above + [Size(nodes.size)]
+    nodes.push(Node { name, path, parent, budget, own_budget: budget, minimum })
+  }
+
+  nodes
+}
+
+fn plan_text(nodes: [Node]) -> Text {
+  var text = "deadline: {nodes[0].budget}ms"
+  for node in nodes[1..] {
+    indent = "  ".repeat(node.path.count("/"))
+    text.add("\n{indent}{node.name}: {node.budget}ms minimum {node.minimum}ms")
+  }
+
+  text
+}
+
+// The markers inside this stage, with true for a start.
+fn flawless(nodes: [Node], parent: Size) -> List<(Bool, Text)> {
+  var markers = List<(Bool, Text)>()
+  for at, node in nodes {
+    if node.parent != parent { continue }
+    markers.push((true, node.name))
+    markers.append(flawless(nodes, at))
+    markers.push((false, node.name))
+  }
+
+  markers
+}
+
+// The lines of one of the report's sections, without its heading or the chart.
+fn cells(section: Str) -> List<Text> {
+  section.lines()[1..].map(line => {
+    all = line.split_text("  ").map(cell => cell.trim()).filter(cell => not cell.is_empty())
+    all.first_items(8).join("|")
+  })
+}
+
+fn compare(nodes: List<Node>, steps: [(Step, Few)], finale: Finale) {
+  var model = Model(nodes), is_in_time = true
+  var script = List<ScriptStep>(), due = flawless(nodes, 0).reversed()
+  for (step, pause) in steps {
+    marker: (Bool, Text)? = match step {
+      :next | :skip => due.pop()
+      :start(name) => (true, name.name)
+      :end(name) => (false, name.name)
+    }
+
+    if step != :skip and marker is some((is_start, name)) {
+      script.push(:stdout("{if is_start { "BEGIN" } else { "END" }} {name}\n"))
+      if is_in_time {
+        if is_start { model.start(name) } else { model.end(name) }
+      }
+    }
+
+    if pause > 0 { script.push(:sleep(Duration.from_ms(pause))) }
+    for _ in 0..pause { is_in_time = is_in_time and model.tick() }
+  }
+
+  if finale == :hang {
+    script.push(:sleep(1h))
+    while is_in_time { is_in_time = model.tick() }
+  }
+
+  model.finish(is_in_time and finale == :succeed)
+  (run_result, headline) = match (is_in_time, finale) {
+    (false, _) => ("STOPPED", "With nothing left to borrow, the run was stopped")
+    (true, :succeed) => ("exit 0", "The command succeeded")
+    (true, _) => ("exit 3", "The command failed with exit code 3")
+  }
+
+  sim.set_max_delay(0ms)
+  Exec.register("close", Script { steps: script, code: if finale == :crash { 3 } else { 0 } })
+  job = Job { program: "close", arguments: [], channel: :pipe, grace: 10s }
+  report = reports.report(running.run(plans.parse(plan_text(nodes)), job).0)
+  sections = report.split_text("\n\n").list()
+  expect cells(sections[0]) == model.timeline()
+  expect cells(sections[1]) == model.rows(run_result)
+  problems = if sections.size == 4 { cells(sections[2]) } else { [] }
+  expect problems.sorted() == model.marker_problems().sorted()
+  expect sections.last() == model.verdict(headline, not is_in_time).join("\n")
+}
+
+test "the report agrees with the model, on any plan, markers and timing" (
+  outline: Outline,
+  spare: Few,
+  steps: Steps,
+  finale: Finale,
+) {
+  compare(nodes_of(outline, spare), steps, finale)
+}
+
+// Generated plans are mostly shallow, so this one has three levels and shares names between them.
+test "the report agrees with the model, from any point in a deep plan" (
+  pauses: Pauses,
+  steps: Steps,
+  finale: Finale,
+) {
+  entries: List<(Few, Name, Few, Few)> = [
+    (0, :post, 2, 1),
+    (1, :check, 3, 0),
+    (2, :load, 2, 1),
+    (2, :sign, 3, 1),
+    (1, :load, 3, 2),
+    (0, :sign, 1, 0),
+    (1, :check, 2, 0),
+    (2, :load, 3, 2),
+  ]
+  outline = entries.map(((indent, name, own_budget, own_minimum)) => Entry {
+    indent,
+    name,
+    own_budget,
+    own_minimum,
+  })
+
+  compare(nodes_of(outline, 3), pauses.map(pause => (Step.next, pause)) + steps, finale)
+}
