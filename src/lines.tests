@@ -18,3 +18,12 @@ test "the line after any bytes is read" (noise: List<u8>) {
   _ = splitter.feed(noise)
   expect splitter.feed("\nEND a\n").last() == "END a"
 }
+
+test "a line may be 64 KiB and no more, wherever a read cuts it" {
+  size = each(65_536, 65_537)
+  output = "a".repeat(size) + "\n"
+  cut = each(0, 1, 65_535, 65_536, size)
+  var splitter = Splitter()
+  lines = splitter.feed(output[..cut]) + splitter.feed(output[cut..])
+  expect lines.map(line => line.size) == if size == 65_536 { [size] } else { [] }
+}

@@ -227,3 +227,23 @@ test "just the stages whose own work and total both ran over are over budget, wo
   lines = blame(outline, script, if is_stopped { :stopped(:out_of_time) } else { :exited(0) })
   expect lines.map(line => copy line.cut(',').0) == expected
 }
+
+fn last_line(outcome: Outcome, cleanup: Cleanup = :clean, held_up: Duration = 0s) -> Text? {
+  history = replay("+load 1s", outcome.is_success(), flat_plan)
+  verdict(Run { outcome, history, cleanup, held_up }).last()
+}
+
+test "the verdict says how the command died" {
+  expect last_line(:killed(11)) == "The command was killed by SIGSEGV in load after 1s of 10s."
+  expect last_line(:killed(32)) == "The command was killed by signal 32 in load after 1s of 10s."
+  expect last_line(:stopped(:interrupted(:hup)))
+    == "The run was interrupted by SIGHUP in load after 1s of 10s."
+}
+
+test "processes that couldn't be killed are reported, and so is a hold-up of a second" {
+  expect last_line(:exited(0), cleanup: :may_be_running)
+    == "Some of the command's processes couldn't be killed, and may still be running."
+  expect last_line(:exited(0), held_up: 999ms) == "The command succeeded after 1s of 10s."
+  expect last_line(:exited(0), held_up: 1s)
+    == "A slow reader of the output held the run up for as much as 1s."
+}

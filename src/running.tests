@@ -96,3 +96,38 @@ test "if the command dies or hangs, the deadline holds and only ended stages are
     }
   })
 }
+
+test "a command that dies just after its markers has them counted, and no more" {
+  Exec.wait.answer_next(:killed(9))
+  played =
+    play(Script { steps: [:stdout("BEGIN extract\nBEGIN ledgers\nEND ledgers\nEND extract")] })
+  extract = played.history.run.children[0]
+  expect played.outcome == :killed(9) and played.outcome.exit_code() == 137
+  expect (extract.ending, extract.children[0].ending) == (:cut_short, :announced)
+}
+
+test "a command that's paused for the terminal is stopped, and its markers no longer count" {
+  Exec.wait.answer_next(:stopped(21))
+  played = play(Script { steps: [:sleep(1s), :stdout("BEGIN extract\n")], ignores_signals: true })
+  expect played.outcome == :stopped(:needs_terminal) and Exec.signals[0] == :term
+  expect played.history.run.children.is_empty()
+}
+
+test "a stop that doesn't end the command isn't passed off as clean" {
+  Exec.wait.answer_next(:stopped(21))
+  Exec.wait.answer_next(:timed_out)
+  played = play(Script { steps: [:sleep(1h)], ignores_signals: true })
+  expect played.cleanup == :may_be_running
+}
+
+test "an interruption that races the markers and the exit never makes a stage complete" {
+  steps: List<ScriptStep> = [:stdout("BEGIN extract\n"), :sleep(1s), :stdout("END extract")]
+  Exec.register("close", Script { steps })
+  Signals.after(each(999ms, 1s, 1001ms), :term)
+  simulate(only: [], () => {
+    played = run(plans.parse(samples.plan), job()).0
+    expect played.outcome is :exited(0) | :stopped(:interrupted(:term))
+    expect played.history.run.children.map(ran => ran.ending)
+      == [if played.outcome == :exited(0) { :announced } else { :cut_short }]
+  })
+}

@@ -33,6 +33,14 @@ is_gone escaped || fail "a process outlived the stop"
 expect_exit 124 --grace 200ms tight sh -c '(trap "" TERM; sleep 60) & wait'
 expect_report "didn't stop when asked"
 
+# So is a command that's paused, and so are the workers of one that crashes.
+expect_exit 124 --grace 200ms tight sh -c 'echo $$ > paused; kill -STOP $$'
+is_gone paused || fail "a paused command outlived the stop"
+expect_exit 137 --grace 200ms roomy sh -c \
+  'trap "" TERM; echo BEGIN a; setsid sleep 60 & echo $! > worker; kill -KILL $$'
+expect_report '^  a +CUT SHORT'
+is_gone worker || fail "a worker outlived the crash"
+
 # A process that's left behind doesn't keep the run waiting.
 expect_exit 0 roomy sh -c 'sleep 60 & echo $! > leftover'
 expect_report 'left processes running'
@@ -47,6 +55,20 @@ wait $! || code=$?
 [ "$code" = 143 ] || fail "SIGTERM gave exit code $code"
 expect_report 'interrupted by SIGTERM in a '
 is_gone terminated || fail "the command outlived SIGTERM"
+
+# A second signal doesn't end this program while it's still stopping the command.
+"$PROGRAM" --grace 2s roomy sh -c \
+  'trap "echo asked" HUP TERM; echo $$ > stubborn; echo BEGIN a; while :; do sleep 1; done' \
+  > stopping 2> err &
+eventually test -s stopping
+kill -TERM $!
+eventually grep -q asked stopping
+kill -HUP $! 2> /dev/null || true  # On a slow machine, the grace period may be over.
+code=0
+wait $! || code=$?
+[ "$code" = 143 ] || fail "two signals gave exit code $code"
+expect_report "didn't stop when asked"
+is_gone stubborn || fail "the command outlived two signals"
 
 # The command doesn't run on unwatched if this program is killed.
 "$PROGRAM" roomy sh -c 'sleep 60 & echo $! > orphan; wait' > out 2> err &
