@@ -131,3 +131,22 @@ test "an interruption that races the markers and the exit never makes a stage co
       == [if played.outcome == :exited(0) { :announced } else { :cut_short }]
   })
 }
+
+test "markers that were still unread at the end count, unless the run was stopped" {
+  outcome: Outcome = each(:exited(0), :exited(3), :killed(9), :stopped(:out_of_time))
+  var observer = Observer(plans.parse(samples.plan))
+  observer.read_chunk("BEGIN extract\nEND ex")
+  history = observer.finish(outcome, "tract\n")
+  expect history.run.children[0].ending
+    == if outcome is :stopped(_) { :cut_short } else { :announced }
+}
+
+test "output that's still in the pipe when the command ends is read, and passed on" {
+  output = "BEGIN extract\n{"a line of the log\n".repeat(1000)}END extract\n"
+  Exec.register("close", Script { code: 3, steps: [:stdout(output)] })
+  simulate(only: [], () => {
+    played = run(plans.parse(samples.plan), job()).0
+    expect played.history.run.children[0].ending == :announced
+    expect Stdout.out == output.bytes
+  })
+}
