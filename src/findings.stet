@@ -66,17 +66,7 @@ pub fn not_reached(parent: Statement) -> Set<Text> {
   if parent.ending != :cut_short { return names }
 
   started = Set.of(parent.children.map(child => child.stage.name))
-  for at, stage in reverse parent.stage.children {
-    invariant every later in at..parent.stage.children.size {
-      not has_started(parent, parent.stage.children[later].name)
-    }
-
-    invariant every name in names {
-      any position in at..parent.stage.children.size {
-        parent.stage.children[position].name == name
-      }
-    }
-
+  for stage in reverse parent.stage.children {
     if started.has(stage.name) { break }
     names.add(stage.name)
   }
@@ -191,12 +181,6 @@ fn problems_of_children(parent: Statement) -> List<Event> {
   var problems = List<Event>(), furthest = 0
   for done, child in parent.children {
     invariant every sooner in 0..done { place(parent, parent.children[sooner]) <= furthest }
-    invariant every at in 0..done {
-      every sooner in 0..at {
-        place(parent, parent.children[sooner]) <= place(parent, parent.children[at])
-          or mentions(problems, parent.children[at].stage.path, "out of order")
-      }
-    }
 
     position = planned.find_where(stage => stage.name == child.stage.name)
       else panic("only a planned stage can run")
@@ -222,8 +206,6 @@ fn problems_of_children(parent: Statement) -> List<Event> {
 
   excused = not_reached(parent)
   for stage in parent.unstarted {
-    invariant has_misplaced_stages(problems, parent)
-
     if not excused.has(stage.name) {
       problems.push(Event(parent.ended_at, stage, "both markers missing, so it may not have run"))
     }

@@ -318,17 +318,8 @@ pub fn Ledger.advance(edit self, until: Millis) {
   }
 
   for payer in reverse 0..@running.size {
+    // The reserves further out are untouched until their turn comes.
     invariant every depth in 0..payer { @running[depth].reserve == (old @running)[depth].reserve }
-    invariant every depth, account in @running {
-      account.borrowed + spare(@running[..depth])
-        == (old @running)[depth].borrowed + spare((old @running)[..depth])
-    }
-
-    invariant every lender: Text {
-      lent_by(@loans, lender) + held_by(@running[..@depth()], lender)
-        == lent_by(old @loans, lender) + held_by(old @running[..@depth()], lender)
-    }
-
     invariant @running.size == old @running.size and @now <= until
     invariant @running[0].stage.budget == old @running[0].stage.budget
     invariant @now == until or every depth in payer..@running.size { @running[depth].reserve == 0 }

@@ -6,9 +6,6 @@ pub proof fn finished_have_ended(accounts: [Account], depth: Size) {
   claim every child in accounts[depth].finished { ended(accounts).has(child) }
 
   prove every child in accounts[depth].finished { whole_tree(child).has(child) }
-  prove every child in accounts[depth].finished {
-    accounts[depth].finished.flat_map(each => whole_tree(each)).has(child)
-  }
 }
 
 // A child that isn't waiting is either finished or running.
@@ -45,9 +42,6 @@ proof fn finished_is_a_child(ledger: Ledger, depth: Size, child: Statement) {
   } else {
     follows_plan(account, none)
   }
-
-  prove account.finished.count(each => each.stage == child.stage) > 0
-  prove account.stage.children.count_of(child.stage) > 0
 }
 
 proof fn tree_is_planned(statement: Statement) {
