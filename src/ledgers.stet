@@ -238,6 +238,7 @@ pub fn Ledger.open(edit self, position: Size, beginning: Beginning) {
   // Nothing is taken from further out, and nothing is lent.
   claim @running[..@depth() - 1] == old @running[..@depth()]
   claim @running[@depth()].borrowed == 0 and @loans == old @loans
+  claim @running[@depth() - 1].borrowed == old @running[@depth()].borrowed
 
   claim @running[@depth()].beginning == beginning and @running[@depth()].started_at == @now
   claim ended(@running) == ended(old @running)
@@ -265,6 +266,7 @@ pub fn Ledger.close(edit self, ending: Ending) {
     and closed.ending == ending
     and @running[@depth()].reserve == (old @running)[@depth()].reserve + closed.returned
   claim @running[..@depth()] == old @running[..@depth() - 1] and @loans == old @loans
+  claim @running[@depth()].borrowed == (old @running)[@depth()].borrowed
 
   // It joins the stages that are over, and no other stage does.
   claim @running[@depth()].finished.last() is some(closed)

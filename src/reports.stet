@@ -66,7 +66,7 @@ fn starts_and_ends(ran: Statement) -> List<Event> {
 }
 
 fn stage_table(run: Run) -> Text {
-  // A stage's row has its own Result.
+  // A row says "complete" only if the stage whose times it shows is.
   claim before row(name, status, ran, _) {
     if status == "complete" {
       findings.status_of(ran, run.history) == :complete and name.ends_with(ran.stage.name)

@@ -42,7 +42,7 @@ fn Observer.follow(edit self, edit relay: Relay) -> Bool {
   claim if result { ledgers.spare(@tracker.ledger.running) == 0 }
   claim result == (Tracker.advance returned false)
 
-  // A marker is timed by the clock, and none counts once time is up.
+  // Output is read only after its time has been charged, and never once time is up.
   claim before Observer.read_chunk(_, _) { last Tracker.advance returned true }
 
   while not tasks.is_canceled() {
