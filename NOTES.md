@@ -1,6 +1,8 @@
 # Notes
 
 ## Open questions
+- **Should an end marker count if a worker prints it after the command has crashed?** We say yes, since it can't be told from one that a `tee` passes on late. So if the worker's SIGTERM trap prints it, the stage is "complete", despite rule 5.
+- **Who used up the deadline when a stage hangs, and the plan leaves it nothing to borrow?** We keep to the stage that's furthest over its plan. So with `deadline: 1s` and `load: 1s`, a `load` that hangs isn't blamed, but "the run" is, for the milliseconds that it took to start. If no stage is over at all, none is blamed. The line above still says where the run was stopped.
 - **Should a restart count if its start marker comes while the run is being stopped, or is a crashed command's last line and has no line break?** We say no, since no marker counts there. The stage keeps its earlier Result, which may be "complete".
 - **When a parent is run again, should a shared name mean that parent's child?** We say no, and keep to the nearest or the last to end, since times must not change. So if emea is repeated after apac and crashes in `load`, emea and apac/load are RESTARTED, and emea/load stays complete.
 

@@ -83,15 +83,32 @@ A stage gets an "Over budget" line if its Total is more than its Budget, and its
 ## Limits
 
 - A skipped stage keeps its minimum until its parent ends, since it may only be out of order. So the run can be stopped that much early. Give an optional stage no minimum.
-- An end marker that a stage prints as it fails, say from a `finally` block, is believed, so the stage is shown as complete. Have the command print it only on success.
+- An end marker that a stage prints as it fails, say from a `finally` block, is believed, so the stage is shown as complete. That includes one from a worker that outlives a crashed command, even as phases stops that worker. Have the command print it only on success.
 
 ## What's proved
 
-These hold for the accounts, with any plan, markers and timing:
-- Every millisecond of the deadline is in exactly one place: spent, in a reserve, or promised. What's lent leaves the lender's reserve, and no two loans pay for the same moment.
-- Each stage's own time plus its children's time equals its total. What it was granted and borrowed equals what it spent and returned.
-- Every stage that starts is granted at least its minimum, and an overrun never touches the minimums of those that are waiting.
-- Time runs out exactly when the time spent, plus those minimums, would pass the deadline.
-- When a run fails or is stopped, every stage that's still running is recorded as cut short. Only an end marker with a stage's name can complete it, and it's labeled "complete" only if both of its markers were recorded and no unfinished restart was.
+These hold with any plan, markers and timing. They start from the markers that were recognized and the times at which they were read.
 
-The rest is only tested: reading the plan, recognizing markers and choosing the stage that one starts, noticing restarts, reporting missing and misplaced markers, choosing the stage to blame and those to call over budget, printing the report, and all that involves real processes, signals, terminals and the clock.
+**Time**
+- Every millisecond of the deadline is in exactly one place: spent, in a reserve, or promised. What's lent leaves the lender's reserve, and no two loans pay for the same moment.
+- Each stage's own time plus its children's time equals its total, and those are the times in its row. What it was granted and borrowed equals what it spent and returned.
+- A stage that starts is granted its budget, or all that its parent can spare, and never less than its minimum. An overrun never touches the minimums of the stages that are waiting, and none of them is dropped before its parent ends.
+- The nearest reserve lends first. Each stage has borrowed just what left the reserves outside it, and the loans name each lender for what it gave. Which borrower a loan names, and the Borrowed and Lent columns, are only tested.
+- Time runs out exactly when the time spent, plus those minimums, would pass the deadline, and the run is never stopped for time while a reserve has any left. Stopping it promptly is only tested.
+
+**Results**
+- When the command fails or crashes, or the run is stopped, every stage that's still running is recorded as cut short. When it succeeds, they're recorded as having no end marker. Neither changes a stage that was over.
+- A stage is labeled "complete" only if a start marker and an end marker with its name both came, and it has no restart recorded.
+- A restart is recorded only by a start marker with the name of a stage that's over, and stays until an end marker with that name comes. That the end marker does clear it is only tested.
+- If the last marker with a stage's name is a start, on whichever attempt, the stage isn't labeled "complete". This supposes that no two stages have the same path, and refusing such a plan is only tested.
+- Where stages share a name, those three rules go by the name alone, so the last says only that one of them isn't complete. Choosing the one that a marker means is only tested.
+
+**The report and the exit**
+- Every marker either starts or ends a stage of its name, or is counted as ignored. The list of marker problems has each ignored marker, each stage that's out of order, and each marker that's missing, unless the run was cut short before it was due or the stage's parent never ran. The problems' times and reasons, and that there are no false ones, are only tested.
+- An "Over budget" line names a stage whose total is more than its budget. Every stage whose own work ran over is ranked, with the worst first. That the first is blamed, and that no line is left out, are only tested.
+- Once the command has run, the exit code is 0 only if its own was, and no lost output was noticed. Noticing it is only tested.
+- Whenever the run is stopped, the call that signals and then kills its processes is made. That they really end is only tested.
+
+The rest is only tested: reading the plan, cutting output into lines, recognizing markers, finding the stage for each row, laying out and printing the report, and all that involves real processes, signals, terminals and the clock. On generated plans and commands, the report's text is compared with that of a plain model, apart from the chart.
+
+Arithmetic and indexes that the compiler can't show to be safe are checked at run time, and so is that the clock never goes back. A failed check ends phases with exit code 101.
