@@ -100,3 +100,22 @@ test "a run that can't begin says why" with scenarios {
     expect run_command("--help").exit_code == 0
   })
 }
+
+test "a child's end marker doesn't complete a parent whose name begins its own" with scenarios {
+  with_tool(() => {
+    scenarios.write_file(
+      "cash",
+      """
+        deadline: 10s
+        end marker: Finished \{stage} in *
+        cash: 8s
+          cash in transit: 2s
+        """,
+    )
+    output = "BEGIN cash\nBEGIN cash in transit\nFinished cash in transit in 2s\n"
+    Exec.register("close", Script { code: 3, steps: [:stdout(output)] })
+    report = run_command("--pipe cash close").stderr
+    expect report.contains("cash               CUT SHORT")
+    expect report.contains("cash in transit  complete")
+  })
+}
