@@ -1,3 +1,5 @@
+import ./markers { Marker }
+
 fn outline(stage: Stage) -> List<Text> {
   ["{stage.path} {stage.budget} {stage.minimum}"] + stage.children.flat_map(child => outline(child))
 }
@@ -101,4 +103,38 @@ test "a plan that's accepted has all its stages, and no two have the same path" 
   }
 
   expect Set.of(paths(plan.root)).size == lines.size + 1
+}
+
+// The patterns below have these words too.
+type Word = cash | at | done
+type Words = List<Word> where 1 <= it.size <= 3
+type Names = List<Words> where it.size <= 6
+
+fn printed(pattern: Str, name: Str) -> Text {
+  pattern.replace("*", "10:00").replace(`{stage}`, name)
+}
+
+test "a stage's markers are read as its own, whatever the stages are called" (drawn: Names) {
+  (start, end) = each(
+    (`BEGIN {stage} *`, `END {stage} *`),
+    (`[*] Starting {stage}...`, `[*] Finished {stage} at *`),
+    (`== {stage}`, `== {stage} done`),
+    (`* {stage} at * started`, `* {stage} done at * ok`),
+  )
+  names = Set.of(drawn.map(words => words.map(word => word.name).join(" "))).keys()
+  outline = names.map(name => "{name}: 0s").join("\n")
+  patterns = parse("deadline: 1s\nstart marker: {start}\nend marker: {end}\n{outline}").patterns
+  for name in names {
+    expect patterns.recognize(printed(start, name)) == Marker { kind: :start, name }
+
+    // One stage's end marker may be the very line that starts another.
+    line = printed(end, name)
+    rival = names.first_where(other => printed(start, other) == line)
+    expect patterns.recognize(line)
+      == if rival is some(other) {
+        Marker { kind: :start, name: other }
+      } else {
+        Marker { kind: :end, name }
+      }
+  }
 }
