@@ -37,10 +37,12 @@ fn Pattern.name_after(prefix: Str) -> Pattern {
   Pattern { prefix, gaps: [Gap { is_name: true, until: "" }] }
 }
 
-// Each gap takes as little as it can, except that the last reaches to the end of the line.
-fn Pattern.name_in(self, line: Str) -> Text? {
+// Each gap takes as little as it can, except that the last reaches to the end of the line, and the
+// name has to start with `stem`.
+fn Pattern.shortest_name_in(self, line: Str, stem: Str = "") -> Text? {
   var rest = try line.strip_prefix(@prefix), name = ""
   for at, gap in @gaps {
+    if gap.is_name { rest = try rest.trim_start().strip_prefix(stem) }
     (filling, after) = if at == @gaps.size - 1 {
       (try rest.strip_suffix(gap.until), some(""))
     } else {
@@ -48,27 +50,44 @@ fn Pattern.name_in(self, line: Str) -> Text? {
     }
 
     rest = try after
-    if gap.is_name { name = filling.trim() }
+    if gap.is_name { name = stem + filling.trim_end() }
   }
 
   if name.is_empty() { none } else { name }
 }
 
-pub data Patterns { start: Pattern, end: Pattern }
+// Prefers the longest planned name that fits. Only the plan can say where the name stops in
+// "Finished cash in transit in 2s".
+fn Pattern.name_in(self, line: Str, planned: [Text]) -> Text? {
+  var longest = try @shortest_name_in(line)
+  for name in planned {
+    if name.size > longest.size and @shortest_name_in(line, name) == name { longest = name }
+  }
 
-pub fn Patterns.standard() -> Patterns {
-  Patterns { start: Pattern.name_after("BEGIN "), end: Pattern.name_after("END ") }
+  longest
 }
 
-// If both patterns fit, as "== {stage}" and "== {stage} done" may, the one that explains more of
-// the line wins. A tie is a start, since that can't make a stage look complete.
+pub data Patterns { start: Pattern, end: Pattern, stage_names: List<Text> }
+
+pub fn Patterns.standard(take stage_names: List<Text>) -> Patterns {
+  Patterns { start: Pattern.name_after("BEGIN "), end: Pattern.name_after("END "), stage_names }
+}
+
 pub fn Patterns.recognize(self, line: Str) -> Marker? {
   text = line.trim()
-  starting = @start.name_in(text)
-  if @end.name_in(text) is some(name)
-      and not (starting is some(rival) and rival.size <= name.size) {
+  starting = @start.name_in(text, @stage_names)
+  if @end.name_in(text, @stage_names) is some(name)
+      and not (starting is some(rival) and @prefers_start(rival, name)) {
     return Marker { kind: :end, name }
   }
 
   Marker { kind: :start, name: try starting }
+}
+
+// If both patterns fit, as "== {stage}" and "== {stage} done" may, the one that names a stage wins,
+// or else the one that explains more of the line. A tie is a start, since that can't make a stage
+// look complete.
+fn Patterns.prefers_start(self, start_name: Str, end_name: Str) -> Bool {
+  @stage_names.has(start_name)
+    or (not @stage_names.has(end_name) and start_name.size <= end_name.size)
 }

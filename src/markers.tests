@@ -1,9 +1,9 @@
 fn patterns(start: Str, end: Str) -> Patterns {
-  Patterns { start: Pattern(start), end: Pattern(end) }
+  Patterns { start: Pattern(start), end: Pattern(end), stage_names: [] }
 }
 
 test "the standard markers are whole lines" {
-  standard = Patterns.standard()
+  standard = Patterns.standard([])
   expect standard.recognize("BEGIN bank feeds") == Marker { kind: :start, name: "bank feeds" }
   expect standard.recognize("  END  clôture ") == Marker { kind: :end, name: "clôture" }
   expect standard.recognize(each("", "BEGIN", "END ", "ENDING x", "+ echo END x")) is none
@@ -30,7 +30,12 @@ test "an unusable pattern is refused" {
   expect Pattern(each(`*{stage}`, `go {stage}*`, `** {stage}`)) fails :gaps_touch
 }
 
-test "a recognized name comes from its line" (before: Text, after: Text, line: Text) {
+test "a recognized name comes from its line" (
+  before: Text,
+  after: Text,
+  line: Text,
+  planned: List<Text>,
+) {
   pattern = Pattern("{before}{name_gap}{after}") catch _ { return }
-  if pattern.name_in(line) is some(name) { expect line.contains(name) }
+  if pattern.name_in(line, planned) is some(name) { expect line.contains(name) }
 }

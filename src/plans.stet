@@ -49,8 +49,8 @@ fn parse_pattern(line: Line) -> Pattern {
   Pattern(line.value) catch e { fail line.error(e.message) }
 }
 
-fn parse_patterns(settings: Map<Text, Line>) -> Patterns {
-  var patterns = Patterns.standard()
+fn parse_patterns(settings: Map<Text, Line>, outline: [Line]) -> Patterns {
+  var patterns = Patterns.standard(outline.map(line => line.label))
   if settings.get("start marker") is some(line) { patterns.start = parse_pattern(line) }
   if settings.get("end marker") is some(line) { patterns.end = parse_pattern(line) }
   if patterns.start == patterns.end {
@@ -119,5 +119,5 @@ pub fn parse(text: Str) -> Plan {
     fail line.error("after the minimums, it leaves no time for the command to start")
   }
 
-  Plan { root, patterns: parse_patterns(settings) }
+  Plan { root, patterns: parse_patterns(settings, outline) }
 }
