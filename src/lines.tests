@@ -27,3 +27,8 @@ test "a line may be 64 KiB and no more, wherever a read cuts it" {
   lines = splitter.feed(output[..cut]) + splitter.feed(output[cut..])
   expect lines.map(line => line.size) == if size == 65_536 { [size] } else { [] }
 }
+
+test "the color reset that tput prints under tmux, screen or the Linux console is left out" {
+  var splitter = Splitter()
+  expect splitter.feed("\u{1b}[1mBEGIN load\u{1b}[m\u{f}\n") == ["BEGIN load"]
+}
