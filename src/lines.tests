@@ -32,3 +32,33 @@ test "the color reset that tput prints under tmux, screen or the Linux console i
   var splitter = Splitter()
   expect splitter.feed("\u{1b}[1mBEGIN load\u{1b}[m\u{f}\n") == ["BEGIN load"]
 }
+
+// What programs print to style their output, none of which a terminal shows as text.
+table Code        | text: Str {
+  color           | "\u{1b}[38;5;208m"
+  curly_underline | "\u{1b}[4:3m"
+  xterm_reset     | "\u{1b}(B\u{1b}[m"
+  tmux_reset      | "\u{1b}[m\u{f}"
+  padded_reset    | "\u{1b}[m\u{f}\u{0}\u{0}"
+  erase_line      | "\u{1b}[K"
+  hide_cursor     | "\u{1b}[?25l"
+  save_cursor     | "\u{1b}7"
+  bell            | "\u{7}"
+  window_title    | "\u{1b}]0;END close\u{7}"
+  link            | "\u{1b}]8;;file:///close.log\u{1b}\\"
+}
+
+test "a line is read as a terminal shows it, whatever codes come before, inside or after it" (
+  insertions: List<(u8, Code)>,
+  cut: u8,
+) {
+  line = "END clôture"
+  var pieces = line.char_list().map(char => "{char}")
+  for (at, code) in insertions { pieces.insert(Int(at) % (pieces.size + 1), code.text) }
+
+  output = "{pieces.join("")}\n".into_bytes()
+  middle = Int(cut) % output.size
+  var splitter = Splitter()
+  first = splitter.feed(output[..middle])
+  expect first + splitter.feed(output[middle..]) == [line]
+}
