@@ -24,7 +24,7 @@
 - A stage with no end marker is closed when a stage outside it starts, or one around it ends. One with no start marker starts with its first child, or else takes no time, and its work counts as its parent's.
 - A stage that's out of order is timed and reported. A stage is timed once, so a repeated marker is reported and doesn't change the accounts, like one that the plan doesn't know.
 - A stage can be RESTARTED even if its first attempt lacked a marker. One that hadn't run when its parent ended can't be, and stays "no markers".
-- Color codes and surrounding spaces don't hide a marker, and a carriage return ends a line. A line of over 64 KiB is passed on, but is never a marker.
+- Color codes, window titles, links, bells and surrounding spaces don't hide a marker, and a carriage return ends a line. A line of over 64 KiB is passed on, but is never a marker.
 - In a pattern, `{stage}` takes the longest name from the plan that fits. Otherwise it takes as little text as it can, as each `*` does. If a line fits both patterns, the one that names a stage wins, or if neither does, the one that gives the shorter name. A tie is a start.
 - Markers don't count once the run is being stopped. A last line with no line break counts only if the command succeeds.
 - The stage that's blamed is the one whose own time is furthest over its budget less its children's budgets. It may not be the one that was stopped.
