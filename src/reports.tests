@@ -84,6 +84,20 @@ test "an end marker for another stage of the same name doesn't finish a restart"
   expect results(outline, script)[1] == "RESTARTED"
 }
 
+const whole_emea = "+emea +load -load -emea"
+
+test "a crash in a parent's second attempt marks its own child, and not another of that name" {
+  expect results(regions_plan, "{whole_emea} +emea +load")
+    == ["RESTARTED", "RESTARTED", "not reached", "not reached"]
+  expect results(regions_plan, "{whole_emea} +apac +load -load -apac +emea +load")
+    == ["RESTARTED", "RESTARTED", "complete", "complete"]
+}
+
+test "a parent's second attempt doesn't complete a later stage that never ran" {
+  expect results(regions_plan, "{whole_emea} {whole_emea}")
+    == ["complete", "complete", "not reached", "not reached"]
+}
+
 // One name is shared both between branches and between depths.
 const shared_plan = """
   deadline: 100s
