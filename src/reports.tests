@@ -187,6 +187,37 @@ test "whatever the markers, a stage is complete only if the last of its own is a
   }
 }
 
+// A command's next move: it starts that child of the stage that it's in, or else ends the stage.
+type Move = Int where 0 <= it <= 2
+type Moves = List<Move> where it.size <= 24
+
+// This knows which stage the command is really in, so it needs no rule for what a name means.
+test "whatever a command repeats, and wherever it crashes, just its finished work is complete" (
+  moves: Moves,
+) {
+  outline = "{shared_plan}\nload: 10s"  // With three children, the run itself never ends.
+  var inside: List<Stage> = [replay("", true, outline).run.stage], script = ""
+  var starts = Map<Text, Int>(), timed = Set<Text>()
+  for move in moves {
+    current = copy inside[inside.size - 1]
+    if current.children.get(move) is some(child) {
+      script.add(" +{child.name}")
+      inside.push(child)
+      starts.increment(child.path)
+      if inside[1..].all(stage => starts.get(stage.path) == 1) { _ = timed.add(child.path) }
+    } else {
+      script.add(" -{current.name}")
+      _ = inside.pop()
+    }
+
+    shown = results(outline, script, :killed(9))
+    for at, path in shared_paths + ["load"] {
+      is_finished = timed.has(path) and not inside.any(stage => stage.path == path)
+      expect (shown[at] == "complete") == is_finished
+    }
+  }
+}
+
 // The lines that say which stages took too long.
 fn blame(outline: Str, script: Str, outcome: Outcome = :exited(0)) -> List<Text> {
   report_lines(outline, script, outcome)
