@@ -4,7 +4,7 @@
 - **Should an end marker count if a worker prints it after the command has crashed?** We say yes, since it can't be told from one that a `tee` passes on late. So if the worker's SIGTERM trap prints it, the stage is "complete", despite rule 5.
 - **Who used up the deadline when a stage hangs, and the plan leaves it nothing to borrow?** We keep to the stage that's furthest over its plan. So with `deadline: 1s` and `load: 1s`, a `load` that hangs isn't blamed, but "the run" is, for the milliseconds that it took to start. If no stage is over at all, none is blamed. The line above still says where the run was stopped.
 - **Should a restart count if its start marker comes while the run is being stopped, or is a crashed command's last line and has no line break?** We say no, since no marker counts there. The stage keeps its earlier Result, which may be "complete".
-- **When a parent is run again, should a shared name mean that parent's child?** We say no, and keep to the nearest or the last to end, since times must not change. So if emea is repeated after apac and crashes in `load`, emea and apac/load are RESTARTED, and emea/load stays complete.
+- **When a parent is run again, should a shared name mean that parent's child?** We say yes, and count the child as the nearest, since rule 5 needs it. So while emea is repeated, `load` means emea/load, and doesn't start apac/load or restart it. The cost is that if both emea's second end marker and apac's start marker are lost, apac's `load` is taken for emea's.
 
 ## Rules that must always hold
 1. A unit of spare time is lent at most once, and no time is made up or lost.
@@ -23,6 +23,7 @@
 - A plan whose minimums take the whole deadline is refused, since its command would have no time to start.
 - A stage with no end marker is closed when a stage outside it starts, or one around it ends. One with no start marker starts with its first child, or else takes no time, and its work counts as its parent's.
 - A stage that's out of order is timed and reported. A stage is timed once, so a repeated marker is reported and doesn't change the accounts, like one that the plan doesn't know.
+- A repeat of a stage lasts until its end marker, or until a stage outside it starts, restarts or ends. Meanwhile the stages inside it are the nearest.
 - A stage can be RESTARTED even if its first attempt lacked a marker. One that hadn't run when its parent ended can't be, and stays "no markers".
 - Color codes, window titles, links, bells and surrounding spaces don't hide a marker, and a carriage return ends a line. A line of over 64 KiB is passed on, but is never a marker.
 - In a pattern, `{stage}` takes the longest name from the plan that fits. Otherwise it takes as little text as it can, as each `*` does. If a line fits both patterns, the one that names a stage wins, or if neither does, the one that gives the shorter name. A tie is a start.

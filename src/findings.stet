@@ -52,8 +52,30 @@ pub fn status_of(ran: Statement, history: History) -> Status {
 pub proof fn unfinished_work_is_never_complete(history: History, ran: Statement) {
   require tracking.has_distinct_paths(history.stages())
   require history.stages().has(ran) and history.unanswered.has(ran.stage.name)
-  claim any namesake in history.stages() {
+  claim has_skipped(history, ran.stage.name) or any namesake in history.stages() {
     namesake.stage.name == ran.stage.name and status_of(namesake, history).label != "complete"
+  }
+
+  prove every other in history.stages() { tracking.is_over(history.stages(), other.stage) }
+  prove every other in history.stages() {
+    if tracking.has_stage(history.stages(), ran.stage.name, other.stage.path) {
+      other.stage.name == ran.stage.name
+    }
+  }
+
+  prove tracking.shows_unfinished(history.stages(), history.restarted, ran.stage.name)
+  prove has_skipped(history, ran.stage.name) or any other in history.stages() {
+    other.stage.name == ran.stage.name
+      and (other.ending != :announced or history.restarted.has(other.stage.path))
+  }
+}
+
+// A stage of this name hadn't run when the stage around it ended, and was started only after that.
+// Its row has no times, and says "no markers".
+pub spec fn has_skipped(history: History, name: Str) -> Bool {
+  any path in history.restarted {
+    tracking.has_stage(history.stages(), name, path)
+      and every ran in history.stages() { ran.stage.path != path }
   }
 }
 

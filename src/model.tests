@@ -31,6 +31,7 @@ pub type Model {
   running: List<Size> = [0],
   started: List<Size> = [0],
   ended: List<Size> = [],
+  repeating: List<Size> = [],
   now: Int = 0,
   events: List<Note> = [],
   problems: List<Note> = [],
@@ -110,12 +111,14 @@ fn Model.open(edit self, at: Size, has_start_marker: Bool) {
   @nodes[at].has_start_marker = has_start_marker
   @running.push(at)
   @started.push(at)
+  @repeating.clear()
 }
 
 fn Model.close(edit self, ending: Ending) {
   at = @running.pop() else panic("something is running")
   @nodes[at].ending = ending
   @ended.push(at)
+  @repeating.clear()
   for child in @waiting(at) {
     if @is_overdue(child) {
       @problems.push(@note(child, "both markers missing, so it may not have run"))
@@ -160,8 +163,30 @@ fn Model.unstarted_line(self, at: Size) -> List<Size> {
   if @started.has(at) { [] } else { @unstarted_line(@parent(at)) + [at] }
 }
 
+// A child of this name, or else the first that's found inside a child.
+fn Model.descendant(self, parent: Size, name: Str) -> Size? {
+  children = @children(parent)
+  (
+    children.filter(at => @nodes[at].name == name)
+      + children.filter_map(at => @descendant(at, name))
+  ).first()
+}
+
+// The stage of this name inside those that are being run again.
+fn Model.in_repeat(self, name: Str) -> Size? {
+  child = @repeating.flat_map(at => @children(at)).last_where(at => @nodes[at].name == name)
+  if child is not none or @nearest(name) is not none { return child }
+  @repeating.filter_map(at => @descendant(at, name)).last()
+}
+
+// The stages from `outer` down to `inner`.
+fn Model.line(self, outer: Size, inner: Size) -> List<Size> {
+  if inner == outer { [outer] } else { @line(outer, @parent(inner)) + [inner] }
+}
+
 pub fn Model.start(edit self, name: Str) {
-  candidates: List<Size> = if @nearest(name) is some(at) {
+  repeated = @in_repeat(name)
+  candidates: List<Size> = if (repeated else @nearest(name)) is some(at) {
     [at]
   } else {
     @all().filter(at => @nodes[at].name == name)
@@ -188,7 +213,13 @@ pub fn Model.start(edit self, name: Str) {
 }
 
 pub fn Model.end(edit self, name: Str) {
-  if not @running.any(at => @nodes[at].name == name) {
+  is_running = @running.any(at => @nodes[at].name == name)
+  if @repeating.any(at => @nodes[at].name == name)
+      or (not is_running and @in_repeat(name) is not none) {
+    return @ignore("end", name, "it wasn't running")
+  }
+
+  if not is_running {
     child = @waiting(@innermost()).first_where(at => @nodes[at].name == name)
       else return @ignore("end", name, "it wasn't running")
     @open(child, false)
@@ -206,8 +237,17 @@ fn Model.ignore(edit self, kind: Str, name: Str, reason: Str) {
     _ => true,
   )
 
-  meant = @nearest(name) else @ended.last_where(at => @nodes[at].name == name)
-  if meant is some(at) and @ended.has(at) { @nodes[at].is_restarted = kind == "start" }
+  repeated = @in_repeat(name)
+  meant =
+    repeated else @nearest(name) else @ended.last_where(at => @nodes[at].name == name) else return
+  if repeated is none and not @ended.has(meant) { return }
+
+  @nodes[meant].is_restarted = kind == "start" and @ended.has(meant)
+  if kind == "start" {
+    @repeating = @line(if repeated is none { meant } else { @repeating[0] }, meant)
+  } else if @repeating.has(meant) {
+    @repeating.retain(at => at < meant)
+  }
 }
 
 pub fn Model.finish(edit self, has_succeeded: Bool) {

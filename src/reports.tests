@@ -98,6 +98,18 @@ test "a parent's second attempt doesn't complete a later stage that never ran" {
     == ["complete", "complete", "not reached", "not reached"]
 }
 
+test "a second attempt keeps to its own stages even if one between has no markers" {
+  outline = "deadline: 9s\nemea: 4s\n banks: 2s\n  load: 1s\napac: 4s\n load: 2s"
+  expect results(outline, "{whole_emea} +emea +load")
+    == ["RESTARTED", "no markers", "RESTARTED", "not reached", "not reached"]
+}
+
+test "a second attempt with no end marker is over once another stage starts or ends" {
+  script = each("+emea +apac +load -load -apac", "+apac +load +emea -load -apac")
+  expect results(regions_plan, "{whole_emea} {script}")
+    == ["RESTARTED", "complete", "complete", "complete"]
+}
+
 // One name is shared both between branches and between depths.
 const shared_plan = """
   deadline: 100s
@@ -123,9 +135,16 @@ fn word(kind: Kind, name: Name) -> Text { "{if kind == :start { "+" } else { "-"
 
 // The stage that a marker would mean if it came after `script`, provided that stage is over. This
 // works from the stages that a crash at that point shows to have been running.
-fn repeated_stage(script: Str, kind: Kind, name: Str) -> Text? {
+fn repeated_stage(script: Str, kind: Kind, name: Str, repeating: [Text]) -> Text? {
   all = findings.flatten(replay(script, false, shared_plan).run)
   open = all.filter(ran => ran.ending == :cut_short)
+  if repeating.map(path => "{path}/{name}").last_where(path => shared_paths.has(path))
+      is some(child) {
+    ends_another =
+      kind == :end and not repeating.has(child) and open.any(ran => ran.stage.name == name)
+    return if ends_another { none } else { child }
+  }
+
   over = all
     .filter(ran => ran.ending != :cut_short and ran.stage.name == name)
     .map(ran => ran.stage.path)
@@ -136,6 +155,10 @@ fn repeated_stage(script: Str, kind: Kind, name: Str) -> Text? {
 
   can_start = open.any(ran => ran.unstarted.any(stage => stage.includes(name)))
   if kind == :start and can_start { none } else { over.last() }
+}
+
+fn stray_count(script: Str) -> Int {
+  replay(script, false, shared_plan).strays.values().sum(seen => seen.count)
 }
 
 // The Result that a stage's first attempt earns it.
@@ -156,19 +179,26 @@ test "wherever a run crashes, just the stages with an unfinished repeat are REST
   extra: Markers,
 ) {
   var script = flawless.words().list()[..progress].join(" "), unfinished = Set<Text>()
+  var repeating = List<Text>()
   for (kind, name) in extra {
-    if repeated_stage(script, kind, name.name) is some(path) {
+    if repeated_stage(script, kind, name.name, repeating) is some(path) {
       if kind == :start { _ = unfinished.add(path) } else { _ = unfinished.swap_remove(path) }
+      if kind == :start or repeating.has(path) {
+        repeating.retain(outer => path.starts_with("{outer}/"))
+      }
+
+      if kind == :start { repeating.push(path) }
     }
 
+    earlier_strays = stray_count(script)
     script.add(" {word(kind, name)}")
+    if stray_count(script) == earlier_strays { repeating.clear() }
+
     run = replay(script, false, shared_plan).run
     shown = results(shared_plan, script, :killed(9))
     for at, path in shared_paths {
-      if unfinished.has(path) {
-        expect shown[at] == "RESTARTED"
-      } else if first_result(run, path) is some(earned) {
-        expect shown[at] == earned
+      if first_result(run, path) is some(earned) {
+        expect shown[at] == if unfinished.has(path) { "RESTARTED" } else { earned }
       } else {
         expect shown[at] is "not reached" | "no markers"
       }

@@ -40,6 +40,8 @@ pub fn Stage.new(
 // The part of the budget that's meant for the stage's own work.
 pub fn Stage.own_budget(self) -> Millis { @budget - @children.sum(child => child.budget) }
 
+pub fn Stage.has_child(self, name: Str) -> Bool { @children.any(child => child.name == name) }
+
 // Whether this stage, or one at any depth inside it, has this name.
 pub fn Stage.includes(self, name: Str) -> Bool {
   claim result == has_name(self, name)
@@ -49,4 +51,20 @@ pub fn Stage.includes(self, name: Str) -> Bool {
 
 pub spec fn has_name(stage: Stage, name: Str) -> Bool {
   stage.name == name or any child in stage.children { has_name(child, name) }
+}
+
+// The stages from one of this one's children down to a stage of this name. That's the child itself
+// if there is one, or else the first in the plan.
+pub fn Stage.line_to(self, name: Str) -> List<Stage> {
+  proved require any child in @children { has_name(child, name) }
+  claim result.last() is some(found) and found.name == name
+  claim every stage in result { encloses(self, stage) }
+
+  if @children.first_where(each => each.name == name) is some(child) { return [child] }
+  child = @children.first_where(each => each.includes(name)) else panic("a child includes the name")
+  [child] + child.line_to(name)
+}
+
+pub spec fn encloses(outer: Stage, inner: Stage) -> Bool {
+  outer == inner or any child in outer.children { encloses(child, inner) }
 }

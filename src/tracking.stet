@@ -51,16 +51,16 @@ pub spec fn has_marker(seen: [Marker], kind: Kind, name: Str) -> Bool {
 
 // If any stage of this name has ended, one of them lacks its end marker or has a restart recorded.
 pub spec fn shows_unfinished(all: [Statement], restarted: Set<Text>, name: Str) -> Bool {
-  (every ran in all { ran.stage.name != name }) or any ran in all {
-    ran.stage.name == name and (ran.ending != :announced or restarted.has(ran.stage.path))
-  }
+  (every ran in all { ran.stage.name != name })
+    or (any ran in all { ran.stage.name == name and ran.ending != :announced })
+    or any path in restarted { has_stage(all, name, path) }
 }
 
 // Restarts are recorded by path. `plans.parse` refuses a plan in which this could be false.
 pub spec fn has_distinct_paths(all: [Statement]) -> Bool {
-  every one in all {
-    every other in all {
-      one.stage.path != other.stage.path or one.stage.name == other.stage.name
+  every one: Stage, other: Stage {
+    if is_over(all, one) and is_over(all, other) and one.path == other.path {
+      one.name == other.name
     }
   }
 }
@@ -69,7 +69,8 @@ pub type Tracker {
   pub readonly ledger: Ledger,
   strays: Map<Stray, Sightings> = Map(),
   restarted: Set<Text> = Set(),
-  last_ended: Map<Text, Text> = Map(),  // for each name, the path of the latest stage to end
+  last_ended: Map<Text, Stage> = Map(),  // for each name, the latest stage to end
+  repeating: List<Stage> = [],           // the stages that are being run again, outermost first
   pub readonly seen: ProofOnly<List<Marker>> = proof_only([]),
   unanswered: ProofOnly<SpecSet<Text>> = proof_only(SpecSet<Text>()),
 }
@@ -79,7 +80,8 @@ pub type Tracker {
     account.beginning != :announced or has_marker(@seen, :start, account.stage.name)
   }
 
-  claim every name, path in @last_ended { has_stage(@ended(), name, path) }
+  claim every name, stage in @last_ended { stage.name == name and is_over(@ended(), stage) }
+  claim every stage in @repeating { is_over(@ended(), stage) }
   claim every ran in @ended() { @last_ended.has(ran.stage.name) }
 
   // A start marker with no end marker after it always leaves a trace.
@@ -128,8 +130,15 @@ spec fn Tracker.has_counted(self, marker: Marker, earlier: Tracker) -> Bool {
   }
 }
 
-spec fn has_stage(all: [Statement], name: Str, path: Str) -> Bool {
-  any ran in all { ran.stage.name == name and ran.stage.path == path }
+pub spec fn has_stage(all: [Statement], name: Str, path: Str) -> Bool {
+  any stage: Stage {
+    is_over(all, stage) and stage.name == name and stage.path == path
+  }
+}
+
+// A stage is over once it has ended, or a stage around it has.
+pub spec fn is_over(all: [Statement], stage: Stage) -> Bool {
+  any ran in all { stages.encloses(ran.stage, stage) }
 }
 
 spec fn Tracker.ended(self) -> [Statement] { ledgers.ended(@ledger.running) }
@@ -186,12 +195,14 @@ pub fn Tracker.apply(edit self, marker: Marker) {
   // The helpers have to keep the type's claims, so a start counts as unanswered only after them.
   @seen = proof_only(@seen + [marker])
   @unanswered = proof_only(@unanswered.without(marker.name))
-  is_placed = match marker.kind {
+  is_placed = @repeated_parent(marker) is none and match marker.kind {
     :start => @start(marker.name)
     :end => @end(marker.name)
   }
 
-  if not is_placed {
+  if is_placed {
+    @repeating.clear()
+  } else {
     reason = @why_stray(marker)
     stray = Stray { marker, reason }
     @strays.get_or_insert(stray, Sightings { first_at: @ledger.now, count: 0 }).count += 1
@@ -205,42 +216,79 @@ pub fn Tracker.apply(edit self, marker: Marker) {
 // The ledger times only a stage's first attempt, but the last decides whether it finished.
 fn Tracker.note_attempt(edit self, marker: Marker) {
   proved require not @unanswered.has(marker.name)
-  claim identical(self, Tracker { ..old self, restarted: @restarted })
+  claim identical(self, Tracker { ..old self, restarted: @restarted, repeating: @repeating })
   claim every path: Text {
     @restarted.has(path) == (old @restarted).has(path)
       or (@restarted.has(path) == (marker.kind == :start)
         and has_stage(@ended(), marker.name, path))
   }
 
-  claim if marker.kind == :start and not (old self).is_waiting_nearby(marker.name) {
+  claim if marker.kind == :start
+      and ((old self).repeated_parent(marker) is not none
+        or not (old self).is_waiting_nearby(marker.name)) {
     @has_trace(marker.name)
   }
 
-  path = @finished_path(marker.name) else return
-  match marker.kind {
-    :start => _ = @restarted.add(path)
-    :end => _ = @restarted.swap_remove(path)
+  // `line` ends with the stage that's meant, and belongs at `depth` among those being repeated.
+  (depth, line): (Int, List<Stage>) = if @repeated_parent(marker) is some(parent) {
+    proof inner_stages_are_over(@ended(), @repeating[parent])
+    (parent + 1, @repeating[parent].line_to(marker.name))
+  } else {
+    (0, [@finished_stage(marker.name) else return])
   }
+
+  meant = line[line.size - 1]
+  @set_restarted(meant, marker.kind == :start)
+  if marker.kind == :start {
+    @repeating.truncate(depth)
+    @repeating.append(line)
+  } else if @repeating.find_where(stage => stage.path == meant.path) is some(position) {
+    @repeating.truncate(position)
+  }
+}
+
+fn Tracker.set_restarted(edit self, stage: Stage, is_restarted: Bool) {
+  proved require is_over(@ended(), stage) and (is_restarted or not @unanswered.has(stage.name))
+  claim identical(self, Tracker { ..old self, restarted: @restarted })
+  claim every path: Text {
+    @restarted.has(path)
+      == if path == stage.path { is_restarted } else { (old @restarted).has(path) }
+  }
+
+  _ = if is_restarted { @restarted.add(stage.path) } else { @restarted.swap_remove(stage.path) }
+}
+
+// While a stage is being run again, the stages inside it are the nearest. Returns the position in
+// `repeating` of the one that this marker is inside, if any.
+fn Tracker.repeated_parent(self, marker: Marker) -> Size? {
+  name = marker.name
+  if marker.kind == :end and @is_running(name) and not @repeating.any(stage => stage.name == name) {
+    return none
+  }
+
+  if @repeating.find_last_where(stage => stage.has_child(name)) is some(depth) { return depth }
+
+  // It may lie deeper, if its parent's start marker is missing.
+  depth = try @repeating.find_last_where(stage => stage.children.any(child => child.includes(name)))
+  if @nearest_parent(name) is none { depth } else { none }
 }
 
 // A repeated marker means the nearest stage of its name, or else the one that ended last. Returns
 // none if the nearest is still running or waiting.
-fn Tracker.finished_path(self, name: Str) -> Text? {
-  claim if result is some(path) { has_stage(@ended(), name, path) }
+fn Tracker.finished_stage(self, name: Str) -> Stage? {
+  claim if result is some(stage) { stage.name == name and is_over(@ended(), stage) }
   claim result is not none or @has_trace(name) or @is_waiting_nearby(name)
 
   depth = @nearest_parent(name) else return @last_ended.get(name)
   proof ledgers.finished_have_ended(@ledger.running, depth)
   proof ledgers.children_have_places(@ledger, depth)
-  @ledger.running[depth].finished.first_where(ran => ran.stage.name == name)?.stage.path
+  @ledger.running[depth].finished.first_where(ran => ran.stage.name == name)?.stage
 }
 
 // Stages with different parents may share a name, which then means the nearest of them. Returns
 // the depth of the innermost running stage that has a child of this name.
 fn Tracker.nearest_parent(self, name: Str) -> Size? {
-  @ledger.running.find_last_where(
-    account => account.stage.children.any(child => child.name == name)
-  )
+  @ledger.running.find_last_where(account => account.stage.has_child(name))
 }
 
 fn Tracker.start(edit self, name: Str) -> Bool {
@@ -314,8 +362,12 @@ fn Tracker.close(edit self, ending: Ending) {
       and has_marker(@seen, :end, @ledger.running[@ledger.depth()].stage.name))
 
   stage = @ledger.running[@ledger.depth()].stage
-  @last_ended[stage.name] = stage.path
+  @last_ended[stage.name] = stage
   @ledger.close(ending)
+  prove every depth, account in @ledger.running {
+    account.stage == (old @ledger.running)[depth].stage
+      and account.beginning == (old @ledger.running)[depth].beginning
+  }
 }
 
 fn Tracker.close_inside(edit self, depth: Size) {
