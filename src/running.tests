@@ -150,3 +150,19 @@ test "output that's still in the pipe when the command ends is read, and passed 
     expect Stdout.out == output.bytes
   })
 }
+
+test "a second attempt that starts while the run is being stopped is a restart" {
+  steps: List<ScriptStep> = [
+    :stdout("BEGIN extract\nEND extract\n"),
+    :sleep(71s),
+    :stdout("BEGIN extract\n"),
+    :sleep(1h),
+  ]
+  played = play(Script { steps, ignores_signals: true })
+  expect played.history.run.total() == 70_000 and played.history.restarted.keys() == ["extract"]
+}
+
+test "a second attempt that crashes before its start marker's line break is a restart" {
+  played = play(Script { code: 3, steps: [:stdout("BEGIN extract\nEND extract\nBEGIN extract")] })
+  expect played.history.restarted.keys() == ["extract"]
+}
