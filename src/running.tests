@@ -1,6 +1,8 @@
 import exec { FakeExec, FakeStreams, Script, ScriptStep, Scripts }
 import sim
 import system { FakeStdout }
+import ./findings
+import ./markers { Kind }
 import ./plans
 import ./samples
 
@@ -165,4 +167,52 @@ test "a second attempt that starts while the run is being stopped is a restart" 
 test "a second attempt that crashes before its start marker's line break is a restart" {
   played = play(Script { code: 3, steps: [:stdout("BEGIN extract\nEND extract\nBEGIN extract")] })
   expect played.history.restarted.keys() == ["extract"]
+}
+
+type Name = extract | ledgers | check | publish
+type Markers = List<(Kind, Name)> where it.size <= 10
+
+fn output_of(printed: [(Kind, Name)]) -> Text {
+  printed
+    .map(((kind, name)) => "{if kind == :start { "BEGIN" } else { "END" }} {name.name}\n")
+    .join("")
+}
+
+fn history_in_time(printed: [(Kind, Name)]) -> History {
+  Observer(plans.parse(samples.plan)).finish(:exited(3), output_of(printed))
+}
+
+test "markers that come during a stop restart what they would have in time, and do no more" (
+  early: Markers,
+  late: Markers,
+  has_last_line_break: Bool,
+) {
+  // The late ones come just as time runs out, or in the grace period after that or after a signal.
+  var observer = Observer(plans.parse(samples.plan))
+  observer.read_chunk(output_of(early))
+  cutoff = Duration.from_ms(observer.tracker.cutoff())
+  delay = each(cutoff + 1ms, cutoff + 1s, 2s)
+  if delay == 2s { Signals.after(1s, :term) }
+
+  ending = output_of(late)
+  steps: List<ScriptStep> = [
+    :stdout(output_of(early)),
+    :sleep(delay),
+    :stdout(if has_last_line_break { ending } else { ending.trim_end() }),
+    :sleep(1h),
+  ]
+  history = play(Script { steps, ignores_signals: true }).history
+  ran = findings.flatten(history.run)
+  expect ran.map(each => (each.stage.path, each.ending))
+    == findings.flatten(history_in_time(early).run).map(each => (each.stage.path, each.ending))
+
+  var restarted = Set<Text>()
+  for count in 0..=late.size {
+    restarted.add_all(history_in_time(early + late[..count]).restarted)
+  }
+
+  for statement in ran {
+    expect (findings.status_of(statement, history) == :restarted)
+      == (statement.ending != :cut_short and restarted.has(statement.stage.path))
+  }
 }
