@@ -2,6 +2,8 @@
 // list, and passes time a millisecond at a time. It shares only the format of a time with the code.
 import ./millis { format }
 
+const already_over = "it, or the stage around it, was already over"
+
 pub type Ending = marked | unmarked | cut
 
 // A stage, or the whole run.
@@ -32,7 +34,7 @@ pub type Model {
   started: List<Size> = [0],
   ended: List<Size> = [],
   repeating: List<Size> = [],
-  now: Int = 0,
+  pub readonly now: Int = 0,
   events: List<Note> = [],
   problems: List<Note> = [],
 }
@@ -201,15 +203,7 @@ pub fn Model.start(edit self, name: Str) {
   }
 
   is_running = @running.any(at => @nodes[at].name == name)
-  @ignore(
-    "start",
-    name,
-    if is_running {
-      "it was already running"
-    } else {
-      "it, or the stage around it, was already over"
-    },
-  )
+  @ignore("start", name, if is_running { "it was already running" } else { already_over })
 }
 
 pub fn Model.end(edit self, name: Str) {
@@ -229,14 +223,17 @@ pub fn Model.end(edit self, name: Str) {
   @close(:marked)
 }
 
-fn Model.ignore(edit self, kind: Str, name: Str, reason: Str) {
+fn Model.count_stray(edit self, kind: Str, name: Str, reason: Str) {
   why = if @nodes.any(node => node.name == name) { reason } else { "the plan has no such stage" }
   count(
     edit @problems,
     Note { at: @now, stage: name, text: "{kind} marker ignored: {why}" },
     _ => true,
   )
+}
 
+fn Model.ignore(edit self, kind: Str, name: Str, reason: Str) {
+  @count_stray(kind, name, reason)
   repeated = @in_repeat(name)
   meant =
     repeated else @nearest(name) else @ended.last_where(at => @nodes[at].name == name) else return
@@ -247,6 +244,19 @@ fn Model.ignore(edit self, kind: Str, name: Str, reason: Str) {
     @repeating = @line(if repeated is none { meant } else { @repeating[0] }, meant)
   } else if @repeating.has(meant) {
     @repeating.retain(at => at < meant)
+  }
+}
+
+// Of the markers that come once time is up, only a start of a stage that's over leaves any trace.
+pub fn Model.note_late(edit self, markers: [(Bool, Text)]) {
+  var ahead = copy self
+  for (is_start, name) in markers {
+    if is_start { ahead.start(name) } else { ahead.end(name) }
+    at = ahead.repeating.last() else continue
+    if is_start and @nodes[at].name == name and @line(0, at).any(outer => @ended.has(outer)) {
+      @count_stray("start", name, already_over)
+      @nodes[at].is_restarted = @ended.has(at)
+    }
   }
 }
 

@@ -25,7 +25,13 @@ pub spec fn matches_outcome(history: History, outcome: Outcome) -> Bool {
   history.run.ending == if outcome is :exited(0) { :announced } else { :cut_short }
 }
 
-type Observer { patterns: Patterns, splitter: Splitter, tracker: Tracker, began: MonotonicTime }
+type Observer {
+  patterns: Patterns,
+  splitter: Splitter,
+  tracker: Tracker,
+  ahead: Tracker? = none,  // what `tracker` would be if the late markers had come in time
+  began: MonotonicTime,
+}
 
 fn Observer.new(plan: Plan) -> Observer {
   Observer {
@@ -42,14 +48,18 @@ fn Observer.follow(edit self, edit relay: Relay) -> Bool {
   claim if result { ledgers.spare(@tracker.ledger.running) == 0 }
   claim result == (Tracker.advance returned false)
 
-  // Output is read only after its time has been charged, and never once time is up.
+  // Output counts in the accounts only after its time has been charged, and never once time is up.
   claim before Observer.read_chunk(_, _) { last Tracker.advance returned true }
 
   while not tasks.is_canceled() {
     // A marker that comes at the cutoff itself is in time.
     overdue = @began + Duration.from_ms(@tracker.cutoff() + 1)
     chunk = tasks.limit_waits(overdue - Clock.monotonic(), () => relay.next())
-    if not @tracker.advance((Clock.monotonic() - @began).ms()) { return true }
+    if not @tracker.advance((Clock.monotonic() - @began).ms()) {
+      @read_late_chunk(chunk)
+      return true
+    }
+
     @read_chunk(chunk)
   }
 
@@ -64,6 +74,19 @@ fn Observer.read_line(edit self, line: Str) {
   if @patterns.recognize(line) is some(marker) { @tracker.apply(marker) }
 }
 
+fn Observer.read_late_chunk(edit self, chunk: [u8]) {
+  claim identical(@tracker.ledger, old @tracker.ledger)
+
+  for line in @splitter.feed(chunk) { @read_late_line(line) }
+}
+
+fn Observer.read_late_line(edit self, line: Str) {
+  marker = @patterns.recognize(line) else return
+  var ahead = @ahead.take() else @tracker
+  @tracker.apply_late(marker, edit ahead)
+  @ahead = ahead
+}
+
 fn Observer.finish(take self, outcome: Outcome, unread: [u8]) -> History {
   claim matches_outcome(result, outcome)
   claim last Tracker.finish(tracker, _) returned _
@@ -75,10 +98,13 @@ fn Observer.finish(take self, outcome: Outcome, unread: [u8]) -> History {
   }
 
   // A command that's being stopped may print end markers from its traps.
-  if outcome is not :stopped(_) { @read_chunk(unread) }
+  if outcome is :stopped(_) { @read_late_chunk(unread) } else { @read_chunk(unread) }
 
   // After a crash, a last line with no line break may be just the start of a longer one.
-  if outcome.is_success() and @splitter.take_line() is some(line) { @read_line(line) }
+  if @splitter.take_line() is some(line) {
+    if outcome.is_success() { @read_line(line) } else { @read_late_line(line) }
+  }
+
   @tracker.finish(outcome.is_success())
 }
 
@@ -91,13 +117,20 @@ fn wait_for_interruption(signals: sockets.SignalQueue) -> SignalKind? {
 }
 
 // Keeps relaying meanwhile, or a command that prints as it cleans up could block.
-fn stop(child: exec.Child, signal: SignalKind, grace: Duration, edit relay: Relay) -> Cleanup {
+fn stop(
+  child: exec.Child,
+  signal: SignalKind,
+  grace: Duration,
+  edit relay: Relay,
+  edit observer: Observer,
+) -> Cleanup {
   claim exec.stop(_, signal, grace) called
+  claim identical(observer.tracker.ledger, old observer.tracker.ledger)
 
   asked_at = Clock.monotonic()
   (_, ended) = tasks.race(
     () => {
-      while not tasks.is_canceled() { _ = relay.next() }
+      while not tasks.is_canceled() { observer.read_late_chunk(relay.next()) }
     },
     () => exec.stop(child, signal, grace),
   )
@@ -135,8 +168,8 @@ fn supervise(plan: Plan, job: Job, signals: sockets.SignalQueue) -> Run {
   }
 
   cleanup: Cleanup = match outcome {
-    :stopped(:interrupted(signal)) => stop(child, signal, job.grace, edit relay)
-    :stopped(_) => stop(child, :term, job.grace, edit relay)
+    :stopped(:interrupted(signal)) => stop(child, signal, job.grace, edit relay, edit observer)
+    :stopped(_) => stop(child, :term, job.grace, edit relay, edit observer)
     :exited(_) | :killed(_) => if Exec.killed_leftovers(child) { :killed_leftovers } else { :clean }
   }
 

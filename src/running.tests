@@ -169,6 +169,15 @@ test "a second attempt that crashes before its start marker's line break is a re
   expect played.history.restarted.keys() == ["extract"]
 }
 
+test "a restart that was still unread at the end counts, however the run ended" {
+  outcome: Outcome = each(:exited(0), :killed(9), :stopped(:out_of_time))
+  var observer = Observer(plans.parse(samples.plan))
+  observer.read_chunk("BEGIN extract\nEND extract\nBEGIN ex")
+  history = observer.finish(outcome, "tract\n")
+  expect history.restarted.keys() == ["extract"]
+  expect history.strays.keys().map(stray => stray.reason) == [:already_over]
+}
+
 type Name = extract | ledgers | check | publish
 type Markers = List<(Kind, Name)> where it.size <= 10
 

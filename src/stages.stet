@@ -65,6 +65,6 @@ pub fn Stage.line_to(self, name: Str) -> List<Stage> {
   [child] + child.line_to(name)
 }
 
-pub spec fn encloses(outer: Stage, inner: Stage) -> Bool {
-  outer == inner or any child in outer.children { encloses(child, inner) }
+pub fn encloses(outer: Stage, inner: Stage) -> Bool {
+  outer == inner or outer.children.any(child => encloses(child, inner))
 }

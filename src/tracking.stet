@@ -204,13 +204,43 @@ pub fn Tracker.apply(edit self, marker: Marker) {
     @repeating.clear()
   } else {
     reason = @why_stray(marker)
-    stray = Stray { marker, reason }
-    @strays.get_or_insert(stray, Sightings { first_at: @ledger.now, count: 0 }).count += 1
+    @count(Stray { marker, reason })
     if reason != :unknown { @note_attempt(marker) }
   }
 
   prove marker.kind != :start or @has_trace(marker.name)
   if marker.kind == :start { @unanswered = proof_only(@unanswered.with_key(marker.name)) }
+}
+
+// A marker that comes after the run is cut short can't start or end a stage, but can restart one.
+// `ahead` is a copy of this tracker that follows such markers, to tell what a shared name means.
+pub fn Tracker.apply_late(edit self, marker: Marker, edit ahead: Tracker) {
+  claim identical(@ledger, old @ledger)
+  claim every path in old @restarted { @restarted.has(path) }
+  claim every path in @restarted {
+    (old @restarted).has(path) or (marker.kind == :start and has_stage(@ended(), marker.name, path))
+  }
+
+  ahead.apply(marker)
+  stage = ahead.repeating.last() else return
+  if marker.kind == :start and stage.name == marker.name and @is_done_with(stage) {
+    @count(Stray { marker, reason: :already_over })
+    @set_restarted(stage, true)
+  }
+}
+
+fn Tracker.is_done_with(self, stage: Stage) -> Bool {
+  claim if result { is_over(@ended(), stage) }
+
+  depth = @ledger.running.find_where(
+    account => account.finished.any(ran => stages.encloses(ran.stage, stage))
+  ) else return false
+  proof ledgers.finished_have_ended(@ledger.running, depth)
+  true
+}
+
+fn Tracker.count(edit self, stray: Stray) {
+  @strays.get_or_insert(stray, Sightings { first_at: @ledger.now, count: 0 }).count += 1
 }
 
 // The ledger times only a stage's first attempt, but the last decides whether it finished.

@@ -86,7 +86,7 @@ fn cells(section: Str) -> List<Text> {
 }
 
 fn compare(nodes: List<Node>, steps: [(Step, Few)], finale: Finale) {
-  var model = Model(nodes), is_in_time = true
+  var model = Model(nodes), is_in_time = true, elapsed = 0, late = List<(Bool, Text)>()
   var script = List<ScriptStep>(), due = flawless(nodes, 0).reversed()
   for (step, pause) in steps {
     marker: (Bool, Text)? = match step {
@@ -99,10 +99,13 @@ fn compare(nodes: List<Node>, steps: [(Step, Few)], finale: Finale) {
       script.push(:stdout("{if is_start { "BEGIN" } else { "END" }} {name}\n"))
       if is_in_time {
         if is_start { model.start(name) } else { model.end(name) }
+      } else if elapsed == model.now + 1 {
+        late.push((is_start, name))  // It's printed just as the command is stopped.
       }
     }
 
     if pause > 0 { script.push(:sleep(Duration.from_ms(pause))) }
+    elapsed += pause
     for _ in 0..pause { is_in_time = is_in_time and model.tick() }
   }
 
@@ -111,6 +114,7 @@ fn compare(nodes: List<Node>, steps: [(Step, Few)], finale: Finale) {
     while is_in_time { is_in_time = model.tick() }
   }
 
+  model.note_late(late)
   model.finish(is_in_time and finale == :succeed)
   (run_result, headline) = match (is_in_time, finale) {
     (false, _) => ("STOPPED", "With nothing left to borrow, the run was stopped")

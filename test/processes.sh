@@ -20,6 +20,11 @@ printf 'deadline: 2s\nload: 1s\n' > plan
 expect_exit 124 plan sh -c 'echo BEGIN load; echo END load; echo BEGIN load; exec sleep 8'
 expect_report '^  load +RESTARTED'
 
+# Nor is one that starts only as the command is being stopped.
+expect_exit 124 plan sh -c \
+  'trap "echo BEGIN load; exit" TERM; echo BEGIN load; echo END load; sleep 60 & wait'
+expect_report '^  load +RESTARTED'
+
 # A stopped command may clean up and print, but can't turn the stop into a success.
 expect_exit 124 tight sh -c 'trap "seq 50000; echo END a; exit 0" TERM; echo BEGIN a; sleep 60 & wait'
 expect_report '^  a +CUT SHORT'
