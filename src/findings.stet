@@ -57,17 +57,6 @@ pub proof fn unfinished_work_is_never_complete(history: History, ran: Statement)
   }
 
   prove every other in history.stages() { tracking.is_over(history.stages(), other.stage) }
-  prove every other in history.stages() {
-    if tracking.has_stage(history.stages(), ran.stage.name, other.stage.path) {
-      other.stage.name == ran.stage.name
-    }
-  }
-
-  prove tracking.shows_unfinished(history.stages(), history.restarted, ran.stage.name)
-  prove has_skipped(history, ran.stage.name) or any other in history.stages() {
-    other.stage.name == ran.stage.name
-      and (other.ending != :announced or history.restarted.has(other.stage.path))
-  }
 }
 
 // A stage of this name hadn't run when the stage around it ended, and was started only after that.
