@@ -4,6 +4,9 @@
 - **Should an end marker count if a worker prints it after the command has crashed?** We say yes, since it can't be told from one that a `tee` passes on late. So if the worker's SIGTERM trap prints it, the stage is "complete", despite rule 5.
 - **Who used up the deadline when a stage hangs, and the plan leaves it nothing to borrow?** We keep to the stage that's furthest over its plan. So with `deadline: 1s` and `load: 1s`, a `load` that hangs isn't blamed, but "the run" is, for the milliseconds that it took to start. If no stage is over at all, none is blamed. The line above still says where the run was stopped.
 - **When a parent is run again, should a shared name mean that parent's child?** We say yes, and count the child as the nearest, since rule 5 needs it. So while emea is repeated, `load` means emea/load, and doesn't start apac/load or restart it. The cost is that if both emea's second end marker and apac's start marker are lost, apac's `load` is taken for emea's.
+- **Should a command that ended in time be "stopped" if only its leftover processes run past the cutoff?** We say yes, since their time counts as part of the run. So a success in the last second, or a crash, can become exit code 124, and the report doesn't say that the command had ended.
+- **Should a stage that first starts during the grace period be reported?** We say no, since the accounts are closed by then. It's shown as "not reached", though it may have done part of its work.
+- **Should the report wait for a reader of the output that has stalled?** We say yes, so that it comes last and no output is lost. But a signal during that wait, once the command has ended, ends phases with no report.
 
 ## Rules that must always hold
 1. A unit of spare time is lent at most once, and no time is made up or lost.

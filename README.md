@@ -84,10 +84,11 @@ A stage gets an "Over budget" line if its Total is more than its Budget, and its
 
 - A skipped stage keeps its minimum until its parent ends, since it may only be out of order. So the run can be stopped that much early. Give an optional stage no minimum.
 - An end marker that a stage prints as it fails, say from a `finally` block, is believed, so the stage is shown as complete. That includes one from a worker that outlives a crashed command, even as phases stops that worker. Have the command print it only on success.
+- If a pattern has a `*` after `{stage}`, a stage that the plan leaves out can be taken for one that it has. With `Finished {stage} in *`, the end of `cash in hand` ends `cash`, unless the plan lists both.
 
 ## What's proved
 
-These hold with any plan, markers and timing. They start from the markers that were recognized and the times at which they were read.
+These hold with any plan, markers and timing. They start from the markers that were recognized and the times at which they were read. A marker is late if it's read once the run is being stopped, or is a failed command's last line with no line break. Late markers are left out of these rules, except where one names them.
 
 **Time**
 - Every millisecond of the deadline is in exactly one place: spent, in a reserve, or promised. What's lent leaves the lender's reserve, and no two loans pay for the same moment.
@@ -102,9 +103,10 @@ These hold with any plan, markers and timing. They start from the markers that w
 - A restart is recorded only by a start marker with the name of a stage that's over, and stays until an end marker with that name comes. That the end marker does clear it is only tested.
 - If the last marker with a stage's name is a start, on whichever attempt, the stage isn't labeled "complete". This supposes that no two stages have the same path, and refusing such a plan is only tested.
 - Where stages share a name, those three rules go by the name alone, so the last says only that one of them isn't complete. Choosing the one that a marker means is only tested.
+- A late marker never starts or ends a stage, or clears a restart. That a late start marker does record a restart is only tested.
 
 **The report and the exit**
-- Every marker either starts or ends a stage of its name, or is counted as ignored. The list of marker problems has each ignored marker, each stage that's out of order, and each marker that's missing, unless the run was cut short before it was due or the stage's parent never ran. The problems' times and reasons, and that there are no false ones, are only tested.
+- Every marker either starts or ends a stage of its name, or is counted as ignored. The list of marker problems has each ignored marker, each stage that's out of order, and each marker that's missing from a first attempt, unless the run was cut short before it was due or the stage's parent never ran. The problems' times and reasons, and that there are no false ones, are only tested.
 - An "Over budget" line names a stage whose total is more than its budget. Every stage whose own work ran over is ranked, with the worst first. That the first is blamed, and that no line is left out, are only tested.
 - Once the command has run, the exit code is 0 only if its own was, and no lost output was noticed. Noticing it is only tested.
 - Whenever the run is stopped, the call that signals and then kills its processes is made. That they really end is only tested.
