@@ -18,6 +18,15 @@ expect_report() {
   grep -qE -- "$1" err || fail "expected '$1' in: $(cat err)"
 }
 
+expect_no_report() {
+  ! grep -qE -- "$1" err || fail "didn't expect '$1' in: $(cat err)"
+}
+
+# Checks that the output was just these lines.
+expect_output() {
+  printf '%s\n' "$@" | cmp -s - out || fail "expected the lines '$*', but got: $(cat out)"
+}
+
 # Waits up to 20 seconds for a command to succeed.
 eventually() {
   for _ in $(seq 200); do

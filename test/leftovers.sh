@@ -1,0 +1,25 @@
+#!/bin/sh
+# What becomes of the processes that outlive the command, and of their markers.
+set -eu
+. "$(dirname "$0")/helpers.sh"
+
+# An end marker that a worker prints as it's being stopped doesn't complete its stage.
+printf 'deadline: 10s\nload: 5s\n' > plan
+worker='echo BEGIN load; (trap : TERM; sleep 6; echo END load) 2>/dev/null & sleep 0.2'
+expect_exit 137 plan sh -c "$worker; kill -KILL \$\$"
+expect_output 'BEGIN load' 'END load'
+expect_report '^  load +CUT SHORT'
+expect_report 'killed by SIGKILL in load '
+expect_exit 0 plan sh -c "$worker; exit 0"
+expect_output 'BEGIN load' 'END load'
+expect_report '^  load +no end marker'
+expect_report 'load  end marker missing'
+
+# One that comes before then does, as does a successful command's last line with no line break.
+expect_exit 3 plan sh -c 'echo BEGIN load; (sleep 0.3; echo END load) & exit 3'
+expect_output 'BEGIN load' 'END load'
+expect_report '^  load +complete'
+expect_no_report 'processes'
+expect_exit 0 plan sh -c 'echo BEGIN load; printf "END load"; sleep 20 &'
+expect_report '^  load +complete'
+expect_report 'left processes running'
