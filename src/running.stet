@@ -149,7 +149,13 @@ fn supervise(plan: Plan, job: Job, signals: sockets.SignalQueue) -> Run {
   }
 
   claim if succeeds and result.outcome is :stopped(:out_of_time) { Observer.follow returned true }
-  claim if succeeds { (result.outcome is :stopped(_)) == (stop called) }
+
+  // Processes are only ever stopped by `stop`, and no output that's read from then on is in time.
+  claim if succeeds {
+    (result.outcome is :stopped(_) or result.cleanup != :clean) == (stop called)
+  }
+
+  claim before Observer.read_chunk(_, _) { stop never called }
 
   var observer = Observer(plan)
   Launched { child, output } = launching.launch(job)

@@ -225,3 +225,41 @@ test "markers that come during a stop restart what they would have in time, and 
       == (statement.ending != :cut_short and restarted.has(statement.stage.path))
   }
 }
+
+// A fake child is a single process, so a command that leaves others behind takes two of them. The
+// next command is seen to exit after `lifetime`, and the rest of its script stands for its
+// leftovers. Keep the result until the run is over.
+fn exit_after(lifetime: Duration) -> Launched {
+  Exec.register("first-process", Script { steps: [:sleep(lifetime)] })
+  first = launching.launch(Job { ..job(), program: "first-process" })
+  Exec.pid.answer_next(Exec.pid(first.child))
+  first
+}
+
+fn endings(history: History) -> List<(Text, ledgers.Ending)> {
+  findings.flatten(history.run).map(ran => (ran.stage.path, ran.ending))
+}
+
+test "leftovers' markers count until they're asked to stop, and end no stage after that" (
+  own: Markers,
+  straggling: Markers,
+  late: Markers,
+  has_succeeded: Bool,
+  has_last_line_break: Bool,
+) {
+  ending = output_of(late)
+  steps: List<ScriptStep> = [
+    :stdout(output_of(own)),
+    :sleep(2999ms),
+    :stdout(output_of(straggling)),
+    :sleep(2ms),
+    :stdout(if has_last_line_break { ending } else { ending.trim_end() }),
+  ]
+  code: u8 = if has_succeeded { 0 } else { 3 }
+  _command = exit_after(2s)
+  played = play(Script { code, steps, ignores_signals: true })
+  expected = Observer(plans.parse(samples.plan)).finish(:exited(code), output_of(own + straggling))
+  expect endings(played.history) == endings(expected)
+  expect played.outcome == :exited(code) and played.cleanup == :killed_leftovers
+  expect played.history.run.total() == 3001 and Exec.signals[0] == :term
+}
