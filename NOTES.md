@@ -1,7 +1,6 @@
 # Notes
 
 ## Open questions
-- **Should an end marker count if a worker prints it after the command has crashed?** We say yes, since it can't be told from one that a `tee` passes on late. So if the worker's SIGTERM trap prints it, the stage is "complete", despite rule 5.
 - **Who used up the deadline when a stage hangs, and the plan leaves it nothing to borrow?** We keep to the stage that's furthest over its plan. So with `deadline: 1s` and `load: 1s`, a `load` that hangs isn't blamed, but "the run" is, for the milliseconds that it took to start. If no stage is over at all, none is blamed. The line above still says where the run was stopped.
 - **When a parent is run again, should a shared name mean that parent's child?** We say yes, and count the child as the nearest, since rule 5 needs it. So while emea is repeated, `load` means emea/load, and doesn't start apac/load or restart it. The cost is that if both emea's second end marker and apac's start marker are lost, apac's `load` is taken for emea's.
 - **Should a command that ended in time be "stopped" if only its leftover processes run past the cutoff?** We say yes, since their time counts as part of the run. So a success in the last second, or a crash, can become exit code 124, and the report doesn't say that the command had ended.
@@ -17,6 +16,7 @@
 6. Every missing or misplaced marker is reported.
 7. When the run is stopped, none of its processes is left running.
 8. Nothing is called over budget unless it took longer than its budget.
+9. No marker printed while phases is stopping processes makes a stage complete.
 
 ## Other rules
 - An overrun may take a later stage's time above its minimum. The later stage is then granted less than its budget, and may borrow in turn.
@@ -29,7 +29,7 @@
 - A stage can be RESTARTED even if its first attempt lacked a marker. One that hadn't run when its parent ended can't be, and stays "no markers".
 - Color codes, window titles, links, bells and surrounding spaces don't hide a marker, and a carriage return ends a line. A line of over 64 KiB is passed on, but is never a marker.
 - In a pattern, `{stage}` takes the longest name from the plan that fits. Otherwise it takes as little text as it can, as each `*` does. If a line fits both patterns, the one that names a stage wins, or if neither does, the one that gives the shorter name. A tie is a start.
-- Once the run is being stopped, a start marker can still make a stage RESTARTED, but no other marker counts or is reported. The same goes for a last line with no line break, unless the command succeeds.
+- Once the run or its leftover processes are being stopped, a start marker can still make a stage RESTARTED, but no other marker counts or is reported. The same goes for a last line with no line break, unless the command succeeds and none of the line came during a stop.
 - The stage that's blamed is the one whose own time is furthest over its budget less its children's budgets. It may not be the one that was stopped.
 - Time is counted in milliseconds, from when a marker is read, and not while the machine sleeps. A marker exactly at the cutoff is in time. The grace period comes on top of the deadline.
 - Processes that outlive the command get a second to finish, and are then stopped and reported. That time counts as part of the run.

@@ -83,12 +83,13 @@ A stage gets an "Over budget" line if its Total is more than its Budget, and its
 ## Limits
 
 - A skipped stage keeps its minimum until its parent ends, since it may only be out of order. So the run can be stopped that much early. Give an optional stage no minimum.
-- An end marker that a stage prints as it fails, say from a `finally` block, is believed, so the stage is shown as complete. That includes one from a worker that outlives a crashed command, even as phases stops that worker. Have the command print it only on success.
+- An end marker that a stage prints as it fails, say from a `finally` block, is believed, so the stage is shown as complete. That includes one from a worker that outlives a crashed command, until phases begins to stop that worker. Have the command print it only on success.
 - If a pattern has a `*` after `{stage}`, a stage that the plan leaves out can be taken for one that it has. With `Finished {stage} in *`, the end of `cash in hand` ends `cash`, unless the plan lists both.
+- If /proc hides the command, as `hidepid` does one that runs as another user, phases can't see it end before its leftover processes do, and counts them as part of it.
 
 ## What's proved
 
-These hold with any plan, markers and timing. They start from the markers that were recognized and the times at which they were read. A marker is late if it's read once the run is being stopped, or is a failed command's last line with no line break. Late markers are left out of these rules, except where one names them.
+These hold with any plan, markers and timing. They start from the markers that were recognized and the times at which they were read. A marker is late if it's read once the run or its leftover processes are being stopped, or is a failed command's last line with no line break. Late markers are left out of these rules, except where one names them.
 
 **Time**
 - Every millisecond of the deadline is in exactly one place: spent, in a reserve, or promised. What's lent leaves the lender's reserve, and no two loans pay for the same moment.

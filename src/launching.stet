@@ -2,7 +2,8 @@
 import exec
 import net
 import system
-import unix { Terminal }
+import tasks
+import unix { Machine, ProcessControl, Terminal }
 import ./outcomes { Outcome }
 
 // What the command writes to. Most programs hold back what they write to a pipe until a buffer is
@@ -12,19 +13,16 @@ pub type Channel = terminal | pipe
 pub data Job { program: Text, arguments: List<Text>, channel: Channel, grace: Duration }
 
 // `output` has both of the command's streams, so that markers on either keep their order.
-pub data Launched { child: exec.Child, output: net.ConnId }
+pub data Launched { child: exec.Child, pid: Int, output: net.ConnId }
 
 pub type LaunchError = no_terminal(system.FsError) | not_runnable | not_started(system.FsError)
-
-// How long processes get to finish by themselves after the command, as a `tee` needs to.
-const straggler_time = 1s
 
 pub fn launch(job: Job) -> Launched {
   match job.channel {
     :pipe => {
       child = start(job, :pipe)
       output = Exec.stream(child, :output) else panic("the output is a pipe")
-      Launched { child, output }
+      Launched { child, pid: Exec.pid(child), output }
     }
     :terminal => {
       // This isn't the command's controlling terminal, as `:terminal` would be. The kernel hangs
@@ -32,7 +30,7 @@ pub fn launch(job: Job) -> Launched {
       (ours, theirs) = open_terminal()
       child = start(job, :conn(theirs.id()))
       Net.close(theirs)
-      Launched { child, output: ours.into_id() }
+      Launched { child, pid: Exec.pid(child), output: ours.into_id() }
     }
   }
 }
@@ -44,7 +42,8 @@ fn start(job: Job, output: exec.Stdio) -> exec.Child {
     output,
     error: :same_as_output,
     passes_inherited_fds: true,
-    group: :tree(straggler_time),
+    // If the runtime stopped the leftovers, we couldn't tell which markers came after that.
+    group: :tree(forever),
     ends_group: :after(job.grace),
     parent_death_signal: :term,
   }
@@ -73,6 +72,25 @@ fn open_terminal() -> (net.Conn, net.Conn) {
       (ours, theirs)
     }
   }
+}
+
+// Whether the command itself has ended, whatever it left running.
+pub fn has_ended(pid: Int) -> Bool {
+  // A process that /proc hides is missing too, and only the second call tells the two apart.
+  Machine.process(pid) is :failed(:missing) and ProcessControl.wait_for_exit(pid, 0) is :exited
+}
+
+// Waits for the command itself to end. Returns false if the wait is canceled first.
+pub fn wait_for_command(pid: Int) -> Bool {
+  if Machine.process(pid) is :ok(process)
+      and process.start_time is some(start_time)
+      and ProcessControl.wait_for_exit(pid, start_time) is :exited {
+    return true
+  }
+
+  if has_ended(pid) { return true }
+  _ = tasks.sleep(forever)  // It can't be watched, so it's over only when its whole tree is.
+  false
 }
 
 // Waits until the tree has ended, or is paused for using the user's terminal, which it would never

@@ -9,6 +9,9 @@ const chunk_bytes = 4096
 const max_queued_chunks = 16_384
 const max_chunks_per_write = 64
 
+// The most that Linux lets a pipe hold. A terminal holds less.
+const max_pipe_bytes = 1 << 20
+
 // How long to read once the command has ended, in case some other process holds its output open.
 const drain_time = 1s
 
@@ -56,6 +59,16 @@ pub fn Relay.next(edit self) -> List<u8> {
   if not @flush() { return [] }
   if @has_ended { _ = tasks.sleep(forever) } else { _ = @read() }
   @unqueued
+}
+
+// Returns what has been written so far that `next` hasn't returned, and doesn't wait for more.
+pub fn Relay.catch_up(edit self) -> List<u8> {
+  seen = @unqueued.size
+  while @unqueued.size - seen < max_pipe_bytes
+    and Net.read_some(@source, edit @unqueued, chunk_bytes) is :ok(count)
+    and count > 0 {}
+
+  copy @unqueued[seen..]
 }
 
 // Returns what the command wrote before it ended that `next` hasn't returned.

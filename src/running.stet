@@ -15,6 +15,9 @@ import ./tracking { History, Tracker }
 
 const caught_signals: List<SignalKind> = [:int, :term, :hup, :quit, :tstp]
 
+// How long processes get to finish by themselves after the command, as a `tee` needs to.
+const straggler_time = 1s
+
 // What became of the command's processes, beyond what the outcome says.
 pub type Cleanup = clean | killed_leftovers | killed_after_grace | may_be_running
 
@@ -30,6 +33,7 @@ type Observer {
   splitter: Splitter,
   tracker: Tracker,
   ahead: Tracker? = none,  // what `tracker` would be if the late markers had come in time
+  has_late_output: Bool = false,
   began: MonotonicTime,
 }
 
@@ -41,6 +45,8 @@ fn Observer.new(plan: Plan) -> Observer {
     began: Clock.monotonic(),
   }
 }
+
+fn Observer.elapsed(self) -> Int { (Clock.monotonic() - @began).ms() }
 
 // Returns true when the run is out of time, or false if this is canceled first.
 fn Observer.follow(edit self, edit relay: Relay) -> Bool {
@@ -55,7 +61,7 @@ fn Observer.follow(edit self, edit relay: Relay) -> Bool {
     // A marker that comes at the cutoff itself is in time.
     overdue = @began + Duration.from_ms(@tracker.cutoff() + 1)
     chunk = tasks.limit_waits(overdue - Clock.monotonic(), () => relay.next())
-    if not @tracker.advance((Clock.monotonic() - @began).ms()) {
+    if not @tracker.advance(@elapsed()) {
       @read_late_chunk(chunk)
       return true
     }
@@ -77,6 +83,7 @@ fn Observer.read_line(edit self, line: Str) {
 fn Observer.read_late_chunk(edit self, chunk: [u8]) {
   claim identical(@tracker.ledger, old @tracker.ledger)
 
+  if not chunk.is_empty() { @has_late_output = true }
   for line in @splitter.feed(chunk) { @read_late_line(line) }
 }
 
@@ -87,7 +94,12 @@ fn Observer.read_late_line(edit self, line: Str) {
   @ahead = ahead
 }
 
-fn Observer.finish(take self, outcome: Outcome, unread: [u8]) -> History {
+fn Observer.finish(
+  take self,
+  outcome: Outcome,
+  unread: [u8],
+  cleanup: Cleanup = :clean,
+) -> History {
   claim matches_outcome(result, outcome)
   claim last Tracker.finish(tracker, _) returned _
     and ledgers.winds_up(result.run, tracker.ledger.running, outcome is :exited(0))
@@ -97,12 +109,25 @@ fn Observer.finish(take self, outcome: Outcome, unread: [u8]) -> History {
     ledgers.winds_up(result.run, old @tracker.ledger.running, false)
   }
 
-  // A command that's being stopped may print end markers from its traps.
-  if outcome is :stopped(_) { @read_late_chunk(unread) } else { @read_chunk(unread) }
+  // Nor can anything that its leftovers print as they are.
+  claim if cleanup != :clean and (old @has_late_output or not unread.is_empty()) {
+    ledgers.winds_up(result.run, old @tracker.ledger.running, outcome is :exited(0))
+  }
+
+  // A process that's being stopped may print end markers from its traps.
+  if outcome is :stopped(_) or cleanup != :clean {
+    @read_late_chunk(unread)
+  } else {
+    @read_chunk(unread)
+  }
 
   // After a crash, a last line with no line break may be just the start of a longer one.
   if @splitter.take_line() is some(line) {
-    if outcome.is_success() { @read_line(line) } else { @read_late_line(line) }
+    if outcome.is_success() and not @has_late_output {
+      @read_line(line)
+    } else {
+      @read_late_line(line)
+    }
   }
 
   @tracker.finish(outcome.is_success())
@@ -123,7 +148,7 @@ fn stop(
   grace: Duration,
   edit relay: Relay,
   edit observer: Observer,
-) -> Cleanup {
+) -> (Cleanup, exec.StopResult) {
   claim exec.stop(_, signal, grace) called
   claim identical(observer.tracker.ledger, old observer.tracker.ledger)
 
@@ -134,10 +159,31 @@ fn stop(
     },
     () => exec.stop(child, signal, grace),
   )
-  if ended is :timed_out { return :may_be_running }
+  if ended is :timed_out { return (:may_be_running, ended) }
 
   // The command's own status wouldn't show that one of its descendants had to be killed.
-  if Clock.monotonic() - asked_at >= grace { :killed_after_grace } else { :clean }
+  (if Clock.monotonic() - asked_at >= grace { :killed_after_grace } else { :clean }, ended)
+}
+
+// Also returns how the command itself ended, which isn't known until they're gone.
+fn stop_leftovers(
+  child: exec.Child,
+  grace: Duration,
+  edit relay: Relay,
+  edit observer: Observer,
+) -> (Outcome, Cleanup) {
+  observer.read_chunk(relay.catch_up())  // A slow reader of ours may have held some markers back.
+  (cleanup, ended) = stop(child, :term, grace, edit relay, edit observer)
+  _ = observer.tracker.advance(observer.elapsed())
+
+  // The wait is short, since the runtime gives up on a process that can't be killed.
+  outcome: Outcome = match if ended is :timed_out { exec.wait_for_end(child) } else { ended } {
+    :exited(code) => :exited(u8(code))
+    :killed(number) => :killed(number)
+    :gone | :timed_out => panic("nothing else waits for the command, or cancels this wait")
+  }
+
+  (outcome, if cleanup == :may_be_running { cleanup } else { :killed_leftovers })
 }
 
 fn supervise(plan: Plan, job: Job, signals: sockets.SignalQueue) -> Run {
@@ -145,7 +191,9 @@ fn supervise(plan: Plan, job: Job, signals: sockets.SignalQueue) -> Run {
 
   // A command that was seen to fail or crash is never taken for a success.
   claim if succeeds and result.outcome is :exited(code) {
-    any Exec.wait(_) returned :exited(real) { real == code }
+    (any Exec.wait(_) returned :exited(real) { real == code })
+      or (any exec.stop(_, _, _) returned :exited(real) { real == code })
+      or any exec.wait_for_end(_) returned :exited(real) { real == code }
   }
 
   claim if succeeds and result.outcome is :stopped(:out_of_time) { Observer.follow returned true }
@@ -158,28 +206,32 @@ fn supervise(plan: Plan, job: Job, signals: sockets.SignalQueue) -> Run {
   claim before Observer.read_chunk(_, _) { stop never called }
 
   var observer = Observer(plan)
-  Launched { child, output } = launching.launch(job)
+  Launched { child, pid, output } = launching.launch(job)
   var relay = Relay(output)
-  (is_out_of_time, ended, interruption) = tasks.race(
+  (is_out_of_time, ended, interruption, _) = tasks.race(
     () => observer.follow(edit relay),
     () => launching.wait_for_outcome(child),
     () => wait_for_interruption(signals),
+    () => launching.wait_for_command(pid) and tasks.sleep(straggler_time) is :woke,
   )
 
-  outcome: Outcome = match (is_out_of_time, ended, interruption) {
+  known: Outcome? = match (is_out_of_time, ended, interruption) {
     (true, _, _) => :stopped(:out_of_time)
     (_, some(own_end), _) => own_end
     (_, _, some(signal)) => :stopped(:interrupted(signal))
-    else => panic("one side of the race has won it")
+    else => none
   }
 
-  cleanup: Cleanup = match outcome {
-    :stopped(:interrupted(signal)) => stop(child, signal, job.grace, edit relay, edit observer)
-    :stopped(_) => stop(child, :term, job.grace, edit relay, edit observer)
-    :exited(_) | :killed(_) => if Exec.killed_leftovers(child) { :killed_leftovers } else { :clean }
+  (outcome, cleanup): (Outcome, Cleanup) = match known {
+    none => stop_leftovers(child, job.grace, edit relay, edit observer)
+    some(:stopped(reason)) => {
+      signal: SignalKind = if reason is :interrupted(received) { received } else { :term }
+      (:stopped(reason), stop(child, signal, job.grace, edit relay, edit observer).0)
+    }
+    some(own_end) => (own_end, :clean)
   }
 
-  history = observer.finish(outcome, relay.drain())
+  history = observer.finish(outcome, relay.drain(), cleanup)
   held_up = relay.held_up
   relay.finish()
   Run { outcome, history, cleanup, held_up }

@@ -1,13 +1,17 @@
 import exec { FakeExec, FakeStreams, Script, ScriptStep, Scripts }
+import queue
 import sim
 import system { FakeStdout }
+import unix { Machine, ProcessControl }
 import ./findings
+import ./leftovers { FakeCommand }
 import ./markers { Kind }
 import ./plans
 import ./samples
 
 with Exec, Scripts = FakeExec.new(),
   Net = FakeStreams.new(),
+  Machine, ProcessControl = FakeCommand {},
   Signals = sockets.FakeSignals.new(),
   Stdout, Console = FakeStdout.new()
 
@@ -226,16 +230,6 @@ test "markers that come during a stop restart what they would have in time, and 
   }
 }
 
-// A fake child is a single process, so a command that leaves others behind takes two of them. The
-// next command is seen to exit after `lifetime`, and the rest of its script stands for its
-// leftovers. Keep the result until the run is over.
-fn exit_after(lifetime: Duration) -> Launched {
-  Exec.register("first-process", Script { steps: [:sleep(lifetime)] })
-  first = launching.launch(Job { ..job(), program: "first-process" })
-  Exec.pid.answer_next(Exec.pid(first.child))
-  first
-}
-
 fn endings(history: History) -> List<(Text, ledgers.Ending)> {
   findings.flatten(history.run).map(ran => (ran.stage.path, ran.ending))
 }
@@ -256,10 +250,33 @@ test "leftovers' markers count until they're asked to stop, and end no stage aft
     :stdout(if has_last_line_break { ending } else { ending.trim_end() }),
   ]
   code: u8 = if has_succeeded { 0 } else { 3 }
-  _command = exit_after(2s)
+  Machine.ends_at = Clock.monotonic() + 2s
   played = play(Script { code, steps, ignores_signals: true })
   expected = Observer(plans.parse(samples.plan)).finish(:exited(code), output_of(own + straggling))
   expect endings(played.history) == endings(expected)
   expect played.outcome == :exited(code) and played.cleanup == :killed_leftovers
   expect played.history.run.total() == 3001 and Exec.signals[0] == :term
+}
+
+test "a marker that a slow reader held back isn't taken for one from the leftovers' stop" {
+  steps: List<ScriptStep> = [
+    :stdout("BEGIN extract\n{"a line of the log\n".repeat(1000)}END extract\nBEGIN publish\n"),
+    :sleep(4s),
+    :stdout("END publish\n"),
+  ]
+  Exec.register("close", Script { code: 3, steps, ignores_signals: true })
+  Machine.ends_at = Clock.monotonic() + 2s
+  with Backlog = queue.Queue<List<u8>>.new(1) {
+    (played, _) = tasks.all(
+      () => sockets.receive_signals(
+        [],
+        signals => supervise(plans.parse(samples.plan), job(), signals),
+      ),
+      () => {
+        _ = tasks.sleep(10s)
+        queue.close<List<u8>>(request => Backlog.handle(request))
+      },
+    )
+    expect played.history.run.children.map(ran => ran.ending) == [:announced, :cut_short]
+  }
 }

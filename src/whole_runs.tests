@@ -3,7 +3,9 @@ import exec { FakeExec, FakeStreams, Script, ScriptStep, Scripts }
 import sim
 import sockets
 import system { FakeStdout }
+import unix { Machine, ProcessControl }
 import ./launching { Job }
+import ./leftovers { FakeCommand }
 import ./model { Model, Node }
 import ./plans
 import ./reports
@@ -11,6 +13,7 @@ import ./running
 
 with Exec, Scripts = FakeExec.new(),
   Net = FakeStreams.new(),
+  Machine, ProcessControl = FakeCommand {},
   Signals = sockets.FakeSignals.new(),
   Stdout, Console = FakeStdout.new()
 

@@ -23,3 +23,13 @@ expect_no_report 'processes'
 expect_exit 0 plan sh -c 'echo BEGIN load; printf "END load"; sleep 20 &'
 expect_report '^  load +complete'
 expect_report 'left processes running'
+
+# A leftover that never stops writing is still stopped.
+"$PROGRAM" roomy sh -c 'yes &' > /dev/null 2> err
+expect_report 'left processes running'
+
+# None runs on if this program is killed before it has stopped it.
+"$PROGRAM" roomy sh -c '{ sleep 0.2; sh -c "echo \$\$ > orphan; exec sleep 60"; } &' > out 2> err &
+eventually test -s orphan
+kill -KILL $! 2> /dev/null || true  # On a slow machine, the second may be over.
+eventually is_gone orphan
