@@ -33,3 +33,30 @@ expect_report 'left processes running'
 eventually test -s orphan
 kill -KILL $! 2> /dev/null || true  # On a slow machine, the second may be over.
 eventually is_gone orphan
+
+# A leftover is stopped at the cutoff, and doesn't hide the command's success or failure.
+printf 'deadline: 4s\nload: 3.8s\n' > plan
+expect_exit 0 plan sh -c 'echo BEGIN load; sleep 3.3; echo END load; sleep 20 & echo $! > helper'
+expect_output 'BEGIN load' 'END load'
+expect_report '^the run +exit 0 +4s +[^ ]+ +[^ ]+ +4s '
+expect_report '^  load +complete'
+expect_report 'left processes running'
+is_gone helper || fail "a helper outlived the cutoff"
+printf 'deadline: 4s\nload: 1s\npublish: 3s minimum 3s\n' > plan
+expect_exit 3 plan sh -c 'echo BEGIN load; sleep 20 & sleep 0.3; exit 3'
+expect_output 'BEGIN load'
+expect_report 'failed with exit code 3 in load after 1s of 4s'
+expect_report '^  load +CUT SHORT'
+expect_report '^  publish +not reached'
+expect_no_report 'Used up the deadline'
+
+# Nor is the result lost if this program is paused, and first sees it after the cutoff.
+printf 'deadline: 2s\nload: 1s\n' > plan
+sh -c 'exec "$0" plan sh -c "echo BEGIN load; sleep 0.2; kill -STOP $$; echo END load; : > ended"' \
+  "$PROGRAM" > out 2> err &
+eventually test -e ended
+sleep 2.5
+kill -CONT $!
+wait $! || fail "a pause gave exit code $?"
+expect_report '^  load +complete'
+expect_no_report 'Used up the deadline|processes'
