@@ -280,3 +280,14 @@ test "a marker that a slow reader held back isn't taken for one from the leftove
     expect played.history.run.children.map(ran => ran.ending) == [:announced, :cut_short]
   }
 }
+
+test "a signal that comes after the command's end is passed on to its leftovers, and hides nothing" {
+  signal: SignalKind = each(:int, :term, :hup, :quit)
+  code: u8 = each(0, 3)
+  Machine.ends_at = Clock.monotonic() + 2s
+  Signals.after(2500ms, signal)
+  steps: List<ScriptStep> = [:stdout("BEGIN extract\n"), :sleep(2501ms), :stdout("END extract\n")]
+  played = play(Script { code, steps, ignores_signals: true })
+  expect played.outcome == :exited(code) and played.cleanup == :killed_leftovers
+  expect Exec.signals[0] == signal and played.history.run.children[0].ending != :announced
+}

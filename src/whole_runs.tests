@@ -88,7 +88,8 @@ fn cells(section: Str) -> List<Text> {
   })
 }
 
-fn compare(nodes: List<Node>, steps: [(Step, Few)], finale: Finale) {
+// A command that `lingers` ignores SIGTERM, and one of its processes runs on for five seconds.
+fn compare(nodes: List<Node>, steps: [(Step, Few)], finale: Finale, lingers: Bool) {
   var model = Model(nodes), is_in_time = true, elapsed = 0, late = List<(Bool, Text)>()
   var script = List<ScriptStep>(), due = flawless(nodes, 0).reversed()
   for (step, pause) in steps {
@@ -102,8 +103,8 @@ fn compare(nodes: List<Node>, steps: [(Step, Few)], finale: Finale) {
       script.push(:stdout("{if is_start { "BEGIN" } else { "END" }} {name}\n"))
       if is_in_time {
         if is_start { model.start(name) } else { model.end(name) }
-      } else if elapsed == model.now + 1 {
-        late.push((is_start, name))  // It's printed just as the command is stopped.
+      } else if lingers or elapsed == model.now + 1 {
+        late.push((is_start, name))  // It's printed as the command is being stopped.
       }
     }
 
@@ -112,9 +113,15 @@ fn compare(nodes: List<Node>, steps: [(Step, Few)], finale: Finale) {
     for _ in 0..pause { is_in_time = is_in_time and model.tick() }
   }
 
+  if finale == :hang or lingers {
+    script.push(:sleep(if lingers { 5s } else { 1h }))
+    while model.tick() {}
+  }
+
   if finale == :hang {
-    script.push(:sleep(1h))
-    while is_in_time { is_in_time = model.tick() }
+    is_in_time = false
+  } else {
+    Machine.ends_at = Clock.monotonic() + Duration.from_ms(elapsed)
   }
 
   model.note_late(late)
@@ -126,7 +133,8 @@ fn compare(nodes: List<Node>, steps: [(Step, Few)], finale: Finale) {
   }
 
   sim.set_max_delay(0ms)
-  Exec.register("close", Script { steps: script, code: if finale == :crash { 3 } else { 0 } })
+  code = if finale == :crash { 3 } else { 0 }
+  Exec.register("close", Script { steps: script, code, ignores_signals: lingers })
   job = Job { program: "close", arguments: [], channel: :pipe, grace: 10s }
   report = reports.report(running.run(plans.parse(plan_text(nodes)), job).0)
   sections = report.split_text("\n\n").list()
@@ -134,7 +142,12 @@ fn compare(nodes: List<Node>, steps: [(Step, Few)], finale: Finale) {
   expect cells(sections[1]) == model.rows(run_result)
   problems = if sections.size == 4 { cells(sections[2]) } else { [] }
   expect problems.sorted() == model.marker_problems().sorted()
-  expect sections.last() == model.verdict(headline, not is_in_time).join("\n")
+  var verdict = model.verdict(headline, not is_in_time)
+  if is_in_time and lingers {
+    verdict.push("The command left processes running, which were stopped.")
+  }
+
+  expect sections.last() == verdict.join("\n")
 }
 
 test "the report agrees with the model, on any plan, markers and timing" (
@@ -142,8 +155,9 @@ test "the report agrees with the model, on any plan, markers and timing" (
   spare: Few,
   steps: Steps,
   finale: Finale,
+  lingers: Bool,
 ) {
-  compare(nodes_of(outline, spare), steps, finale)
+  compare(nodes_of(outline, spare), steps, finale, lingers)
 }
 
 // Generated plans are mostly shallow, so this one has three levels and shares names between them.
@@ -151,6 +165,7 @@ test "the report agrees with the model, from any point in a deep plan" (
   pauses: Pauses,
   steps: Steps,
   finale: Finale,
+  lingers: Bool,
 ) {
   entries: List<(Few, Name, Few, Few)> = [
     (0, :post, 2, 1),
@@ -169,5 +184,5 @@ test "the report agrees with the model, from any point in a deep plan" (
     own_minimum,
   })
 
-  compare(nodes_of(outline, 3), pauses.map(pause => (Step.next, pause)) + steps, finale)
+  compare(nodes_of(outline, 3), pauses.map(pause => (Step.next, pause)) + steps, finale, lingers)
 }
