@@ -3,7 +3,8 @@
 ## Open questions
 - **Who used up the deadline when a stage hangs, and the plan leaves it nothing to borrow?** We keep to the stage that's furthest over its plan. So with `deadline: 1s` and `load: 1s`, a `load` that hangs isn't blamed, but "the run" is, for the milliseconds that it took to start. If no stage is over at all, none is blamed. The line above still says where the run was stopped.
 - **When a parent is run again, should a shared name mean that parent's child?** We say yes, and count the child as the nearest, since rule 5 needs it. So while emea is repeated, `load` means emea/load, and doesn't start apac/load or restart it. The cost is that if both emea's second end marker and apac's start marker are lost, apac's `load` is taken for emea's.
-- **Should a command that ended in time be "stopped" if only its leftover processes run past the cutoff?** We say yes, since their time counts as part of the run. So a success in the last second, or a crash, can become exit code 124, and the report doesn't say that the command had ended.
+- **If phases is paused past the cutoff, and then finds that the command has ended, was it in time?** We say yes. It can't tell when the command ended, so rule 10 wins over giving 124 to a command that was still running at the cutoff.
+- **Should a signal in the leftovers' second end phases by that signal?** We say no, since the command ended in time. The signal is passed on to the leftovers, and the report and the exit code are the command's own.
 - **Should a stage that first starts during the grace period be reported?** We say no, since the accounts are closed by then. It's shown as "not reached", though it may have done part of its work.
 - **Should the report wait for a reader of the output that has stalled?** We say yes, so that it comes last and no output is lost. But a signal during that wait, once the command has ended, ends phases with no report.
 
@@ -17,6 +18,7 @@
 7. When the run is stopped, none of its processes is left running.
 8. Nothing is called over budget unless it took longer than its budget.
 9. No marker printed while phases is stopping processes makes a stage complete.
+10. A command that ended in time is never reported as out of time.
 
 ## Other rules
 - An overrun may take a later stage's time above its minimum. The later stage is then granted less than its budget, and may borrow in turn.
@@ -32,7 +34,7 @@
 - Once the run or its leftover processes are being stopped, a start marker can still make a stage RESTARTED, but no other marker counts or is reported. The same goes for a last line with no line break, unless the command succeeds and none of the line came during a stop.
 - The stage that's blamed is the one whose own time is furthest over its budget less its children's budgets. It may not be the one that was stopped.
 - Time is counted in milliseconds, from when a marker is read, and not while the machine sleeps. A marker exactly at the cutoff is in time. The grace period comes on top of the deadline.
-- Processes that outlive the command get a second to finish, and are then stopped and reported. That time counts as part of the run.
+- Processes that outlive the command are stopped after a second or at the cutoff, whichever comes first, and are reported. The time until they're gone counts as part of the run, but never past the cutoff.
 - Ctrl-Z is ignored. The command gets our standard input unless that's a terminal, and if it reads from /dev/tty, as for a password, the run is stopped with exit code 125.
 - Up to 16,384 reads of output, 64 MiB at most, wait for a slow reader. After that the command waits too, with its clock running, and the report says so if that came to a second or more.
 - If output can't be written, the command still runs to its end, and a success becomes exit code 125.

@@ -75,7 +75,7 @@ fn open_terminal() -> (net.Conn, net.Conn) {
 }
 
 // Whether the command itself has ended, whatever it left running.
-pub fn has_ended(pid: Int) -> Bool {
+fn has_ended(pid: Int) -> Bool {
   // A process that /proc hides is missing too, and only the second call tells the two apart.
   Machine.process(pid) is :failed(:missing) and ProcessControl.wait_for_exit(pid, 0) is :exited
 }
@@ -94,10 +94,11 @@ pub fn wait_for_command(pid: Int) -> Bool {
 }
 
 // Waits until the tree has ended, or is paused for using the user's terminal, which it would never
-// recover from. Returns none if the wait is canceled. The child is left unreaped.
+// recover from. Returns none if the wait is canceled first. The child is left unreaped.
 pub fn wait_for_outcome(child: exec.Child) -> Outcome? {
   Exec.defer_reaping(child, true)
-  answer = Exec.wait(child)
+  var answer = Exec.wait(child)
+  if answer is :canceled and Exec.has_ended(child) { answer = as_cleanup(() => Exec.wait(child)) }
   Exec.defer_reaping(child, false)
   match answer {
     :exited(code) => :exited(u8(code))

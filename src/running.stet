@@ -46,13 +46,14 @@ fn Observer.new(plan: Plan) -> Observer {
   }
 }
 
-fn Observer.elapsed(self) -> Int { (Clock.monotonic() - @began).ms() }
+fn elapsed(began: MonotonicTime) -> Int { (Clock.monotonic() - began).ms() }
 
-// Returns true when the run is out of time, or false if this is canceled first.
-fn Observer.follow(edit self, edit relay: Relay) -> Bool {
+// Returns when the run is out of time, with any output that it found only then. Returns none if
+// it's canceled first.
+fn Observer.follow(edit self, edit relay: Relay) -> List<u8>? {
   // It gives up on the run only when no reserve has anything left.
-  claim if result { ledgers.spare(@tracker.ledger.running) == 0 }
-  claim result == (Tracker.advance returned false)
+  claim if result is not none { ledgers.spare(@tracker.ledger.running) == 0 }
+  claim (result is not none) == (Tracker.advance returned false)
 
   // Output counts in the accounts only after its time has been charged, and never once time is up.
   claim before Observer.read_chunk(_, _) { last Tracker.advance returned true }
@@ -61,15 +62,11 @@ fn Observer.follow(edit self, edit relay: Relay) -> Bool {
     // A marker that comes at the cutoff itself is in time.
     overdue = @began + Duration.from_ms(@tracker.cutoff() + 1)
     chunk = tasks.limit_waits(overdue - Clock.monotonic(), () => relay.next())
-    if not @tracker.advance(@elapsed()) {
-      @read_late_chunk(chunk)
-      return true
-    }
-
+    if not @tracker.advance(elapsed(@began)) { return chunk }
     @read_chunk(chunk)
   }
 
-  false
+  none
 }
 
 fn Observer.read_chunk(edit self, chunk: [u8]) {
@@ -101,6 +98,7 @@ fn Observer.finish(
   cleanup: Cleanup = :clean,
 ) -> History {
   claim matches_outcome(result, outcome)
+  claim if outcome is :stopped(_) { result.run.ended_at == old @tracker.ledger.now }
   claim last Tracker.finish(tracker, _) returned _
     and ledgers.winds_up(result.run, tracker.ledger.running, outcome is :exited(0))
 
@@ -141,6 +139,22 @@ fn wait_for_interruption(signals: sockets.SignalQueue) -> SignalKind? {
   }
 }
 
+// Waits for the command to end, and then for its leftovers' time to pass. Returns when it was seen
+// to end, or none if this is canceled while it's still running.
+fn wait_for_stragglers(pid: Int, began: MonotonicTime) -> Int? {
+  if not launching.wait_for_command(pid) { return none }
+
+  ended_at = elapsed(began)
+  _ = tasks.sleep(straggler_time)
+  ended_at
+}
+
+// We look a millisecond after the cutoff, so an end that's first seen then has only just happened.
+// If we were paused and saw it later, it may have been in time, and nothing is left to stop.
+fn was_running_at(cutoff: Int, ended_at: Int?) -> Bool {
+  ended_at is none or ended_at == cutoff + 1
+}
+
 // Keeps relaying meanwhile, or a command that prints as it cleans up could block.
 fn stop(
   child: exec.Child,
@@ -168,13 +182,14 @@ fn stop(
 // Also returns how the command itself ended, which isn't known until they're gone.
 fn stop_leftovers(
   child: exec.Child,
+  signal: SignalKind,
   grace: Duration,
   edit relay: Relay,
   edit observer: Observer,
 ) -> (Outcome, Cleanup) {
   observer.read_chunk(relay.catch_up())  // A slow reader of ours may have held some markers back.
-  (cleanup, ended) = stop(child, :term, grace, edit relay, edit observer)
-  _ = observer.tracker.advance(observer.elapsed())
+  (cleanup, ended) = stop(child, signal, grace, edit relay, edit observer)
+  _ = observer.tracker.advance(elapsed(observer.began))
 
   // The wait is short, since the runtime gives up on a process that can't be killed.
   outcome: Outcome = match if ended is :timed_out { exec.wait_for_end(child) } else { ended } {
@@ -196,7 +211,16 @@ fn supervise(plan: Plan, job: Job, signals: sockets.SignalQueue) -> Run {
       or any exec.wait_for_end(_) returned :exited(real) { real == code }
   }
 
-  claim if succeeds and result.outcome is :stopped(:out_of_time) { Observer.follow returned true }
+  claim if succeeds and result.outcome is :stopped(:out_of_time) {
+    Observer.follow returned some(_)
+  }
+
+  // A command that was seen to end before the accounts did is never reported as out of time.
+  claim if succeeds and result.outcome is :stopped(:out_of_time) {
+    every wait_for_stragglers(_, _) returned seen {
+      if seen is some(ended_at) { ended_at > result.history.run.ended_at }
+    }
+  }
 
   // Processes are only ever stopped by `stop`, and no output that's read from then on is in time.
   claim if succeeds {
@@ -208,22 +232,33 @@ fn supervise(plan: Plan, job: Job, signals: sockets.SignalQueue) -> Run {
   var observer = Observer(plan)
   Launched { child, pid, output } = launching.launch(job)
   var relay = Relay(output)
-  (is_out_of_time, ended, interruption, _) = tasks.race(
+  began = observer.began
+  (overdue, ended, interruption, ended_at) = tasks.race(
     () => observer.follow(edit relay),
     () => launching.wait_for_outcome(child),
     () => wait_for_interruption(signals),
-    () => launching.wait_for_command(pid) and tasks.sleep(straggler_time) is :woke,
+    () => wait_for_stragglers(pid, began),
   )
 
-  known: Outcome? = match (is_out_of_time, ended, interruption) {
-    (true, _, _) => :stopped(:out_of_time)
+  // This is none if the command has ended, and its leftovers haven't.
+  known: Outcome? = match (overdue, ended, interruption) {
+    (some(_), _, _) if was_running_at(observer.tracker.ledger.now, ended_at) =>
+      :stopped(:out_of_time)
     (_, some(own_end), _) => own_end
-    (_, _, some(signal)) => :stopped(:interrupted(signal))
+    (_, _, some(signal)) if ended_at is none => :stopped(:interrupted(signal))
     else => none
   }
 
+  if overdue is some(chunk) {
+    if known is some(:stopped(_)) {
+      observer.read_late_chunk(chunk)
+    } else {
+      observer.read_chunk(chunk)
+    }
+  }
+
   (outcome, cleanup): (Outcome, Cleanup) = match known {
-    none => stop_leftovers(child, job.grace, edit relay, edit observer)
+    none => stop_leftovers(child, interruption else :term, job.grace, edit relay, edit observer)
     some(:stopped(reason)) => {
       signal: SignalKind = if reason is :interrupted(received) { received } else { :term }
       (:stopped(reason), stop(child, signal, job.grace, edit relay, edit observer).0)
