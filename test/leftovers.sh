@@ -60,3 +60,8 @@ kill -CONT $!
 wait $! || fail "a pause gave exit code $?"
 expect_report '^  load +complete'
 expect_no_report 'Used up the deadline|processes'
+
+# A stage that a leftover starts as it's being stopped isn't said to have had no markers.
+expect_exit 0 roomy sh -c '(trap : TERM; sleep 6; echo BEGIN a) 2>/dev/null &'
+expect_report '^  a +STARTED LATE'
+expect_no_report 'Marker problems'

@@ -25,6 +25,18 @@ expect_exit 124 plan sh -c \
   'trap "echo BEGIN load; exit" TERM; echo BEGIN load; echo END load; sleep 60 & wait'
 expect_report '^  load +RESTARTED'
 
+# A stage that first starts then isn't passed off as not reached.
+printf 'deadline: 3s\nload: 500ms\npublish: 2s minimum 2s\n  post: 1s\n  mail: 1s\n' > plan
+expect_exit 124 plan sh -c 'exec 2>/dev/null; trap : TERM; echo BEGIN load; sleep 8
+  echo END load; echo BEGIN post; echo END post'
+expect_output 'BEGIN load' 'END load' 'BEGIN post' 'END post'
+expect_report '^the run +STOPPED +3s +[^ ]+ +[^ ]+ +1s '
+expect_report '^  load +CUT SHORT'
+expect_report '^  publish +STARTED LATE +2s$'
+expect_report '^    post +STARTED LATE +1s$'
+expect_report '^    mail +not reached'
+expect_no_report 'Marker problems'
+
 # A stopped command may clean up and print, but can't turn the stop into a success.
 expect_exit 124 tight sh -c 'trap "seq 50000; echo END a; exit 0" TERM; echo BEGIN a; sleep 60 & wait'
 expect_report '^  a +CUT SHORT'
