@@ -17,6 +17,7 @@ pub data Node {
   has_start_marker: Bool = false,
   ending: Ending? = none,
   is_restarted: Bool = false,
+  is_started_late: Bool = false,
   reserve: Int = 0,
   own: Int = 0,
   total: Int = 0,
@@ -122,7 +123,7 @@ fn Model.close(edit self, ending: Ending) {
   @ended.push(at)
   @repeating.clear()
   for child in @waiting(at) {
-    if @is_overdue(child) {
+    if @is_overdue(child) and not @nodes[child].is_started_late {
       @problems.push(@note(child, "both markers missing, so it may not have run"))
     }
   }
@@ -247,11 +248,15 @@ fn Model.ignore(edit self, kind: Str, name: Str, reason: Str) {
   }
 }
 
-// Of the markers that come once time is up, only a start of a stage that's over leaves any trace.
+// Of the markers that come during a stop, only one that starts or restarts a stage leaves any
+// trace.
 pub fn Model.note_late(edit self, markers: [(Bool, Text)]) {
   var ahead = copy self
   for (is_start, name) in markers {
+    earlier = ahead.started.size
     if is_start { ahead.start(name) } else { ahead.end(name) }
+    for opened in ahead.started[earlier..] { @nodes[opened].is_started_late = is_start }
+
     at = ahead.repeating.last() else continue
     if is_start and @nodes[at].name == name and @line(0, at).any(outer => @ended.has(outer)) {
       @count_stray("start", name, already_over)
@@ -304,6 +309,7 @@ fn dash_if_zero(length: Int) -> Text {
 fn Model.result(self, at: Size) -> Text {
   node = @nodes[at]
   if node.is_restarted { return "RESTARTED" }
+  if node.is_started_late { return "STARTED LATE" }
   match node.ending {
     none => if @is_overdue(at) { "no markers" } else { "not reached" }
     some(:cut) => "CUT SHORT"

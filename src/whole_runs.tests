@@ -29,6 +29,7 @@ type Outline = List<Entry> where it.size <= 8
 type Step = next | skip | start(Name) | end(Name)
 type Steps = List<(Step, Few)> where it.size <= 16
 type Pauses = List<Few> where it.size <= 16
+type Markers = List<(Bool, Name)> where it.size <= 6  // with true for a start
 type Finale = succeed | crash | hang
 
 fn nodes_of(outline: Outline, spare: Few) -> List<Node> {
@@ -88,8 +89,14 @@ fn cells(section: Str) -> List<Text> {
   })
 }
 
-// A command that `lingers` ignores SIGTERM, and one of its processes runs on for five seconds.
-fn compare(nodes: List<Node>, steps: [(Step, Few)], finale: Finale, lingers: Bool) {
+fn print_marker(is_start: Bool, name: Str) -> ScriptStep {
+  :stdout("{if is_start { "BEGIN" } else { "END" }} {name}\n")
+}
+
+// A command with `last_words` ignores SIGTERM, and one of its processes prints them five seconds
+// on.
+fn compare(nodes: List<Node>, steps: [(Step, Few)], finale: Finale, last_words: Markers?) {
+  lingers = last_words is not none
   var model = Model(nodes), is_in_time = true, elapsed = 0, late = List<(Bool, Text)>()
   var script = List<ScriptStep>(), due = flawless(nodes, 0).reversed()
   for (step, pause) in steps {
@@ -100,7 +107,7 @@ fn compare(nodes: List<Node>, steps: [(Step, Few)], finale: Finale, lingers: Boo
     }
 
     if step != :skip and marker is some((is_start, name)) {
-      script.push(:stdout("{if is_start { "BEGIN" } else { "END" }} {name}\n"))
+      script.push(print_marker(is_start, name))
       if is_in_time {
         if is_start { model.start(name) } else { model.end(name) }
       } else if lingers or elapsed == model.now + 1 {
@@ -116,6 +123,11 @@ fn compare(nodes: List<Node>, steps: [(Step, Few)], finale: Finale, lingers: Boo
   if finale == :hang or lingers {
     script.push(:sleep(if lingers { 5s } else { 1h }))
     while model.tick() {}
+  }
+
+  for (is_start, name) in last_words else [] {
+    script.push(print_marker(is_start, name.name))
+    late.push((is_start, name.name))
   }
 
   if finale == :hang {
@@ -155,9 +167,9 @@ test "the report agrees with the model, on any plan, markers and timing" (
   spare: Few,
   steps: Steps,
   finale: Finale,
-  lingers: Bool,
+  last_words: Markers?,
 ) {
-  compare(nodes_of(outline, spare), steps, finale, lingers)
+  compare(nodes_of(outline, spare), steps, finale, last_words)
 }
 
 // Generated plans are mostly shallow, so this one has three levels and shares names between them.
@@ -165,7 +177,7 @@ test "the report agrees with the model, from any point in a deep plan" (
   pauses: Pauses,
   steps: Steps,
   finale: Finale,
-  lingers: Bool,
+  last_words: Markers?,
 ) {
   entries: List<(Few, Name, Few, Few)> = [
     (0, :post, 2, 1),
@@ -184,5 +196,5 @@ test "the report agrees with the model, from any point in a deep plan" (
     own_minimum,
   })
 
-  compare(nodes_of(outline, 3), pauses.map(pause => (Step.next, pause)) + steps, finale, lingers)
+  compare(nodes_of(outline, 3), pauses.map(pause => (Step.next, pause)) + steps, finale, last_words)
 }
