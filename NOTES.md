@@ -5,7 +5,6 @@
 - **When a parent is run again, should a shared name mean that parent's child?** We say yes, and count the child as the nearest, since rule 5 needs it. So while emea is repeated, `load` means emea/load, and doesn't start apac/load or restart it. The cost is that if both emea's second end marker and apac's start marker are lost, apac's `load` is taken for emea's.
 - **If phases is paused past the cutoff, and then finds that the command has ended, was it in time?** We say yes. It can't tell when the command ended, so rule 10 wins over giving 124 to a command that was still running at the cutoff.
 - **Should a signal in the leftovers' second end phases by that signal?** We say no, since the command ended in time. The signal is passed on to the leftovers, and the report and the exit code are the command's own.
-- **Should a stage that first starts during the grace period be reported?** We say no, since the accounts are closed by then. It's shown as "not reached", though it may have done part of its work.
 - **Should the report wait for a reader of the output that has stalled?** We say yes, so that it comes last and no output is lost. But a signal during that wait, once the command has ended, ends phases with no report.
 
 ## Rules that must always hold
@@ -31,7 +30,8 @@
 - A stage can be RESTARTED even if its first attempt lacked a marker. One that hadn't run when its parent ended can't be, and stays "no markers".
 - Color codes, window titles, links, bells and surrounding spaces don't hide a marker, and a carriage return ends a line. A line of over 64 KiB is passed on, but is never a marker.
 - In a pattern, `{stage}` takes the longest name from the plan that fits. Otherwise it takes as little text as it can, as each `*` does. If a line fits both patterns, the one that names a stage wins, or if neither does, the one that gives the shorter name. A tie is a start.
-- Once the run or its leftover processes are being stopped, a start marker can still make a stage RESTARTED, but no other marker counts or is reported. The same goes for a last line with no line break, unless the command succeeds and none of the line came during a stop.
+- Once the run or its leftover processes are being stopped, a start marker can still make a stage RESTARTED or STARTED LATE, but no other marker counts or is reported. The same goes for a last line with no line break, unless the command succeeds and none of the line came during a stop.
+- Late markers are read in order, as if they had all come in time. So a stage isn't STARTED LATE if a late marker had already ended it, or a stage around it.
 - The stage that's blamed is the one whose own time is furthest over its budget less its children's budgets. It may not be the one that was stopped.
 - Time is counted in milliseconds, from when a marker is read, and not while the machine sleeps. A marker exactly at the cutoff is in time. The grace period comes on top of the deadline.
 - Processes that outlive the command are stopped after a second or at the cutoff, whichever comes first, and are reported. The time until they're gone counts as part of the run, but never past the cutoff.

@@ -78,6 +78,8 @@ In the table, Borrowed is what came from outside a stage, for itself or its chil
 
 If a stage's start marker comes again after the stage is over, and no end marker for it follows, its Result is RESTARTED, however the run ends. No other stage's Result changes, not even its parent's. Only the first attempt is timed as that stage, and a later one counts toward whichever stage is running.
 
+A marker is late if it comes once the run or its leftover processes are being stopped, or is a failed command's last line with no line break. A late marker never ends a stage. If it would have started one, that stage is STARTED LATE and has no times, and so is any stage around it that would have started with it. It may have done some or all of its work.
+
 A stage gets an "Over budget" line if its Total is more than its Budget, and its own work also took more than its children's budgets leave for it. So a parent isn't listed just because a child was slow. The stage that "Used up the deadline" may be within its Budget.
 
 ## Limits
@@ -89,7 +91,7 @@ A stage gets an "Over budget" line if its Total is more than its Budget, and its
 
 ## What's proved
 
-These hold with any plan, markers and timing. They start from the markers that were recognized and the times at which they were read. A marker is late if it's read once the run or its leftover processes are being stopped, or is a failed command's last line with no line break. Late markers are left out of these rules, except where one names them.
+These hold with any plan, markers and timing. They start from the markers that were recognized and the times at which they were read. Late markers are left out of these rules, except where one names them.
 
 **Time**
 - Every millisecond of the deadline is in exactly one place: spent, in a reserve, or promised. What's lent leaves the lender's reserve, and no two loans pay for the same moment.
@@ -104,10 +106,10 @@ These hold with any plan, markers and timing. They start from the markers that w
 - A restart is recorded only by a start marker with the name of a stage that's over, and stays until an end marker with that name comes. That the end marker does clear it is only tested.
 - If the last marker with a stage's name is a start, on whichever attempt, the stage isn't labeled "complete". This supposes that no two stages have the same path, and refusing such a plan is only tested.
 - Where stages share a name, those three rules go by the name alone, so the last says only that one of them isn't complete. Choosing the one that a marker means is only tested.
-- A late marker never starts or ends a stage, or clears a restart. That a late start marker does record a restart is only tested.
+- A late marker never changes a stage's times, ends a stage or clears a restart. It records as started late just the stages that would be running if the late markers had come in time, and aren't. That their rows say so, and that a late start marker does record a restart, are only tested.
 
 **The report and the exit**
-- Every marker either starts or ends a stage of its name, or is counted as ignored. The list of marker problems has each ignored marker, each stage that's out of order, and each marker that's missing from a first attempt, unless the run was cut short before it was due or the stage's parent never ran. The problems' times and reasons, and that there are no false ones, are only tested.
+- Every marker either starts or ends a stage of its name, or is counted as ignored. The list of marker problems has each ignored marker, each stage that's out of order, and each marker that's missing from a first attempt, unless the run was cut short before it was due, the stage started late or its parent never ran. The problems' times and reasons, and that there are no false ones, are only tested.
 - An "Over budget" line names a stage whose total is more than its budget. Every stage whose own work ran over is ranked, with the worst first. That the first is blamed, and that no line is left out, are only tested.
 - Once the command has run, the exit code is 0 only if its own was, and no lost output was noticed. Noticing it is only tested.
 - Whenever the run is stopped, the call that signals and then kills its processes is made. That they really end is only tested.

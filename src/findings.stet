@@ -12,6 +12,7 @@ pub table Status  | label: Str {
   no_markers      | "no markers"
   cut_short       | "CUT SHORT"
   restarted       | "RESTARTED"
+  started_late    | "STARTED LATE"
   not_reached     | "not reached"
 }
 
@@ -127,15 +128,18 @@ spec fn mentions(problems: [Event], stage: Str, words: Str) -> Bool {
   }
 }
 
-// Each child that lacks a marker is reported, unless the run was cut short before that was due.
-spec fn has_missing_markers(problems: [Event], parent: Statement) -> Bool {
+// Each child that lacks a marker is reported, unless the run was cut short before that was due, or
+// the child started late.
+spec fn has_missing_markers(problems: [Event], parent: Statement, started_late: Set<Text>) -> Bool {
   (every child in parent.children {
     (child.beginning != :inferred or mentions(problems, child.stage.path, "start marker missing"))
       and (child.ending != :unannounced
         or mentions(problems, child.stage.path, "end marker missing"))
   })
     and every stage in parent.unstarted {
-      may_be_unreached(parent, stage.name) or mentions(problems, stage.path, "both markers missing")
+      may_be_unreached(parent, stage.name)
+        or started_late.has(stage.path)
+        or mentions(problems, stage.path, "both markers missing")
     }
 }
 
@@ -155,7 +159,8 @@ spec fn place(parent: Statement, child: Statement) -> Int {
 
 pub fn marker_problems(history: History) -> List<Event> {
   claim every parent in ledgers.whole_tree(history.run) {
-    has_missing_markers(result, parent) and has_misplaced_stages(result, parent)
+    has_missing_markers(result, parent, history.started_late)
+      and has_misplaced_stages(result, parent)
   }
 
   claim every stray, _ in history.strays {
@@ -166,10 +171,11 @@ pub fn marker_problems(history: History) -> List<Event> {
     )
   }
 
-  var problems = flatten(history.run).flat_map(parent => problems_of_children(parent))
+  var problems =
+    flatten(history.run).flat_map(parent => problems_of_children(parent, history.started_late))
   for stray, seen in history.strays {
     invariant every parent in ledgers.whole_tree(history.run) {
-      has_missing_markers(problems, parent)
+      has_missing_markers(problems, parent, history.started_late)
     }
 
     invariant every parent in ledgers.whole_tree(history.run) {
@@ -185,8 +191,8 @@ pub fn marker_problems(history: History) -> List<Event> {
   problems
 }
 
-fn problems_of_children(parent: Statement) -> List<Event> {
-  claim has_missing_markers(result, parent) and has_misplaced_stages(result, parent)
+fn problems_of_children(parent: Statement, started_late: Set<Text>) -> List<Event> {
+  claim has_missing_markers(result, parent, started_late) and has_misplaced_stages(result, parent)
 
   planned = parent.stage.children
   var problems = List<Event>(), furthest = 0
@@ -217,7 +223,7 @@ fn problems_of_children(parent: Statement) -> List<Event> {
 
   excused = not_reached(parent)
   for stage in parent.unstarted {
-    if not excused.has(stage.name) {
+    if not excused.has(stage.name) and not started_late.has(stage.path) {
       problems.push(Event(parent.ended_at, stage, "both markers missing, so it may not have run"))
     }
   }

@@ -105,16 +105,26 @@ fn add_children(edit rows: List<List<Text>>, parent: Statement, indent: Str, his
         stage,
         indent,
         if not_reached.has(stage.name) { :not_reached } else { :no_markers },
+        history,
       )
     }
   }
 }
 
-fn add_unstarted(edit rows: List<List<Text>>, stage: Stage, indent: Str, status: Status) {
+fn add_unstarted(
+  edit rows: List<List<Text>>,
+  stage: Stage,
+  indent: Str,
+  status: Status,
+  history: History,
+) {
   proved require status is :not_reached | :no_markers
 
-  rows.push(["{indent}{stage.name}", status.label, format(stage.budget)])
-  for child in stage.children { add_unstarted(edit rows, child, "{indent}  ", status) }
+  shown = if history.started_late.has(stage.path) { Status.started_late } else { status }
+  rows.push(["{indent}{stage.name}", shown.label, format(stage.budget)])
+  for child in stage.children {
+    add_unstarted(edit rows, child, "{indent}  ", status, history)
+  }
 }
 
 fn row(name: Str, status: Str, ran: Statement, history: History) -> List<Text> {

@@ -24,7 +24,8 @@ pub type History {
   pub readonly strays: Map<Stray, Sightings>,
   // the paths of the stages that started again, and didn't end again
   pub readonly restarted: Set<Text>,
-  pub readonly seen: ProofOnly<List<Marker>>,         // all the markers that were applied
+  pub readonly started_late: Set<Text>,  // the paths of those that late markers would have started
+  pub readonly seen: ProofOnly<List<Marker>>,  // all the markers that were applied
   pub readonly unanswered: ProofOnly<SpecSet<Text>>,  // the names whose latest marker is a start
 }
   claim every ran in @stages() { is_backed_by(ran, @seen) }
@@ -69,6 +70,7 @@ pub type Tracker {
   pub readonly ledger: Ledger,
   strays: Map<Stray, Sightings> = Map(),
   restarted: Set<Text> = Set(),
+  started_late: Set<Text> = Set(),
   last_ended: Map<Text, Stage> = Map(),  // for each name, the latest stage to end
   repeating: List<Stage> = [],           // the stages that are being run again, outermost first
   pub readonly seen: ProofOnly<List<Marker>> = proof_only([]),
@@ -212,8 +214,8 @@ pub fn Tracker.apply(edit self, marker: Marker) {
   if marker.kind == :start { @unanswered = proof_only(@unanswered.with_key(marker.name)) }
 }
 
-// A marker that comes after the run is cut short can't start or end a stage, but can restart one.
-// `ahead` is a copy of this tracker that follows such markers, to tell what a shared name means.
+// A late marker can't change the accounts, but a start or a restart is noted. `ahead` is a copy of
+// this tracker that follows such markers, to tell what they would have done.
 pub fn Tracker.apply_late(edit self, marker: Marker, edit ahead: Tracker) {
   claim identical(@ledger, old @ledger)
   claim every path in old @restarted { @restarted.has(path) }
@@ -221,12 +223,26 @@ pub fn Tracker.apply_late(edit self, marker: Marker, edit ahead: Tracker) {
     (old @restarted).has(path) or (marker.kind == :start and has_stage(@ended(), marker.name, path))
   }
 
+  // A stage is noted as started late just if it would now be running and isn't, and it stays noted.
+  claim every path: Text {
+    @started_late.has(path)
+      == ((old @started_late).has(path) or (ahead.is_inside(path) and not @is_inside(path)))
+  }
+
   ahead.apply(marker)
+  for account in ahead.ledger.running {
+    if not @is_inside(account.stage.path) { _ = @started_late.add(account.stage.path) }
+  }
+
   stage = ahead.repeating.last() else return
   if marker.kind == :start and stage.name == marker.name and @is_done_with(stage) {
     @count(Stray { marker, reason: :already_over })
     @set_restarted(stage, true)
   }
+}
+
+fn Tracker.is_inside(self, path: Str) -> Bool {
+  @ledger.running.any(account => account.stage.path == path)
 }
 
 fn Tracker.is_done_with(self, stage: Stage) -> Bool {
@@ -437,9 +453,18 @@ pub fn Tracker.finish(take self, has_succeeded: Bool) -> History {
   // Nothing that was recorded is lost, however the run ends.
   claim result.run.ended_at == old @ledger.now and result.loans == old @ledger.loans
   claim identical(result.strays, old @strays) and identical(result.restarted, old @restarted)
+  claim identical(result.started_late, old @started_late)
   claim result.seen == old @seen and identical(result.unanswered, old @unanswered)
 
-  Tracker { ledger, strays, restarted, seen, unanswered, .. } = take self
+  Tracker { ledger, strays, restarted, started_late, seen, unanswered, .. } = take self
   loans = copy ledger.loans
-  History { run: ledger.finish(has_succeeded), loans, strays, restarted, seen, unanswered }
+  History {
+    run: ledger.finish(has_succeeded),
+    loans,
+    strays,
+    restarted,
+    started_late,
+    seen,
+    unanswered,
+  }
 }
