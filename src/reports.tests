@@ -271,6 +271,33 @@ test "a stage can use up the deadline while it's within its budget" {
     == ["Used up the deadline: extract, whose own work took 2.900s, 1.900s more than planned."]
 }
 
+test "a stage that hangs with nothing to borrow is blamed, and not the run for starting up" {
+  expect blame("deadline: 5s\nload: 5s", "1ms +load 9s", :stopped(:out_of_time))
+    == ["Used up the deadline: load, whose own work took 4.999s, and wasn't finished."]
+}
+
+test "the run is blamed if it's stopped within its plan, and outside any stage" {
+  expect blame("deadline: 3s\nload: 2s minimum 2s", "8s", :stopped(:out_of_time))
+    == ["Used up the deadline: the run, whose own work took 1s, and wasn't finished."]
+}
+
+test "an overrun is blamed only if it's at least a hundredth of the stopped stage's own time" {
+  expect blame(
+    "deadline: 1110ms\nfetch: 100ms\nload: 1s",
+    "+fetch 110ms +load 9s",
+    :stopped(:out_of_time),
+  ) == ["Used up the deadline: fetch, whose own work took 0.110s, 0.010s more than planned."]
+  expect blame(
+    "deadline: 1111ms\nfetch: 100ms\nload: 1s",
+    "+fetch 110ms +load 9s",
+    :stopped(:out_of_time),
+  )
+    == [
+      "Used up the deadline: load, whose own work took 1.001s, 0.001s more than planned.",
+      "Over budget: fetch, whose own work took 0.110s, 0.010s more than planned.",
+    ]
+}
+
 // Tries every mix of a few lengths, so that each total falls below, on and just above its budget.
 test "just the stages whose own work and total both ran over are over budget, worst first" {
   outline = "deadline: 8ms\nouter: 4ms\n  inner: 2ms"

@@ -43,6 +43,12 @@ expect_report '^  a +CUT SHORT'
 expect_report 'stopped in a after 2s of 1m2s'
 [ "$(tail -n 1 out)" = "END a" ] || fail "the cleanup's output was lost"
 
+# Something is blamed even if nothing is over its plan.
+printf 'deadline: 3s\nload: 2s minimum 2s\n' > plan
+expect_exit 124 plan sh -c "exec 2>/dev/null; trap 'exit 0' TERM; sleep 8; exit 0"
+expect_report "^Used up the deadline: the run, whose own work took 1s, and wasn't finished\.$"
+expect_report '^  load +not reached'
+
 # Processes are killed even if they ignore SIGTERM and leave the session.
 expect_exit 124 --grace 200ms tight sh -c 'trap "" TERM; setsid sleep 60 & echo $! > escaped; wait'
 expect_report "didn't stop when asked"
