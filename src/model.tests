@@ -328,16 +328,33 @@ pub fn Model.verdict(self, headline: Str, is_out_of_time: Bool) -> List<Text> {
     lines.push("The other {format(owed.sum(node => node.minimum))} was promised to {promises}.")
   }
 
-  slow = @started.map(at => @nodes[at]).filter(node => node.own > node.own_budget)
-  for rank, node in slow.sorted_by(each => each.own_budget - each.own) {
-    excess = format(node.own - node.own_budget)
-    words = "{node.path}, whose own work took {format(node.own)}, {excess} more than planned."
-    if is_out_of_time and rank == 0 {
-      lines.push("Used up the deadline: {words}")
-    } else if node.total > node.budget {
-      lines.push("Over budget: {words}")
+  slow = @started
+    .map(at => @nodes[at])
+    .filter(node => node.own > node.own_budget)
+    .sorted_by(node => node.own_budget - node.own)
+  var blamed: Node? = none
+  if is_out_of_time {
+    stopped = @nodes[cut[0]]
+    suspects = slow.filter(node => node.own - node.own_budget >= stopped.own.ceil_div(100))
+    blamed = (suspects + [stopped])[0]
+  }
+
+  if blamed is some(node) { lines.push("Used up the deadline: {own_work(node)}") }
+  for node in slow {
+    if node.total > node.budget and blamed?.path != node.path {
+      lines.push("Over budget: {own_work(node)}")
     }
   }
 
   lines
+}
+
+fn own_work(node: Node) -> Text {
+  ending: Text = if node.own > node.own_budget {
+    "{format(node.own - node.own_budget)} more than planned"
+  } else {
+    "and wasn't finished"
+  }
+
+  "{node.path}, whose own work took {format(node.own)}, {ending}."
 }

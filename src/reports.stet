@@ -187,6 +187,10 @@ fn verdict(run: Run) -> List<Text> {
     if line.starts_with("Over budget") { calls_out_a_slow_stage(line, run.history.run) }
   }
 
+  // A run that's stopped for time blames just one stage, and no other run blames any.
+  claim result.count(line => line.starts_with("Used up the deadline"))
+    == if run.outcome is :stopped(:out_of_time) { 1 } else { 0 }
+
   whole = run.history.run
   is_out_of_time = run.outcome == :stopped(:out_of_time)
   var lines: List<Text> = [
