@@ -1,7 +1,6 @@
 # Notes
 
 ## Open questions
-- **Who used up the deadline when a stage hangs, and the plan leaves it nothing to borrow?** We keep to the stage that's furthest over its plan. So with `deadline: 1s` and `load: 1s`, a `load` that hangs isn't blamed, but "the run" is, for the milliseconds that it took to start. If no stage is over at all, none is blamed. The line above still says where the run was stopped.
 - **When a parent is run again, should a shared name mean that parent's child?** We say yes, and count the child as the nearest, since rule 5 needs it. So while emea is repeated, `load` means emea/load, and doesn't start apac/load or restart it. The cost is that if both emea's second end marker and apac's start marker are lost, apac's `load` is taken for emea's.
 - **If phases is paused past the cutoff, and then finds that the command has ended, was it in time?** We say yes. It can't tell when the command ended, so rule 10 wins over giving 124 to a command that was still running at the cutoff.
 - **Should a signal in the leftovers' second end phases by that signal?** We say no, since the command ended in time. The signal is passed on to the leftovers, and the report and the exit code are the command's own.
@@ -18,6 +17,7 @@
 8. Nothing is called over budget unless it took longer than its budget.
 9. No marker printed while phases is stopping processes makes a stage complete.
 10. A command that ended in time is never reported as out of time.
+11. Every run that's stopped for time has exactly one "Used up the deadline" line.
 
 ## Other rules
 - An overrun may take a later stage's time above its minimum. The later stage is then granted less than its budget, and may borrow in turn.
@@ -32,7 +32,6 @@
 - In a pattern, `{stage}` takes the longest name from the plan that fits. Otherwise it takes as little text as it can, as each `*` does. If a line fits both patterns, the one that names a stage wins, or if neither does, the one that gives the shorter name. A tie is a start.
 - Once the run or its leftover processes are being stopped, a start marker can still make a stage RESTARTED or STARTED LATE, but no other marker counts or is reported. The same goes for a last line with no line break, unless the command succeeds and none of the line came during a stop.
 - Late markers are read in order, as if they had all come in time. So a stage isn't STARTED LATE if a late marker had already ended it, or a stage around it.
-- The stage that's blamed is the one whose own time is furthest over its budget less its children's budgets. It may not be the one that was stopped.
 - Time is counted in milliseconds, from when a marker is read, and not while the machine sleeps. A marker exactly at the cutoff is in time. The grace period comes on top of the deadline.
 - Processes that outlive the command are stopped after a second or at the cutoff, whichever comes first, and are reported. The time until they're gone counts as part of the run, but never past the cutoff.
 - Ctrl-Z is ignored. The command gets our standard input unless that's a terminal, and if it reads from /dev/tty, as for a password, the run is stopped with exit code 125.

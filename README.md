@@ -80,10 +80,13 @@ If a stage's start marker comes again after the stage is over, and no end marker
 
 A marker is late if it comes once the run or its leftover processes are being stopped, or is a failed command's last line with no line break. A late marker never ends a stage. If it would have started one, that stage is STARTED LATE and has no times, and so is any stage around it that would have started with it. It may have done some or all of its work.
 
-A stage gets an "Over budget" line if its Total is more than its Budget, and its own work also took more than its children's budgets leave for it. So a parent isn't listed just because a child was slow. The stage that "Used up the deadline" may be within its Budget.
+When time runs out, the stage that "Used up the deadline" is the one whose Own is furthest over its plan, which is its budget less its children's. If there's none, or it's over by less than a hundredth of the stopped stage's Own, the stopped stage is blamed: the innermost that was running, or the run if none was.
+
+Any other stage gets an "Over budget" line if its Total is more than its Budget, and its own work also took more than its children's budgets leave for it. So a parent isn't listed just because a child was slow. The stage that "Used up the deadline" may be within its Budget.
 
 ## Limits
 
+- The blame is a guess, since phases can't know how much longer the stopped stage needed.
 - A skipped stage keeps its minimum until its parent ends, since it may only be out of order. So the run can be stopped that much early. Give an optional stage no minimum.
 - An end marker that a stage prints as it fails, say from a `finally` block, is believed, so the stage is shown as complete. That includes one from a worker that outlives a crashed command, until phases begins to stop that worker. Have the command print it only on success.
 - If a pattern has a `*` after `{stage}`, a stage that the plan leaves out can be taken for one that it has. With `Finished {stage} in *`, the end of `cash in hand` ends `cash`, unless the plan lists both.
@@ -110,7 +113,8 @@ These hold with any plan, markers and timing. They start from the markers that w
 
 **The report and the exit**
 - Every marker either starts or ends a stage of its name, or is counted as ignored. The list of marker problems has each ignored marker, each stage that's out of order, and each marker that's missing from a first attempt, unless the run was cut short before it was due, the stage started late or its parent never ran. The problems' times and reasons, and that there are no false ones, are only tested.
-- An "Over budget" line names a stage whose total is more than its budget. Every stage whose own work ran over is ranked, with the worst first. That the first is blamed, and that no line is left out, are only tested.
+- An "Over budget" line names a stage whose total is more than its budget. Every stage whose own work ran over is ranked, with the worst first. That no line is left out is only tested.
+- A run that's stopped for time has exactly one "Used up the deadline" line in its verdict, and no other run has any. Which stage it names is only tested.
 - Once the command has run, the exit code is 0 only if its own was, and no lost output was noticed. Noticing it is only tested.
 - Whenever the run is stopped, the call that signals and then kills its processes is made. That they really end is only tested.
 

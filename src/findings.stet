@@ -231,9 +231,18 @@ fn problems_of_children(parent: Statement, started_late: Set<Text>) -> List<Even
   problems
 }
 
-// A stage whose own work took longer than planned. Its children may have made up the time, and then
-// it isn't over budget.
+// How far a stage's own work ran past its plan. Its children may have made up the time, and then it
+// isn't over budget.
 pub data Overrun { stage: Text, own: Millis, own_budget: Millis, is_over_budget: Bool }
+
+fn Overrun.new(ran: Statement) -> Overrun {
+  Overrun {
+    stage: ran.stage.path,
+    own: ran.own,
+    own_budget: ran.stage.own_budget(),
+    is_over_budget: ran.total() > ran.stage.budget,
+  }
+}
 
 pub fn Overrun.excess(self) -> Int { @own - @own_budget }
 
@@ -265,12 +274,19 @@ pub fn overruns(run: Statement) -> List<Overrun> {
   claim every overrun in result { overrun.excess() <= result[0].excess() }
 
   flatten(run)
-    .map(ran => Overrun {
-      stage: ran.stage.path,
-      own: ran.own,
-      own_budget: ran.stage.own_budget(),
-      is_over_budget: ran.total() > ran.stage.budget,
-    })
+    .map(ran => Overrun(ran))
     .filter(overrun => overrun.excess() > 0)
     .sorted_by(overrun => -overrun.excess())
+}
+
+// The innermost stage that was cut short, if any was.
+pub fn stopped_stage(run: Statement) -> Statement? {
+  flatten(run)[1..].last_where(ran => ran.ending == :cut_short)
+}
+
+// The stage to blame for a run that's out of time. The one that was stopped may have needed any
+// amount more, so an overrun that's tiny beside its time isn't the likely cause.
+pub fn culprit(worst: Overrun?, stopped: Statement) -> Overrun {
+  if worst is some(overrun) and overrun.excess() * 100 >= stopped.own { return overrun }
+  Overrun(stopped)
 }

@@ -200,18 +200,36 @@ fn verdict(run: Run) -> List<Text> {
     lines.push("The other {format(whole.returned)} was promised to {promises(whole).join(", ")}.")
   }
 
-  for rank, overrun in findings.overruns(whole) {
+  overruns = findings.overruns(whole)
+  var blamed: Text? = none
+  if is_out_of_time {
+    culprit = findings.culprit(overruns.first(), findings.stopped_stage(whole) else whole)
+    lines.push("Used up the deadline: {describe(culprit)}.")
+    blamed = culprit.stage
+  }
+
+  for overrun in overruns {
     invariant every line in lines {
       if line.starts_with("Over budget") { calls_out_a_slow_stage(line, whole) }
     }
 
-    if is_out_of_time and rank == 0 {
-      lines.push("Used up the deadline: {describe(overrun)}.")
-    } else if overrun.is_over_budget {
+    invariant lines.count(line => line.starts_with("Used up the deadline"))
+      == if is_out_of_time { 1 } else { 0 }
+
+    if overrun.is_over_budget and overrun.stage != blamed {
       lines.push("Over budget: {describe(overrun)}.")
     }
   }
 
+  lines + warnings(run)
+}
+
+fn warnings(run: Run) -> List<Text> {
+  claim every line in result {
+    not line.starts_with("Over budget") and not line.starts_with("Used up")
+  }
+
+  var lines = List<Text>()
   if cleanup_warning(run.cleanup) is some(warning) { lines.push(warning) }
   if run.held_up >= 1s {
     lines.push(
@@ -248,14 +266,8 @@ fn signal_name(number: Int) -> Text {
   }
 }
 
-// Names the innermost stage that was cut short, if any was.
 fn whereabouts(run: Statement) -> Text {
-  stages = findings.flatten(run)
-  if stages[1..].last_where(ran => ran.ending == :cut_short) is some(ran) {
-    " in {ran.stage.path}"
-  } else {
-    ""
-  }
+  if findings.stopped_stage(run) is some(ran) { " in {ran.stage.path}" } else { "" }
 }
 
 // The minimums that were still set aside when the run was cut short.
@@ -272,7 +284,13 @@ fn promises(run: Statement) -> List<Text> {
 }
 
 fn describe(overrun: Overrun) -> Text {
-  "{overrun.stage}, whose own work took {format(overrun.own)}, {format(overrun.excess())} more than planned"
+  ending: Text = if overrun.excess() > 0 {
+    "{format(overrun.excess())} more than planned"
+  } else {
+    "and wasn't finished"
+  }
+
+  "{overrun.stage}, whose own work took {format(overrun.own)}, {ending}"
 }
 
 table cleanup_warning(cleanup: Cleanup) -> Str? {
