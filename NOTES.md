@@ -4,7 +4,6 @@
 - **When a parent is run again, should a shared name mean that parent's child?** We say yes, and count the child as the nearest, since rule 5 needs it. So while emea is repeated, `load` means emea/load, and doesn't start apac/load or restart it. The cost is that if both emea's second end marker and apac's start marker are lost, apac's `load` is taken for emea's.
 - **If phases is paused past the cutoff, and then finds that the command has ended, was it in time?** We say yes. It can't tell when the command ended, so rule 10 wins over giving 124 to a command that was still running at the cutoff.
 - **Should a signal in the leftovers' second end phases by that signal?** We say no, since the command ended in time. The signal is passed on to the leftovers, and the report and the exit code are the command's own.
-- **Should the report wait for a reader of the output that has stalled?** We say yes, so that it comes last and no output is lost. But a signal during that wait, once the command has ended, ends phases with no report.
 
 ## Rules that must always hold
 1. A unit of spare time is lent at most once, and no time is made up or lost.
@@ -36,4 +35,5 @@
 - Processes that outlive the command are stopped after a second or at the cutoff, whichever comes first, and are reported. The time until they're gone counts as part of the run, but never past the cutoff.
 - Ctrl-Z is ignored. The command gets our standard input unless that's a terminal, and if it reads from /dev/tty, as for a password, the run is stopped with exit code 125.
 - Up to 16,384 reads of output, 64 MiB at most, wait for a slow reader. After that the command waits too, with its clock running, and the report says so if that came to a second or more.
+- A signal that comes while processes are being stopped is ignored. After one that comes in the wait for a reader, the write still gets 200 ms, and if that's enough, nothing is lost.
 - If output can't be written, the command still runs to its end, and a success becomes exit code 125.

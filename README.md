@@ -48,6 +48,8 @@ Both of the command's output streams go to standard output, and the report goes 
 
 To stop the command, phases sends SIGTERM, and kills all its processes after `--grace` (10s). SIGINT, SIGTERM, SIGHUP and SIGQUIT are passed on in the same way.
 
+The report comes after all the output, so it waits for a stalled reader. If one of those signals comes during that wait, phases gives up the unwritten output, prints the report, says that output was lost, and ends by that signal. If standard error is stalled too, a further signal ends it.
+
 The exit code is the command's own, or 128 plus the signal that ended the run. Otherwise it's 124 if time ran out, 125 if phases itself failed, 126 if the command can't be run, and 127 if it doesn't exist. A command that ends in time keeps its own code, whatever it leaves running. One that's still running at the cutoff gets 124, even if it then exits with 0.
 
 ## The plan

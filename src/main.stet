@@ -1,8 +1,11 @@
 // phases [--grace TIME] [--pipe] PLAN PROGRAM [ARGUMENT...]
 import cli
+import exec
 import io
+import net
 import sockets
 import system
+import ./interruptions
 import ./launching { Job, LaunchError }
 import ./outcomes { own_failure_code }
 import ./plans { BadPlan }
@@ -37,13 +40,27 @@ fn complain_of_launch(program: Str, error: LaunchError) -> u8 {
   }
 }
 
+fn lost_output(cause: io.Error) -> Text { "some of the command's output was lost: {cause}" }
+
+// Standard error may be stalled too, and a further signal wouldn't always end a plain print.
+fn report_after_signal(run: running.Run, output_error: io.Error?) {
+  _ = interruptions.write_until_signal(() => {
+    var text = "\n{reports.report(run)}"
+    if output_error is some(cause) { text.add("\nphases: {lost_output(cause)}") }
+    match Exec.standard_stream(:error) {
+      :ok(stream) => _ = Net.write(stream, "{text}\n")
+      :failed(_) => io.print_error(text)
+    }
+  })
+}
+
 fn main() -> u8 {
   claim before reports.report(run) { running.matches_outcome(run.history, run.outcome) }
 
   // Once the command has run, the exit code is 0 only if its own was, and no output was lost.
   claim every running.run(_, _) returned answer {
-    (run, output_error) = answer
-    (result == 0) == (run.outcome is :exited(0) and output_error is none)
+    (run, output_error, late_signal) = answer
+    (result == 0) == (run.outcome is :exited(0) and output_error is none and late_signal is none)
   }
 
   options = cli.read<Options>("phases") catch e {
@@ -72,11 +89,19 @@ fn main() -> u8 {
     grace: options.grace,
   }
 
-  (run, output_error) = running.run(plan, job) catch e { return complain_of_launch(program, e) }
+  (run, output_error, late_signal) = running.run(plan, job) catch e {
+    return complain_of_launch(program, e)
+  }
+
+  if late_signal is some(signal) {
+    report_after_signal(run, output_error)
+    Signals.exit_with_signal(signal)
+    return signal.exit_code()
+  }
 
   io.print_error("\n{reports.report(run)}")
   if output_error is some(cause) {
-    code = complain(own_failure_code, "some of the command's output was lost: {cause}")
+    code = complain(own_failure_code, lost_output(cause))
     if run.outcome.is_success() { return code }
   }
 

@@ -3,6 +3,7 @@
 import io
 import net
 import queue
+import system
 import tasks
 
 const chunk_bytes = 4096
@@ -23,25 +24,36 @@ fn backlog(take request: queue.Request<List<u8>>) -> queue.Response<List<u8>> {
   Backlog.handle(request)
 }
 
-// Runs `work` while another task writes what its Relay reads. Also returns the error that lost some
-// output, if one did. That doesn't stop the work, since the command matters more than its log.
+// Runs `work` while another task writes what its Relay reads, and gives up whatever is unwritten
+// when it returns. Also returns the error that lost some output, if one did. That doesn't stop the
+// work, since the command matters more than its log.
 pub fn with_writer<R: Owned, E>(work: fn() -> R fails E) -> (R, io.Error?) {
   tasks.all(() => {
     answer = work()
-    queue.close(backlog)
+    tasks.cancel_siblings()
     answer
   }, write_backlog)
 }
 
 fn write_backlog() -> io.Error? {
-  var failure: io.Error? = none
+  var failure: system.FsError? = none
   while queue.pop_many(backlog, max_chunks_per_write) is :ok(chunks) {
-    if failure is none {
-      io.write_stdout(chunks.join([])) catch e { failure = e }
-    }
+    if failure is none { failure = write(chunks.join([])) }
   }
 
-  failure
+  if failure is none and tasks.is_canceled() { failure = :canceled }
+  tasks.cancel_siblings()  // This ends the wait in `Relay.finish`.
+  failure.map(reason => io.Error { path: "standard output", reason })
+}
+
+// Unlike `io.write_stdout`, this ends as soon as it's canceled.
+fn write(bytes: [u8]) -> system.FsError? {
+  match Stdout.write_unbuffered(bytes, 0) {
+    :done => none
+    :failed(cause) => cause
+    :torn(_) | :canceled | :timed_out => :canceled
+    :malformed => :other
+  }
 }
 
 pub type Relay {
@@ -81,8 +93,11 @@ pub fn Relay.drain(edit self) -> List<u8> {
   copy @unqueued[seen..]
 }
 
-// Queues the last of the output, however long that takes.
-pub fn Relay.finish(take self) { _ = @flush() }
+// Waits until all the output is written, however long that takes.
+pub fn Relay.finish(edit self) {
+  if @flush() { queue.close(backlog) }
+  _ = tasks.sleep(forever)
+}
 
 fn Relay.read(edit self) -> Bool {
   answer = Net.read(@source, edit @unqueued, chunk_bytes)

@@ -4,6 +4,7 @@ import io
 import sockets
 import tasks
 import unix { SignalKind }
+import ./interruptions
 import ./launching { Job, Launched }
 import ./ledgers
 import ./lines { Splitter }
@@ -13,7 +14,7 @@ import ./plans { Plan }
 import ./relaying { Backlog, Relay }
 import ./tracking { History, Tracker }
 
-const caught_signals: List<SignalKind> = [:int, :term, :hup, :quit, :tstp]
+const caught_signals: List<SignalKind> = interruptions.stop_signals + [:tstp]
 
 // How long processes get to finish by themselves after the command, as a `tee` needs to.
 const straggler_time = 1s
@@ -201,30 +202,30 @@ fn stop_leftovers(
   (outcome, if cleanup == :may_be_running { cleanup } else { :killed_leftovers })
 }
 
-fn supervise(plan: Plan, job: Job, signals: sockets.SignalQueue) -> Run {
-  claim if succeeds { matches_outcome(result.history, result.outcome) }
+fn supervise(plan: Plan, job: Job, signals: sockets.SignalQueue) -> (Run, Relay) {
+  claim if succeeds { matches_outcome(result.0.history, result.0.outcome) }
 
   // A command that was seen to fail or crash is never taken for a success.
-  claim if succeeds and result.outcome is :exited(code) {
+  claim if succeeds and result.0.outcome is :exited(code) {
     (any Exec.wait(_) returned :exited(real) { real == code })
       or (any exec.stop(_, _, _) returned :exited(real) { real == code })
       or any exec.wait_for_end(_) returned :exited(real) { real == code }
   }
 
-  claim if succeeds and result.outcome is :stopped(:out_of_time) {
+  claim if succeeds and result.0.outcome is :stopped(:out_of_time) {
     Observer.follow returned some(_)
   }
 
   // A command that was seen to end before the accounts did is never reported as out of time.
-  claim if succeeds and result.outcome is :stopped(:out_of_time) {
+  claim if succeeds and result.0.outcome is :stopped(:out_of_time) {
     every wait_for_stragglers(_, _) returned seen {
-      if seen is some(ended_at) { ended_at > result.history.run.ended_at }
+      if seen is some(ended_at) { ended_at > result.0.history.run.ended_at }
     }
   }
 
   // Processes are only ever stopped by `stop`, and no output that's read from then on is in time.
   claim if succeeds {
-    (result.outcome is :stopped(_) or result.cleanup != :clean) == (stop called)
+    (result.0.outcome is :stopped(_) or result.0.cleanup != :clean) == (stop called)
   }
 
   claim before Observer.read_chunk(_, _) { stop never called }
@@ -267,18 +268,21 @@ fn supervise(plan: Plan, job: Job, signals: sockets.SignalQueue) -> Run {
   }
 
   history = observer.finish(outcome, relay.drain(), cleanup)
-  held_up = relay.held_up
-  relay.finish()
-  Run { outcome, history, cleanup, held_up }
+  (Run { outcome, history, cleanup, held_up: relay.held_up }, relay)
 }
 
-// Also returns the error that lost some of the command's output, if one did.
-pub fn run(plan: Plan, job: Job) -> (Run, io.Error?) {
+// Also returns the error that lost some of the command's output, and the signal that came while we
+// waited for our reader to take the last of it, if there were any.
+pub fn run(plan: Plan, job: Job) -> (Run, io.Error?, SignalKind?) {
   claim if succeeds { matches_outcome(result.0.history, result.0.outcome) }
 
   with Backlog = relaying.new_backlog() {
-    relaying.with_writer(
-      () => sockets.receive_signals(caught_signals, signals => supervise(plan, job, signals))
-    )
+    ((finished, signal), output_error) = relaying.with_writer(() => {
+      var (supervised, relay) =
+        sockets.receive_signals(caught_signals, signals => supervise(plan, job, signals))
+      (supervised, interruptions.write_until_signal(() => relay.finish()))
+    })
+
+    (finished, output_error, signal)
   }
 }

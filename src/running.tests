@@ -92,7 +92,7 @@ test "if the command dies or hangs, the deadline holds and only ended stages are
   ]
   Exec.register("close", Script { steps })
   simulate(() => {
-    (played, output_error) = run(plans.parse(samples.plan), job()) catch _ { return }
+    (played, output_error, _) = run(plans.parse(samples.plan), job()) catch _ { return }
     expect played.history.run.total() <= 100_000
     if output_error is not none { return }
 
@@ -267,16 +267,8 @@ test "a marker that a slow reader held back isn't taken for one from the leftove
   Exec.register("close", Script { code: 3, steps, ignores_signals: true })
   Machine.ends_at = Clock.monotonic() + 2s
   with Backlog = queue.Queue<List<u8>>.new(1) {
-    (played, _) = tasks.all(
-      () => sockets.receive_signals(
-        [],
-        signals => supervise(plans.parse(samples.plan), job(), signals),
-      ),
-      () => {
-        _ = tasks.sleep(10s)
-        queue.close<List<u8>>(request => Backlog.handle(request))
-      },
-    )
+    (played, _) =
+      sockets.receive_signals([], signals => supervise(plans.parse(samples.plan), job(), signals))
     expect played.history.run.children.map(ran => ran.ending) == [:announced, :cut_short]
   }
 }
@@ -290,4 +282,36 @@ test "a signal that comes after the command's end is passed on to its leftovers,
   played = play(Script { code, steps, ignores_signals: true })
   expect played.outcome == :exited(code) and played.cleanup == :killed_leftovers
   expect Exec.signals[0] == signal and played.history.run.children[0].ending != :announced
+}
+
+// Takes half a minute over each write.
+type SlowReader {}
+
+SlowReader is Stdout {
+  fn write_unbuffered(self, data: [u8], more_ms: Int) -> Stdout.write_unbuffered {
+    if tasks.sleep(30s) is not :woke { return :canceled }
+    Stdout.write_unbuffered(data, more_ms)
+  }
+
+  forward write, flush
+}
+
+test "a signal gives up the output only once the command is gone, and leaves its result alone" {
+  signal: SignalKind = each(:int, :term, :hup, :quit)
+  delay = each(2s, 20s, 29_900ms)  // in the grace period, in the wait, and just before its end
+  sim.set_max_delay(0ms)
+  Signals.after(1s, :term)
+  Signals.after(delay, signal)
+  Exec.register("close", Script {
+    steps: [:stdout("BEGIN extract\n"), :sleep(5s)],
+    ignores_signals: true,
+  })
+
+  (played, output_error, late_signal) = with Stdout = SlowReader {} {
+    run(plans.parse(samples.plan), job())
+  }
+
+  expect played.outcome == :stopped(:interrupted(:term)) and played.history.run.total() == 1000
+  expect late_signal == if delay == 2s { none } else { some(signal) }
+  expect (output_error is not none) == (delay == 20s)
 }
