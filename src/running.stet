@@ -163,18 +163,25 @@ fn stop(
   grace: Duration,
   edit relay: Relay,
   edit observer: Observer,
+  needs_status: Bool = false,
 ) -> (Cleanup, exec.StopResult) {
   claim exec.stop(_, signal, grace) called
   claim identical(observer.tracker.ledger, old observer.tracker.ledger)
 
   asked_at = Clock.monotonic()
-  (_, ended) = tasks.race(
+  (_, (is_stuck, ended)) = tasks.race(
     () => {
       while not tasks.is_canceled() { observer.read_late_chunk(relay.next()) }
     },
-    () => exec.stop(child, signal, grace),
+    () => {
+      // The child is lost when this task ends, so a longer wait for its status has to be here. The
+      // runtime soon gives up on a leftover that can't be killed.
+      status = exec.stop(child, signal, grace)
+      if status is not :timed_out { return (false, status) }
+      (true, if needs_status { exec.wait_for_end(child) } else { status })
+    },
   )
-  if ended is :timed_out { return (:may_be_running, ended) }
+  if is_stuck { return (:may_be_running, ended) }
 
   // The command's own status wouldn't show that one of its descendants had to be killed.
   (if Clock.monotonic() - asked_at >= grace { :killed_after_grace } else { :clean }, ended)
@@ -189,11 +196,10 @@ fn stop_leftovers(
   edit observer: Observer,
 ) -> (Outcome, Cleanup) {
   observer.read_chunk(relay.catch_up())  // A slow reader of ours may have held some markers back.
-  (cleanup, ended) = stop(child, signal, grace, edit relay, edit observer)
+  (cleanup, ended) = stop(child, signal, grace, edit relay, edit observer, needs_status: true)
   _ = observer.tracker.advance(elapsed(observer.began))
 
-  // The wait is short, since the runtime gives up on a process that can't be killed.
-  outcome: Outcome = match if ended is :timed_out { exec.wait_for_end(child) } else { ended } {
+  outcome: Outcome = match ended {
     :exited(code) => :exited(u8(code))
     :killed(number) => :killed(number)
     :gone | :timed_out => panic("nothing else waits for the command, or cancels this wait")

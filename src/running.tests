@@ -284,6 +284,13 @@ test "a signal that comes after the command's end is passed on to its leftovers,
   expect Exec.signals[0] == signal and played.history.run.children[0].ending != :announced
 }
 
+test "a leftover that can't be killed is reported, and doesn't hide the command's result" {
+  Machine.ends_at = Clock.monotonic()
+  for _ in 0..2 { Exec.wait.answer_next(:timed_out) }
+  played = play(Script { steps: [:sleep(1h)], ignores_signals: true })
+  expect played.outcome == :killed(9) and played.cleanup == :may_be_running
+}
+
 // Takes half a minute over each write.
 type SlowReader {}
 
