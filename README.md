@@ -111,14 +111,16 @@ These hold with any plan, markers and timing. They start from the markers that w
 - A restart is recorded only by a start marker with the name of a stage that's over, and stays until an end marker with that name comes. That the end marker does clear it is only tested.
 - If the last marker with a stage's name is a start, on whichever attempt, the stage isn't labeled "complete". This supposes that no two stages have the same path, and refusing such a plan is only tested.
 - Where stages share a name, those three rules go by the name alone, so the last says only that one of them isn't complete. Choosing the one that a marker means is only tested.
+- Once phases has begun to stop processes, no output that it reads is taken as in time. Reading all that leftover processes printed before then is only tested.
 - A late marker never changes a stage's times, ends a stage or clears a restart. It records as started late just the stages that would be running if the late markers had come in time, and aren't. That their rows say so, and that a late start marker does record a restart, are only tested.
 
 **The report and the exit**
 - Every marker either starts or ends a stage of its name, or is counted as ignored. The list of marker problems has each ignored marker, each stage that's out of order, and each marker that's missing from a first attempt, unless the run was cut short before it was due, the stage started late or its parent never ran. The problems' times and reasons, and that there are no false ones, are only tested.
 - An "Over budget" line names a stage whose total is more than its budget. Every stage whose own work ran over is ranked, with the worst first. That no line is left out is only tested.
 - A run that's stopped for time has exactly one "Used up the deadline" line in its verdict, and no other run has any. Which stage it names is only tested.
-- Once the command has run, the exit code is 0 only if its own was, and no lost output was noticed. Noticing it is only tested.
-- Whenever the run is stopped, the call that signals and then kills its processes is made. That they really end is only tested.
+- Once the command has run, the exit code is 0 only if its own was, no lost output was noticed, and no signal came in the wait for a reader. Noticing those, and printing the report after such a signal, are only tested.
+- A command that's seen to end by the cutoff is never reported as out of time. Seeing it end is only tested.
+- Whenever the run is stopped, or leftover processes are reported, the call that signals and then kills them is made. That they really end is only tested.
 
 The rest is only tested: reading the plan, cutting output into lines, recognizing markers, finding the stage for each row, laying out and printing the report, and all that involves real processes, signals, terminals and the clock. On generated plans and commands, the report's text is compared with that of a plain model, apart from the chart.
 
