@@ -112,7 +112,7 @@ These hold with any plan, markers and timing. They start from the markers that w
 - If the last marker with a stage's name is a start, on whichever attempt, the stage isn't labeled "complete". This supposes that no two stages have the same path, and refusing such a plan is only tested.
 - Where stages share a name, those three rules go by the name alone, so the last says only that one of them isn't complete. Choosing the one that a marker means is only tested.
 - Once phases has begun to stop processes, no output that it reads is taken as in time. Reading all that leftover processes printed before then is only tested.
-- A late marker never changes a stage's times, ends a stage or clears a restart. It records as started late just the stages that would be running if the late markers had come in time, and aren't. That their rows say so, and that a late start marker does record a restart, are only tested.
+- A late marker never changes a stage's times, ends a stage, or clears a restart or a late start. Which stages it makes RESTARTED or STARTED LATE is only tested.
 
 **The report and the exit**
 - Every marker either starts or ends a stage of its name, or is counted as ignored. The list of marker problems has each ignored marker, each stage that's out of order, and each marker that's missing from a first attempt, unless the run was cut short before it was due, the stage started late or its parent never ran. The problems' times and reasons, and that there are no false ones, are only tested.
