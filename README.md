@@ -111,7 +111,7 @@ These hold with any plan, markers and timing. They start from the markers that w
 - A restart is recorded only by a start marker with the name of a stage that's over, and stays until an end marker with that name comes. That the end marker does clear it is only tested.
 - If the last marker with a stage's name is a start, on whichever attempt, the stage isn't labeled "complete". This supposes that no two stages have the same path, and refusing such a plan is only tested.
 - Where stages share a name, those three rules go by the name alone, so the last says only that one of them isn't complete. Choosing the one that a marker means is only tested.
-- Once phases has begun to stop processes, no output that it reads is taken as in time. Reading all that leftover processes printed before then is only tested.
+- Once phases has begun to stop processes, no whole line that it reads is taken as in time. That this goes for a leftover's last line with no line break too, and that all that was printed before then is read first, are only tested.
 - A late marker never changes a stage's times, ends a stage, or clears a restart or a late start. Which stages it makes RESTARTED or STARTED LATE is only tested.
 
 **The report and the exit**
