@@ -1,9 +1,9 @@
 # Notes
 
 ## Open questions
-- **When a parent is run again, should a shared name mean that parent's child?** We say yes, and count the child as the nearest, since rule 5 needs it. So while emea is repeated, `load` means emea/load, and doesn't start apac/load or restart it. The cost is that if both emea's second end marker and apac's start marker are lost, apac's `load` is taken for emea's.
-- **If phases is paused past the cutoff, and then finds that the command has ended, was it in time?** We say yes. It can't tell when the command ended, so rule 10 wins over giving 124 to a command that was still running at the cutoff.
-- **Should a signal in the leftovers' second end phases by that signal?** We say no, since the command ended in time. The signal is passed on to the leftovers, and the report and the exit code are the command's own.
+- **If a replay's cutoff comes when only leftovers remained, is a failed command's last line with no line break dropped too?** We say no, though it's timed after the leftovers are gone. It may start the second attempt that crashed, so rule 5 wins over "all that follows is dropped", and it counts as late.
+- **What if the command had ended by a replay's cutoff, and the record goes past the cutoff but has no `exit` or `killed`?** We say UNKNOWN, with the accounts closed at the cutoff. Rule 10 rules out 124, and the command's own result is lost.
+- **How long may a stalled disk hold up the report?** We say 5 seconds, and then the write has failed. A signal in that wait acts as one in the wait for a reader does.
 
 ## Rules that must always hold
 1. A unit of spare time is lent at most once, and no time is made up or lost.
@@ -17,6 +17,9 @@
 9. No marker printed while phases is stopping processes makes a stage complete.
 10. A command that ended in time is never reported as out of time.
 11. Every run that's stopped for time has exactly one "Used up the deadline" line.
+12. Replaying a record with the plan that it was made under gives the very same report, byte for byte, however the run ended.
+13. A record that's cut off at any byte never shows a success, or shows a stage as complete without its whole end line.
+14. A replay keeps every rule of a live run's accounts.
 
 ## Other rules
 - An overrun may take a later stage's time above its minimum. The later stage is then granted less than its budget, and may borrow in turn.
@@ -25,7 +28,7 @@
 - A plan whose minimums take the whole deadline is refused, since its command would have no time to start.
 - A stage with no end marker is closed when a stage outside it starts, or one around it ends. One with no start marker starts with its first child, or else takes no time, and its work counts as its parent's.
 - A stage that's out of order is timed and reported. A stage is timed once, so a repeated marker is reported and doesn't change the accounts, like one that the plan doesn't know.
-- A repeat of a stage lasts until its end marker, or until a stage outside it starts, restarts or ends. Meanwhile the stages inside it are the nearest.
+- A repeat of a stage lasts until its end marker, or until a stage outside it starts, restarts or ends. Meanwhile the stages inside it are the nearest. So while emea is repeated, `load` means emea/load, and doesn't start apac/load or restart it.
 - A stage can be RESTARTED even if its first attempt lacked a marker. One that hadn't run when its parent ended can't be, and stays "no markers".
 - Color codes, window titles, links, bells and surrounding spaces don't hide a marker, and a carriage return ends a line. A line of over 64 KiB is passed on, but is never a marker.
 - In a pattern, `{stage}` takes the longest name from the plan that fits. Otherwise it takes as little text as it can, as each `*` does. If a line fits both patterns, the one that names a stage wins, or if neither does, the one that gives the shorter name. A tie is a start.
@@ -33,7 +36,14 @@
 - Late markers are read in order, as if they had all come in time. So a stage isn't STARTED LATE if a late marker had already ended it, or a stage around it.
 - Time is counted in milliseconds, from when a marker is read, and not while the machine sleeps. A marker exactly at the cutoff is in time. The grace period comes on top of the deadline.
 - Processes that outlive the command are stopped after a second or at the cutoff, whichever comes first, and are reported. The time until they're gone counts as part of the run, but never past the cutoff.
+- A signal in the leftovers' second is passed on to them, and the report and the exit code are the command's own.
+- If phases is paused past the cutoff, and then finds that the command has ended, the command was in time.
 - Ctrl-Z is ignored. The command gets our standard input unless that's a terminal, and if it reads from /dev/tty, as for a password, the run is stopped with exit code 125.
 - Up to 16,384 reads of output, 64 MiB at most, wait for a slow reader. After that the command waits too, with its clock running, and the report says so if that came to a second or more.
 - A signal that comes while processes are being stopped is ignored. After one that comes in the wait for a reader, the write still gets 200 ms, and if that's enough, nothing is lost.
 - If output can't be written, the command still runs to its end, and a success becomes exit code 125.
+- A record has the accounts' times, which stand still during a stop. So a late marker may have come after its time in the record, and no time is past the cutoff.
+- After a write to the record fails, nothing more is written, so that it has no gaps.
+- A record may have a byte-order mark, CR LF and extra spaces around a time or a name. A blank line, a comment and a line that isn't UTF-8 are malformed.
+- If a replay's cutoff comes when only leftovers remained, the report says that they were stopped, whatever became of them in the record.
+- Lost output and a signal in the wait for a reader aren't part of the report, so they aren't recorded, and don't change a replay's exit code. A replay that can't print its report exits with 125.
