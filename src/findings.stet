@@ -14,6 +14,7 @@ pub table Status  | label: Str {
   restarted       | "RESTARTED"
   started_late    | "STARTED LATE"
   not_reached     | "not reached"
+  unknown         | "unknown"
 }
 
 table status(beginning: Beginning, ending: Ending, is_restarted: Bool) -> Status {

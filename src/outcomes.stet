@@ -4,7 +4,8 @@ import unix { SignalKind }
 pub const out_of_time_code: u8 = 124
 pub const own_failure_code: u8 = 125
 
-pub type Outcome = exited(u8) | killed(unix.SignalNumber) | stopped(StopReason)
+// Only a replay can be `unknown`, when its record doesn't go far enough.
+pub type Outcome = exited(u8) | killed(unix.SignalNumber) | stopped(StopReason) | unknown
 
 // Why this program stopped the command.
 pub type StopReason = out_of_time | interrupted(SignalKind) | needs_terminal
@@ -20,6 +21,6 @@ pub fn Outcome.exit_code(self) -> u8 {
     :killed(number) => u8(128 + number)
     :stopped(:out_of_time) => out_of_time_code
     :stopped(:interrupted(signal)) => signal.exit_code()
-    :stopped(:needs_terminal) => own_failure_code
+    :stopped(:needs_terminal) | :unknown => own_failure_code
   }
 }

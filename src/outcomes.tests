@@ -4,4 +4,5 @@ test Outcome.exit_code {
   :stopped(:out_of_time)       => 124
   :stopped(:interrupted(:int)) => 130
   :stopped(:needs_terminal)    => 125
+  :unknown                     => 125
 }

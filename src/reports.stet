@@ -88,23 +88,32 @@ fn stage_table(run: Run) -> Text {
     ],
     row(whole.stage.path, summary(run.outcome), whole, run.history),
   ]
-  add_children(edit rows, whole, "  ", run.history)
+  not_yet_due: Status = if run.outcome == :unknown { :unknown } else { :not_reached }
+  add_children(edit rows, whole, "  ", not_yet_due, run.history)
   unicode.format_table(rows, [:left, :left, :right, :right, :right, :right, :right, :right])
 }
 
 // Lists them in the plan's order, whether or not they ran.
-fn add_children(edit rows: List<List<Text>>, parent: Statement, indent: Str, history: History) {
+fn add_children(
+  edit rows: List<List<Text>>,
+  parent: Statement,
+  indent: Str,
+  not_yet_due: Status,
+  history: History,
+) {
+  proved require not_yet_due is :not_reached | :unknown
+
   not_reached = findings.not_reached(parent)
   for stage in parent.stage.children {
     if parent.children.first_where(child => child.stage.name == stage.name) is some(ran) {
       rows.push(row("{indent}{stage.name}", findings.status_of(ran, history).label, ran, history))
-      add_children(edit rows, ran, "{indent}  ", history)
+      add_children(edit rows, ran, "{indent}  ", not_yet_due, history)
     } else {
       add_unstarted(
         edit rows,
         stage,
         indent,
-        if not_reached.has(stage.name) { :not_reached } else { :no_markers },
+        if not_reached.has(stage.name) { not_yet_due } else { :no_markers },
         history,
       )
     }
@@ -118,7 +127,7 @@ fn add_unstarted(
   status: Status,
   history: History,
 ) {
-  proved require status is :not_reached | :no_markers
+  proved require status is :not_reached | :unknown | :no_markers
 
   shown = if history.started_late.has(stage.path) { Status.started_late } else { status }
   rows.push(["{indent}{stage.name}", shown.label, format(stage.budget)])
@@ -178,6 +187,7 @@ fn summary(outcome: Outcome) -> Text {
     :exited(code) => "exit {code}"
     :killed(_) => "CRASHED"
     :stopped(_) => "STOPPED"
+    :unknown => "UNKNOWN"
   }
 }
 
@@ -193,8 +203,9 @@ fn verdict(run: Run) -> List<Text> {
 
   whole = run.history.run
   is_out_of_time = run.outcome == :stopped(:out_of_time)
+  caveat = if run.outcome == :unknown { ", so the rest is unknown" } else { "" }
   var lines: List<Text> = [
-    "{headline(run.outcome)}{whereabouts(whole)} after {format(whole.total())} of {format(whole.stage.budget)}.",
+    "{headline(run.outcome)}{whereabouts(whole)} after {format(whole.total())} of {format(whole.stage.budget)}{caveat}.",
   ]
   if is_out_of_time and whole.returned > 0 {
     lines.push("The other {format(whole.returned)} was promised to {promises(whole).join(", ")}.")
@@ -255,6 +266,7 @@ fn headline(outcome: Outcome) -> Text {
     :stopped(:out_of_time) => "With nothing left to borrow, the run was stopped"
     :stopped(:interrupted(signal)) => "The run was interrupted by {signal_name(signal.number)}"
     :stopped(:needs_terminal) => "The command tried to use your terminal, and was stopped"
+    :unknown => "The record ends"
   }
 }
 

@@ -349,3 +349,10 @@ test "processes that couldn't be killed are reported, and so is a hold-up of a s
   expect last_line(:exited(0), held_up: 1s)
     == "A slow reader of the output held the run up for as much as 1s."
 }
+
+test "if the outcome is unknown, so are just the stages that would be not reached" {
+  expect results(regions_plan, "+emea", :unknown) == ["CUT SHORT", "unknown", "unknown", "unknown"]
+  expect results(regions_plan, "+apac", :unknown)
+    == ["no markers", "no markers", "CUT SHORT", "unknown"]
+  expect last_line(:unknown) == "The record ends in load after 1s of 10s, so the rest is unknown."
+}
