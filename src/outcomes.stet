@@ -10,6 +10,9 @@ pub type Outcome = exited(u8) | killed(unix.SignalNumber) | stopped(StopReason) 
 // Why this program stopped the command.
 pub type StopReason = out_of_time | interrupted(SignalKind) | needs_terminal
 
+// What became of the command's processes, beyond what the outcome says.
+pub type Cleanup = clean | killed_leftovers | killed_after_grace | may_be_running
+
 pub fn Outcome.is_success(self) -> Bool { self == :exited(0) }
 
 pub fn Outcome.exit_code(self) -> u8 {

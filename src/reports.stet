@@ -5,8 +5,8 @@ import unix { SignalKind }
 import ./findings { Event, Overrun, Status }
 import ./ledgers { Loan, Statement }
 import ./millis { Millis, format }
-import ./outcomes { Outcome }
-import ./running { Cleanup, Run }
+import ./outcomes { Cleanup, Outcome }
+import ./running { Run }
 import ./stages { Stage }
 import ./tracking { History }
 

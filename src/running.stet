@@ -9,7 +9,7 @@ import ./launching { Job, Launched }
 import ./ledgers
 import ./lines { Splitter }
 import ./markers { Patterns }
-import ./outcomes { Outcome }
+import ./outcomes { Cleanup, Outcome }
 import ./plans { Plan }
 import ./relaying { Backlog, Relay }
 import ./tracking { History, Tracker }
@@ -18,9 +18,6 @@ const caught_signals: List<SignalKind> = interruptions.stop_signals + [:tstp]
 
 // How long processes get to finish by themselves after the command, as a `tee` needs to.
 const straggler_time = 1s
-
-// What became of the command's processes, beyond what the outcome says.
-pub type Cleanup = clean | killed_leftovers | killed_after_grace | may_be_running
 
 pub data Run { outcome: Outcome, history: History, cleanup: Cleanup, held_up: Duration }
 
