@@ -84,9 +84,7 @@ fn Observer.read_late_chunk(edit self, chunk: [u8]) {
 
 fn Observer.read_late_line(edit self, line: Str) {
   marker = @patterns.recognize(line) else return
-  var ahead = @ahead.take() else @tracker
-  @tracker.apply_late(marker, edit ahead)
-  @ahead = ahead
+  @tracker.follow_late(marker, edit @ahead)
 }
 
 fn Observer.finish(

@@ -241,6 +241,13 @@ pub fn Tracker.apply_late(edit self, marker: Marker, edit ahead: Tracker) {
   }
 }
 
+// Like `apply_late`, but `ahead` is none until the first late marker makes the copy.
+pub fn Tracker.follow_late(edit self, marker: Marker, edit ahead: Tracker?) {
+  var follower = ahead.take() else self
+  @apply_late(marker, edit follower)
+  ahead = follower
+}
+
 fn Tracker.is_inside(self, path: Str) -> Bool {
   @ledger.running.any(account => account.stage.path == path)
 }
