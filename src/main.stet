@@ -1,4 +1,5 @@
 // phases [--grace TIME] [--pipe] PLAN PROGRAM [ARGUMENT...]
+// phases --replay FILE PLAN
 import cli
 import exec
 import io
@@ -8,20 +9,26 @@ import system
 import ./interruptions
 import ./launching { Job, LaunchError }
 import ./outcomes { own_failure_code }
-import ./plans { BadPlan }
+import ./plans { BadPlan, Plan }
+import ./records { BadRecord }
+import ./replaying
 import ./reports
 import ./running
 
+const default_grace = 10s
+
 // Runs a command, holds each of its stages to a time budget, and prints where the time went.
 data Options {
-  grace: Grace = 10s,  // how long a command that's being stopped gets before it's killed
-  pipe: Bool,          // have the command write to a pipe, and not to a pseudo-terminal
-  plan: cli.File,      // the deadline, and the stages with their budgets
-  command: cli.Rest,   // the program to run, and its arguments
+  replay: cli.File?,  // run nothing, and print the report that the plan gives for this record
+  // how long a command that's being stopped gets before it's killed (10s by default)
+  grace: Grace?,
+  pipe: Bool,         // have the command write to a pipe, and not to a pseudo-terminal
+  plan: cli.File,     // the deadline, and the stages with their budgets
+  command: cli.Rest,  // the program to run, and its arguments
 }
 
 Options is cli.Cli {
-  grace as "--grace TIME", plan as "PLAN", command as "PROGRAM"
+  replay as "--replay FILE", grace as "--grace TIME", plan as "PLAN", command as "PROGRAM"
 }
 
 type Grace = Duration where it > 0s, "has to be more than 0s"
@@ -54,6 +61,23 @@ fn report_after_signal(run: running.Run, output_error: io.Error?) {
   })
 }
 
+fn print_replay(plan: Plan, path: Path, name: Str) -> u8 {
+  record = records.parse(io.read(path)) catch e {
+    return match e {
+      io.Error(cause) => complain(own_failure_code, "{cause}")
+      BadRecord(mistake) =>
+        complain(own_failure_code, "{name}:{mistake.line_number}: {mistake.message}")
+    }
+  }
+
+  run = replaying.replay(plan.root, record)
+  io.write_stdout("{reports.report(run)}\n") catch e {
+    return complain(own_failure_code, "can't print the report: {e}")
+  }
+
+  run.outcome.exit_code()
+}
+
 fn main() -> u8 {
   claim before reports.report(run) { running.matches_outcome(run.history, run.outcome) }
 
@@ -69,8 +93,13 @@ fn main() -> u8 {
 
   var words = options.command.texts()
   if words.first() == "--" { _ = words.remove(0) }
-  program =
-    words.first() else return complain(own_failure_code, "name a program to run after the plan")
+  if options.replay is none {
+    if words.is_empty() {
+      return complain(own_failure_code, "name a program to run after the plan")
+    }
+  } else if not words.is_empty() or options.grace is not none or options.pipe {
+    return complain(own_failure_code, "--replay can't be used with a program or another option")
+  }
 
   plan = plans.parse(io.read_text(options.plan.path())) catch e {
     return match e {
@@ -82,11 +111,14 @@ fn main() -> u8 {
     }
   }
 
+  if options.replay is some(file) { return print_replay(plan, file.path(), file.text()) }
+
+  program = words[0]
   job = Job {
     program,
     arguments: words[1..],
     channel: if options.pipe { :pipe } else { :terminal },
-    grace: options.grace,
+    grace: options.grace else default_grace,
   }
 
   (run, output_error, late_signal) = running.run(plan, job) catch e {
