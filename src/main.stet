@@ -1,4 +1,4 @@
-// phases [--grace TIME] [--pipe] PLAN PROGRAM [ARGUMENT...]
+// phases [--record FILE] [--grace TIME] [--pipe] PLAN PROGRAM [ARGUMENT...]
 // phases --replay FILE PLAN
 import cli
 import exec
@@ -6,10 +6,12 @@ import io
 import net
 import sockets
 import system
+import unix { SignalKind }
 import ./interruptions
 import ./launching { Job, LaunchError }
 import ./outcomes { own_failure_code }
 import ./plans { BadPlan, Plan }
+import ./recording
 import ./records { BadRecord }
 import ./replaying
 import ./reports
@@ -19,6 +21,7 @@ const default_grace = 10s
 
 // Runs a command, holds each of its stages to a time budget, and prints where the time went.
 data Options {
+  record: cli.File?,  // write the markers and their times to this new file
   replay: cli.File?,  // run nothing, and print the report that the plan gives for this record
   // how long a command that's being stopped gets before it's killed (10s by default)
   grace: Grace?,
@@ -28,7 +31,11 @@ data Options {
 }
 
 Options is cli.Cli {
-  replay as "--replay FILE", grace as "--grace TIME", plan as "PLAN", command as "PROGRAM"
+  record as "--record FILE",
+  replay as "--replay FILE",
+  grace as "--grace TIME",
+  plan as "PLAN",
+  command as "PROGRAM"
 }
 
 type Grace = Duration where it > 0s, "has to be more than 0s"
@@ -47,13 +54,28 @@ fn complain_of_launch(program: Str, error: LaunchError) -> u8 {
   }
 }
 
-fn lost_output(cause: io.Error) -> Text { "some of the command's output was lost: {cause}" }
+fn remove_record(path: Path) {
+  io.remove(path, durable: false) catch e { _ = complain(own_failure_code, "can't remove {e}") }
+}
+
+fn describe_losses(output_error: io.Error?, record_error: io.Error?) -> List<Text> {
+  var losses = List<Text>()
+  if output_error is some(cause) {
+    losses.push("some of the command's output was lost: {cause}")
+  }
+
+  if record_error is some(cause) {
+    losses.push("some of the record couldn't be written: {cause}")
+  }
+
+  losses
+}
 
 // Standard error may be stalled too, and a further signal wouldn't always end a plain print.
-fn report_after_signal(run: running.Run, output_error: io.Error?) {
+fn report_after_signal(run: running.Run, losses: [Text]) {
   _ = interruptions.write_until_signal(() => {
     var text = "\n{reports.report(run)}"
-    if output_error is some(cause) { text.add("\nphases: {lost_output(cause)}") }
+    for loss in losses { text.add("\nphases: {loss}") }
     match Exec.standard_stream(:error) {
       :ok(stream) => _ = Net.write(stream, "{text}\n")
       :failed(_) => io.print_error(text)
@@ -81,10 +103,18 @@ fn print_replay(plan: Plan, path: Path, name: Str) -> u8 {
 fn main() -> u8 {
   claim before reports.report(run) { running.matches_outcome(run.history, run.outcome) }
 
-  // Once the command has run, the exit code is 0 only if its own was, and no output was lost.
+  // Once the command has run, the exit code is 0 only if its own was, and nothing was lost.
   claim every running.run(_, _) returned answer {
     (run, output_error, late_signal) = answer
-    (result == 0) == (run.outcome is :exited(0) and output_error is none and late_signal is none)
+    every recording.with_record<(running.Run, io.Error?, SignalKind?)>(_, _) returned recorded {
+      (_, record_error, disk_signal) = recorded
+      (result == 0)
+        == (run.outcome is :exited(0)
+          and output_error is none
+          and late_signal is none
+          and record_error is none
+          and disk_signal is none)
+    }
   }
 
   options = cli.read<Options>("phases") catch e {
@@ -97,7 +127,10 @@ fn main() -> u8 {
     if words.is_empty() {
       return complain(own_failure_code, "name a program to run after the plan")
     }
-  } else if not words.is_empty() or options.grace is not none or options.pipe {
+  } else if not words.is_empty()
+      or options.grace is not none
+      or options.pipe
+      or options.record is not none {
     return complain(own_failure_code, "--replay can't be used with a program or another option")
   }
 
@@ -121,21 +154,31 @@ fn main() -> u8 {
     grace: options.grace else default_grace,
   }
 
-  (run, output_error, late_signal) = running.run(plan, job) catch e {
+  var record: io.File? = none
+  if options.record is some(file) {
+    record = io.create_new(file.path(), replacing: none) catch e {
+      return complain(own_failure_code, "can't create {file.text()}: {e.reason}")
+    }
+  }
+
+  ((run, output_error, reader_signal), record_error, disk_signal) = recording.with_record(
+    record,
+    () => running.run(plan, job),
+  ) catch e {
+    if options.record is some(file) { remove_record(file.path()) }
     return complain_of_launch(program, e)
   }
 
-  if late_signal is some(signal) {
-    report_after_signal(run, output_error)
+  losses = describe_losses(output_error, record_error)
+  if (reader_signal else disk_signal) is some(signal) {
+    report_after_signal(run, losses)
     Signals.exit_with_signal(signal)
     return signal.exit_code()
   }
 
   io.print_error("\n{reports.report(run)}")
-  if output_error is some(cause) {
-    code = complain(own_failure_code, lost_output(cause))
-    if run.outcome.is_success() { return code }
-  }
+  for loss in losses { _ = complain(own_failure_code, loss) }
+  if run.outcome.is_success() and not losses.is_empty() { return own_failure_code }
 
   // Shells expect a program to end by the signal that it received.
   if run.outcome is :stopped(:interrupted(signal)) { Signals.exit_with_signal(signal) }

@@ -242,7 +242,7 @@ fn warnings(run: Run) -> List<Text> {
 
   var lines = List<Text>()
   if cleanup_warning(run.cleanup) is some(warning) { lines.push(warning) }
-  if run.held_up >= 1s {
+  if run.was_held_up() {
     lines.push(
       "A slow reader of the output held the run up for as much as {format(run.held_up.ms())}."
     )

@@ -11,6 +11,7 @@ import ./lines { Splitter }
 import ./markers { Patterns }
 import ./outcomes { Cleanup, Outcome }
 import ./plans { Plan }
+import ./recording { Journal }
 import ./relaying { Backlog, Relay }
 import ./tracking { History, Tracker }
 
@@ -20,6 +21,8 @@ const caught_signals: List<SignalKind> = interruptions.stop_signals + [:tstp]
 const straggler_time = 1s
 
 pub data Run { outcome: Outcome, history: History, cleanup: Cleanup, held_up: Duration }
+
+pub fn Run.was_held_up(self) -> Bool { @held_up >= 1s }
 
 // The run is cut short, and with it each stage that was running, unless the command exited with 0.
 pub spec fn matches_outcome(history: History, outcome: Outcome) -> Bool {
@@ -72,7 +75,9 @@ fn Observer.read_chunk(edit self, chunk: [u8]) {
 }
 
 fn Observer.read_line(edit self, line: Str) {
-  if @patterns.recognize(line) is some(marker) { @tracker.apply(marker) }
+  marker = @patterns.recognize(line) else return
+  Journal.add(@tracker.ledger.now, :marker(marker))
+  @tracker.apply(marker)
 }
 
 fn Observer.read_late_chunk(edit self, chunk: [u8]) {
@@ -84,6 +89,7 @@ fn Observer.read_late_chunk(edit self, chunk: [u8]) {
 
 fn Observer.read_late_line(edit self, line: Str) {
   marker = @patterns.recognize(line) else return
+  Journal.add(@tracker.ledger.now, if @has_late_output { :late(marker) } else { :partial(marker) })
   @tracker.follow_late(marker, edit @ahead)
 }
 
@@ -141,6 +147,7 @@ fn wait_for_stragglers(pid: Int, began: MonotonicTime) -> Int? {
   if not launching.wait_for_command(pid) { return none }
 
   ended_at = elapsed(began)
+  Journal.note_command_end(ended_at)
   _ = tasks.sleep(straggler_time)
   ended_at
 }
@@ -269,7 +276,16 @@ fn supervise(plan: Plan, job: Job, signals: sockets.SignalQueue) -> (Run, Relay)
   }
 
   history = observer.finish(outcome, relay.drain(), cleanup)
-  (Run { outcome, history, cleanup, held_up: relay.held_up }, relay)
+  finished = Run { outcome, history, cleanup, held_up: relay.held_up }
+  record_ending(finished)
+  (finished, relay)
+}
+
+fn record_ending(finished: Run) {
+  at = finished.history.run.ended_at
+  Journal.add(at, :cleanup(finished.cleanup))
+  if finished.was_held_up() { Journal.add(at, :held_up(finished.held_up.ms())) }
+  Journal.add(at, :ending(finished.outcome))
 }
 
 // Also returns the error that lost some of the command's output, and the signal that came while we
