@@ -396,3 +396,41 @@ test "after a failed write the run goes on, the record doesn't, and a success be
     expect scenarios.read_file("run.rec") == "0s start extract\n"
   })
 }
+
+test "a failure that the disk reports only at a sync is noticed" with scenarios {
+  with_tool(() => {
+    Exec.register("close", Script {})
+    scenarios.main_host().edit_disk(disk => { disk.failing_syncs = 1 })
+    ran = run_command("--record run.rec --pipe plan close")
+    expect ran.exit_code == 125 and ran.stderr.contains("record couldn't be written")
+  })
+}
+
+test "a stalled disk delays no marker and no stop, and a signal ends the wait for it"
+    with scenarios {
+  is_signaled = each(false, true)
+  with_tool(() => {
+    Exec.register("close", Script {
+      steps: [
+        :sleep(2s),
+        :stdout("BEGIN extract\n"),
+        :sleep(2s),
+        :stdout("BEGIN ledgers\n"),
+        :sleep(1h),
+      ],
+    })
+
+    phases = scenarios.start_command("--record run.rec --pipe plan close")
+    _ = tasks.sleep(1s)
+    scenarios.main_host().edit_disk(disk => { _ = disk.stall("run.rec") })
+    _ = tasks.sleep(59_002ms)
+    expect Exec.signals[0] == :term and phases.stderr() == ""
+
+    if is_signaled { phases.signal(:int) }
+    expect phases.wait_for_exit(if is_signaled { 1s } else { 5s })
+      == if is_signaled { 130 } else { 124 }
+    scenarios.main_host().edit_disk(disk => { _ = disk.stall(none) })
+    report = run_command("--pipe plan close").stderr
+    expect phases.stderr().starts_with("{report}phases: some of the record couldn't be written: ")
+  })
+}
