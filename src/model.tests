@@ -36,6 +36,7 @@ pub type Model {
   ended: List<Size> = [],
   repeating: List<Size> = [],
   pub readonly now: Int = 0,
+  pub is_rest_unknown: Bool = false,
   events: List<Note> = [],
   problems: List<Note> = [],
 }
@@ -311,7 +312,13 @@ fn Model.result(self, at: Size) -> Text {
   if node.is_restarted { return "RESTARTED" }
   if node.is_started_late { return "STARTED LATE" }
   match node.ending {
-    none => if @is_overdue(at) { "no markers" } else { "not reached" }
+    none => if @is_overdue(at) {
+      "no markers"
+    } else if @is_rest_unknown {
+      "unknown"
+    } else {
+      "not reached"
+    }
     some(:cut) => "CUT SHORT"
     some(:marked) => if node.has_start_marker { "complete" } else { "no start marker" }
     some(:unmarked) => if node.has_start_marker { "no end marker" } else { "no markers" }
@@ -321,7 +328,10 @@ fn Model.result(self, at: Size) -> Text {
 pub fn Model.verdict(self, headline: Str, is_out_of_time: Bool) -> List<Text> {
   cut = @ended.filter(at => @nodes[at].ending == :cut)
   place = if cut.size > 1 { " in {@nodes[cut[0]].path}" } else { "" }
-  var lines: List<Text> = ["{headline}{place} after {format(@now)} of {format(@nodes[0].budget)}."]
+  end = if @is_rest_unknown { ", so the rest is unknown." } else { "." }
+  var lines: List<Text> = [
+    "{headline}{place} after {format(@now)} of {format(@nodes[0].budget)}{end}",
+  ]
   owed = cut.flat_map(at => @waiting(at)).map(at => @nodes[at]).filter(node => node.minimum > 0)
   if is_out_of_time and not owed.is_empty() {
     promises = owed.map(node => "{node.path} ({format(node.minimum)})").join(", ")

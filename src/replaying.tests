@@ -90,3 +90,12 @@ test "leftovers that pass the cutoff don't hide a crash at the start of a second
     "0s start load\n1s end load\n6s command ended\n7s partial start load\n7s killed 9\n"
   ) == ["CRASHED", "RESTARTED", "not reached"]
 }
+
+test "a record that's cut at any byte shows no success, and just its ended stages as complete" {
+  record = "1s start load\n2s end loading\n3s end load\n4s start publish\n5s command ended\n6s end publish\n6s warning leftovers\n6s exit 0\n"
+  torn = record[..each(0..record.size)]
+  shown = results(torn)
+  expect shown[0] == "UNKNOWN"
+  expect (shown[1] == "complete") == torn.contains("end load\n")
+  expect (shown[2] == "complete") == torn.contains("end publish\n")
+}

@@ -7,6 +7,7 @@ import ./findings
 import ./leftovers { FakeCommand }
 import ./markers { Kind }
 import ./plans
+import ./round_trips { with_round_trip }
 import ./samples
 
 with Exec, Scripts = FakeExec.new(),
@@ -22,12 +23,8 @@ fn job() -> Job {
 fn play(script: Script) -> Run {
   sim.set_max_delay(0ms)  // These tests expect exact times.
   Exec.register("close", script)
-  run(plans.parse(samples.plan), Job {
-    program: "close",
-    arguments: [],
-    channel: :pipe,
-    grace: 10s,
-  }).0
+  plan = plans.parse(samples.plan)
+  with_round_trip(plan, () => run(plan, job()).0)
 }
 
 test "markers are timed as they arrive, on either stream" {
@@ -321,4 +318,34 @@ test "a signal gives up the output only once the command is gone, and leaves its
   expect played.outcome == :stopped(:interrupted(:term)) and played.history.run.total() == 1000
   expect late_signal == if delay == 2s { none } else { some(signal) }
   expect (output_error is not none) == (delay == 20s)
+}
+
+test "a hold-up by a slow reader is recorded" {
+  plan = plans.parse(samples.plan)
+  Exec.register("close", Script {
+    steps: [:stdout("a line of the log\n".repeat(1000)), :sleep(4s)],
+  })
+
+  with Backlog = queue.Queue<List<u8>>.new(1) {
+    played = with_round_trip(
+      plan,
+      () => sockets.receive_signals([], signals => supervise(plan, job(), signals)).0,
+    )
+    expect played.was_held_up()
+  }
+}
+
+test "a record replays exactly, however the command's end, a signal and the cutoff race" {
+  plan = plans.parse("deadline: 1s\nload: 1s")
+  steps: List<ScriptStep> = [
+    :stdout("BEGIN load\n"),
+    :sleep(1s),
+    :stdout("END load\n"),
+    :sleep(2ms),
+    :stdout("BEGIN load"),
+  ]
+  Exec.register("close", Script { steps, ignores_signals: true })
+  Machine.ends_at = Clock.monotonic() + each(999ms, 1s, 1001ms, 1002ms)
+  Signals.after(each(1s, 1001ms, 1h), :term)
+  simulate(only: [], () => { _ = with_round_trip(plan, () => run(plan, job()).0) })
 }

@@ -8,7 +8,10 @@ import ./launching { Job }
 import ./leftovers { FakeCommand }
 import ./model { Model, Node }
 import ./plans
+import ./records
+import ./replaying
 import ./reports
+import ./round_trips { with_round_trip }
 import ./running
 
 with Exec, Scripts = FakeExec.new(),
@@ -89,6 +92,16 @@ fn cells(section: Str) -> List<Text> {
   })
 }
 
+fn marker_of(step: Step, edit due: List<(Bool, Text)>) -> (Bool, Text)? {
+  marker: (Bool, Text)? = match step {
+    :next | :skip => due.pop()
+    :start(name) => (true, name.name)
+    :end(name) => (false, name.name)
+  }
+
+  if step == :skip { none } else { marker }
+}
+
 fn print_marker(is_start: Bool, name: Str) -> ScriptStep {
   :stdout("{if is_start { "BEGIN" } else { "END" }} {name}\n")
 }
@@ -100,13 +113,7 @@ fn compare(nodes: List<Node>, steps: [(Step, Few)], finale: Finale, last_words: 
   var model = Model(nodes), is_in_time = true, elapsed = 0, late = List<(Bool, Text)>()
   var script = List<ScriptStep>(), due = flawless(nodes, 0).reversed()
   for (step, pause) in steps {
-    marker: (Bool, Text)? = match step {
-      :next | :skip => due.pop()
-      :start(name) => (true, name.name)
-      :end(name) => (false, name.name)
-    }
-
-    if step != :skip and marker is some((is_start, name)) {
+    if marker_of(step, edit due) is some((is_start, name)) {
       script.push(print_marker(is_start, name))
       if is_in_time {
         if is_start { model.start(name) } else { model.end(name) }
@@ -138,24 +145,36 @@ fn compare(nodes: List<Node>, steps: [(Step, Few)], finale: Finale, last_words: 
 
   model.note_late(late)
   model.finish(is_in_time and finale == :succeed)
-  (run_result, headline) = match (is_in_time, finale) {
-    (false, _) => ("STOPPED", "With nothing left to borrow, the run was stopped")
-    (true, :succeed) => ("exit 0", "The command succeeded")
-    (true, _) => ("exit 3", "The command failed with exit code 3")
+  run_result = match (is_in_time, finale) {
+    (false, _) => "STOPPED"
+    (true, :succeed) => "exit 0"
+    (true, _) => "exit 3"
   }
 
   sim.set_max_delay(0ms)
   code = if finale == :crash { 3 } else { 0 }
   Exec.register("close", Script { steps: script, code, ignores_signals: lingers })
   job = Job { program: "close", arguments: [], channel: :pipe, grace: 10s }
-  report = reports.report(running.run(plans.parse(plan_text(nodes)), job).0)
+  plan = plans.parse(plan_text(nodes))
+  report = reports.report(with_round_trip(plan, () => running.run(plan, job).0))
+  expect_agreement(report, model, run_result, is_in_time and lingers)
+}
+
+table headline(run_result: Str) -> Str {
+  "STOPPED" => "With nothing left to borrow, the run was stopped"
+  "exit 0"  => "The command succeeded"
+  "exit 3"  => "The command failed with exit code 3"
+  else      => "The record ends"
+}
+
+fn expect_agreement(report: Str, model: Model, run_result: Str, has_leftovers: Bool) {
   sections = report.split_text("\n\n").list()
   expect cells(sections[0]) == model.timeline()
   expect cells(sections[1]) == model.rows(run_result)
   problems = if sections.size == 4 { cells(sections[2]) } else { [] }
   expect problems.sorted() == model.marker_problems().sorted()
-  var verdict = model.verdict(headline, not is_in_time)
-  if is_in_time and lingers {
+  var verdict = model.verdict(headline(run_result), run_result == "STOPPED")
+  if has_leftovers {
     verdict.push("The command left processes running, which were stopped.")
   }
 
@@ -197,4 +216,53 @@ test "the report agrees with the model, from any point in a deep plan" (
   })
 
   compare(nodes_of(outline, 3), pauses.map(pause => (Step.next, pause)) + steps, finale, last_words)
+}
+
+// The command itself ends between `own` and `leftovers`, if there are any.
+test "a replay agrees with the model, on any plan and record" (
+  outline: Outline,
+  spare: Few,
+  own: Steps,
+  leftovers: Steps?,
+) {
+  nodes = nodes_of(outline, spare)
+  var model = Model(nodes), due = flawless(nodes, 0).reversed()
+  var lines = List<(Int, Text)>(), elapsed = 0
+  for index, (step, pause) in own + (leftovers else []) {
+    if index == own.size { lines.push((elapsed, "command ended")) }
+    if marker_of(step, edit due) is some((is_start, name)) {
+      lines.push((elapsed, "{if is_start { "start" } else { "end" }} {name}"))
+    }
+
+    elapsed += pause
+  }
+
+  ending = each("exit 0", "exit 3", "stopped", "")
+  if ending != "" { lines.push((elapsed, ending)) }
+
+  var is_in_time = true, has_ended = false
+  for (at, event) in lines {
+    while is_in_time and model.now < at { is_in_time = model.tick() }
+    if not is_in_time { break }
+    if event.strip_prefix("start ") is some(name) { model.start(name) }
+    if event.strip_prefix("end ") is some(name) { model.end(name) }
+    if event == "command ended" { has_ended = true }
+  }
+
+  var later = copy model
+  is_stopped = not has_ended and (not is_in_time or (ending == "stopped" and not later.tick()))
+  run_result = if is_stopped {
+    "STOPPED"
+  } else if ending.starts_with("exit") {
+    ending
+  } else {
+    "UNKNOWN"
+  }
+
+  model.is_rest_unknown = run_result == "UNKNOWN"
+  model.finish(run_result == "exit 0")
+
+  record = records.parse(lines.map(((at, event)) => "{at}ms {event}\n").join(""))
+  report = reports.report(replaying.replay(plans.parse(plan_text(nodes)).root, record))
+  expect_agreement(report, model, run_result, has_ended and not is_in_time)
 }
