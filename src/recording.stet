@@ -75,8 +75,14 @@ fn finish() -> SignalKind? {
   signal
 }
 
-// Writes nothing after a failure, since a record with a gap could show a success.
 fn write_journal(file: io.File, changed: tasks.Notify) -> io.Error? {
+  // Nothing is written after a failure, since a record with a gap could show a success.
+  claim before write(_, _, _) {
+    every write(_, _, _) returned error { error is none }
+  }
+
+  claim if result is none { write(_, _, true) returned none }
+
   var failure: io.Error? = none
   while changed.wait_for_item(() => Journal.take_unwritten()) is :ok((lines, are_last)) {
     if failure is none { failure = write(file, lines, are_last) }

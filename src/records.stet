@@ -78,8 +78,20 @@ fn parse_entry(line: [u8]) -> Entry? {
   none
 }
 
+pub spec fn is_in_order(entries: [Entry]) -> Bool {
+  every later in 1..entries.size { entries[later - 1].at <= entries[later].at }
+}
+
 // Takes bytes, since the last line may be torn in the middle of a character.
 pub fn parse(record: [u8]) -> List<Entry> {
+  claim if succeeds { is_in_order(result) }
+  claim if succeeds {
+    every index, entry in result { entry.event is not :ending(_) or index == result.size - 1 }
+  }
+
+  // No whole line is skipped, and a torn one adds nothing.
+  claim if succeeds { result.size == record.count(byte => byte == '\n') }
+
   var entries = List<Entry>(), rest = record
   while rest.find('\n') is some(end) {
     line_number = entries.size + 1

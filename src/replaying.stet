@@ -1,4 +1,6 @@
 // Works out what a plan would have made of a recorded run.
+import ./ledgers
+import ./markers { Marker }
 import ./outcomes { Cleanup, Outcome }
 import ./records { Entry }
 import ./running { Run }
@@ -16,11 +18,47 @@ table outcome_of(recorded: Outcome, reach: Reach, has_ended_in_time: Bool) -> Ou
   _                      | _            | _     => recorded
 }
 
+spec fn came_by(record: [Entry], marker: Marker, time: Int) -> Bool {
+  any entry in record { entry.event == :marker(marker) and entry.at <= time }
+}
+
 pub fn replay(root: Stage, record: [Entry]) -> Run {
+  proved require records.is_in_order(record)
+  claim running.matches_outcome(result.history, result.outcome)
+
+  // It makes up no result for the command, and so no success.
+  claim result.outcome is :unknown | :stopped(:out_of_time)
+    or any entry in record { entry.event == :ending(result.outcome) }
+
+  // A marker counts only if the record has it, not as a late one, and before the accounts closed.
+  claim every marker in result.history.seen { came_by(record, marker, result.history.run.ended_at) }
+
+  // It's out of time only if no reserve has anything left, and the command itself hadn't ended.
+  claim if result.outcome is :stopped(:out_of_time) {
+    last Tracker.finish(closing, _) returned _ and ledgers.spare(closing.ledger.running) == 0
+  }
+
+  claim if result.outcome is :stopped(:out_of_time) {
+    every entry in record {
+      entry.event != :command_ended or entry.at > result.history.run.ended_at
+    }
+  }
+
   var tracker = Tracker(root), ahead: Tracker? = none
   var recorded = Outcome.unknown, cleanup = Cleanup.clean, held_up = 0s
   var is_overdue = false, has_ended_in_time = false
-  for entry in record {
+  for done, entry in record {
+    invariant every marker in tracker.seen { came_by(record, marker, tracker.ledger.now) }
+    invariant if is_overdue {
+      done > 0
+        and record[done - 1].at > tracker.ledger.now
+        and ledgers.spare(tracker.ledger.running) == 0
+    }
+
+    invariant has_ended_in_time or every earlier in record[..done] {
+      earlier.event != :command_ended or (is_overdue and earlier.at > tracker.ledger.now)
+    }
+
     if not tracker.advance(entry.at) { is_overdue = true }
     match entry.event {
       :ending(outcome) => recorded = outcome

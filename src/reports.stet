@@ -203,10 +203,7 @@ fn verdict(run: Run) -> List<Text> {
 
   whole = run.history.run
   is_out_of_time = run.outcome == :stopped(:out_of_time)
-  caveat = if run.outcome == :unknown { ", so the rest is unknown" } else { "" }
-  var lines: List<Text> = [
-    "{headline(run.outcome)}{whereabouts(whole)} after {format(whole.total())} of {format(whole.stage.budget)}{caveat}.",
-  ]
+  var lines: List<Text> = [opening_line(run.outcome, whole)]
   if is_out_of_time and whole.returned > 0 {
     lines.push("The other {format(whole.returned)} was promised to {promises(whole).join(", ")}.")
   }
@@ -233,6 +230,13 @@ fn verdict(run: Run) -> List<Text> {
   }
 
   lines + warnings(run)
+}
+
+fn opening_line(outcome: Outcome, whole: Statement) -> Text {
+  claim not result.starts_with("Over budget") and not result.starts_with("Used up the deadline")
+
+  caveat = if outcome == :unknown { ", so the rest is unknown" } else { "" }
+  "{headline(outcome)}{whereabouts(whole)} after {format(whole.total())} of {format(whole.stage.budget)}{caveat}."
 }
 
 fn warnings(run: Run) -> List<Text> {

@@ -158,6 +158,8 @@ pub fn Tracker.advance(edit self, now: Millis) -> Bool {
   claim result
     == (now + ledgers.promised(old @ledger.running) <= old @ledger.running[0].stage.budget)
   claim if result { @ledger.now == now } else { ledgers.spare(@ledger.running) == 0 }
+  claim old @ledger.now <= @ledger.now
+  claim @ledger.now == min(now, old @ledger.now + ledgers.spare(old @ledger.running))
   claim @has_same_notes(old self)
 
   @ledger.advance(now)
@@ -172,7 +174,7 @@ pub fn Tracker.apply(edit self, marker: Marker) {
     }
   }
 
-  claim @seen == old @seen + [marker]
+  claim @seen == old @seen + [marker] and @ledger.now == old @ledger.now
   claim every name: Text {
     @unanswered.has(name)
       == if name == marker.name { marker.kind == :start } else { (old @unanswered).has(name) }
@@ -243,6 +245,8 @@ pub fn Tracker.apply_late(edit self, marker: Marker, edit ahead: Tracker) {
 
 // Like `apply_late`, but `ahead` is none until the first late marker makes the copy.
 pub fn Tracker.follow_late(edit self, marker: Marker, edit ahead: Tracker?) {
+  claim identical(@ledger, old @ledger) and @seen == old @seen
+
   var follower = ahead.take() else self
   @apply_late(marker, edit follower)
   ahead = follower
