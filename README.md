@@ -42,7 +42,8 @@ Used up the deadline: extract/bank feeds, whose own work took 4.803s, 3.303s mor
 
 ## Usage
 
-    phases [--grace TIME] [--pipe] PLAN PROGRAM [ARGUMENT...]
+    phases [--record FILE] [--grace TIME] [--pipe] PLAN PROGRAM [ARGUMENT...]
+    phases --replay FILE PLAN
 
 Both of the command's output streams go to standard output, and the report goes to standard error. The command writes to a pseudo-terminal, so that buffering doesn't make its markers late. If that makes it start a pager or print colors that you don't want, pass `--pipe`.
 
@@ -86,6 +87,48 @@ When time runs out, the stage that "Used up the deadline" is the one whose Own i
 
 Any other stage gets an "Over budget" line if its Total is more than its Budget, and its own work also took more than its children's budgets leave for it. So a parent isn't listed just because a child was slow. The stage that "Used up the deadline" may be within its Budget.
 
+## Trying other plans
+
+Record a run under a generous plan, and then see at once what a tighter one would have done:
+
+    tmp/phases --record tmp/close.rec demo/close.plan demo/close.sh
+    tmp/phases --replay tmp/close.rec tighter.plan
+
+`--record` writes each marker to FILE as it's read, even an ignored one. If FILE exists or can't be created, phases exits with 125 before the command starts. If the command can't be started, no FILE is left. If a write fails, the run goes on, phases says so after the report, and a success becomes 125.
+
+You can also write a record by hand, from an old log:
+
+```text
+1m start bank feeds
+1h30m2.250s end bank feeds
+2h exit 0
+```
+
+Times are as in a plan, count from the run's start, and never go back. After the time comes one of these:
+
+| Line | Meaning |
+|-|-|
+| `start NAME`, `end NAME` | A marker. The name is the rest of the line. |
+| `late start NAME`, `late end NAME` | A marker that came during a stop. Every marker after a late one is late too. |
+| `partial start NAME`, `partial end NAME` | A marker that's late only because it was a failed command's last line, with no line break. |
+| `command ended` | From here on, only leftover processes remained. It may also come just before the ending of a run that had none. |
+| `warning leftovers` | Leftover processes were stopped. |
+| `warning grace expired` | The command didn't stop when asked, and was killed. |
+| `warning still running` | Some processes couldn't be killed. Of these three warnings, only the last to come counts. |
+| `warning slow reader TIME` | A slow reader held the run up for that long. |
+| `exit N` | An ending: the command's exit code, from 0 to 255. |
+| `killed N` | An ending: the number of the signal that killed the command, from 1 to 64. |
+| `stopped` | An ending: time ran out. |
+| `interrupted N` | An ending: phases got signal N, and stopped the run. |
+| `needed terminal` | An ending: the command tried to use your terminal, and was stopped. |
+
+An empty record is valid. A last line with no line break may be torn, and is ignored. A malformed line, a time that goes back or a line after the ending is refused with FILE:LINE and 125.
+
+`--replay` runs nothing, and prints on standard output the report that PLAN gives for those markers at those times. It goes by their names, so PLAN's patterns play no part, and PLAN may add, drop or move stages. The exit code goes with the report, but a replay never ends by the recorded signal.
+
+- If PLAN's time runs out before the record does, the run is stopped there, with 124, and all that follows is dropped. But after a `command ended` that's in time, the command keeps its own result, and a `partial` marker still counts.
+- If the record has no ending, or ends with `stopped` while PLAN still has time to lend, the accounts close at its last line. The run is UNKNOWN, its running stages are CUT SHORT, those that would be not reached are `unknown`, and the exit code is 125.
+
 ## Limits
 
 - The blame is a guess, since phases can't know how much longer the stopped stage needed.
@@ -93,6 +136,7 @@ Any other stage gets an "Over budget" line if its Total is more than its Budget,
 - An end marker that a stage prints as it fails, say from a `finally` block, is believed, so the stage is shown as complete. That includes one from a worker that outlives a crashed command, until phases begins to stop that worker. Have the command print it only on success.
 - If a pattern has a `*` after `{stage}`, a stage that the plan leaves out can be taken for one that it has. With `Finished {stage} in *`, the end of `cash in hand` ends `cash`, unless the plan lists both.
 - If /proc hides the command, as `hidepid` does one that runs as another user, phases can't see it end before its leftover processes do, and counts them as part of it.
+- A replay holds the whole record in memory, at about 80 bytes for a short line. While a disk stalls, the lines that wait for it are in memory too.
 
 ## What's proved
 
@@ -118,10 +162,18 @@ These hold with any plan, markers and timing. They start from the markers that w
 - Every marker either starts or ends a stage of its name, or is counted as ignored. The list of marker problems has each ignored marker, each stage that's out of order, and each marker that's missing from a first attempt, unless the run was cut short before it was due, the stage started late or its parent never ran. The problems' times and reasons, and that there are no false ones, are only tested.
 - An "Over budget" line names a stage whose total is more than its budget. Every stage whose own work ran over is ranked, with the worst first. That no line is left out is only tested.
 - A run that's stopped for time has exactly one "Used up the deadline" line in its verdict, and no other run has any. Which stage it names is only tested.
-- Once the command has run, the exit code is 0 only if its own was, no lost output was noticed, and no signal came in the wait for a reader. Noticing those, and printing the report after such a signal, are only tested.
+- Once the command has run, the exit code is 0 only if its own was, no lost output or failed write to the record was noticed, and no signal came in the wait for a reader or the disk. Noticing those, and printing the report after such a signal, are only tested.
 - A command that's seen to end by the cutoff is never reported as out of time. Seeing it end is only tested.
 - Whenever the run is stopped, or leftover processes are reported, the call that signals and then kills them is made. That they really end is only tested.
 
-The rest is only tested: reading the plan, cutting output into lines, recognizing markers, finding the stage for each row, laying out and printing the report, and all that involves real processes, signals, terminals and the clock. On generated plans and commands, the report's text is compared with that of a plain model, apart from the chart.
+**Records**
+- A replay keeps its accounts with the same code as a live run, so the rules above on time, results and the report hold for the markers that it counts.
+- A replay shows a success only if the record has the ending `exit 0`. It counts a marker as in time only if the record has it as one, no later than the accounts close. That it counts every such marker, at its own time, is only tested.
+- A replay is out of time only if no reserve has anything left, and the record has no `command ended` by then.
+- A record that's accepted gives as many entries as it has line breaks, in order of time, with none after an ending. What each line is read as is only tested.
+- Nothing is written to a record after a write has failed.
+- That a record gives the very same report under its own plan is only tested, on generated runs and real ones. So is cutting a record at each byte.
+
+The rest is only tested: reading the plan, cutting output into lines, recognizing markers, finding the stage for each row, laying out and printing the report, and all that involves real processes, signals, terminals and the clock. On generated plans, commands and records, the report's text is compared with that of a plain model, apart from the chart.
 
 Arithmetic and indexes that the compiler can't show to be safe are checked at run time, and so is that the clock never goes back. A failed check ends phases with exit code 101.
