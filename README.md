@@ -110,7 +110,7 @@ Times are as in a plan, count from the run's start, and never go back. After the
 |-|-|
 | `start NAME`, `end NAME` | A marker. The name is the rest of the line. |
 | `late start NAME`, `late end NAME` | A marker that came during a stop. Every marker after a late one is late too. |
-| `partial start NAME`, `partial end NAME` | A marker that's late only because it was a failed command's last line, with no line break. |
+| `partial start NAME`, `partial end NAME` | A marker that's late only because it was a failed or stopped command's last line, with no line break. |
 | `command ended` | From here on, only leftover processes remained. It may also come just before the ending of a run that had none. |
 | `warning leftovers` | Leftover processes were stopped. |
 | `warning grace expired` | The command didn't stop when asked, and was killed. |
@@ -167,8 +167,8 @@ These hold with any plan, markers and timing. They start from the markers that w
 - Whenever the run is stopped, or leftover processes are reported, the call that signals and then kills them is made. That they really end is only tested.
 
 **Records**
-- A replay keeps its accounts with the same code as a live run, so the rules above on time, results and the report hold for the markers that it counts.
-- A replay shows a success only if the record has the ending `exit 0`. It counts a marker as in time only if the record has it as one, no later than the accounts close. That it counts every such marker, at its own time, is only tested.
+- A replay keeps its accounts with the same code as a live run, so the rules above hold for the markers that it counts, apart from those about processes and the exit.
+- A replay shows a success, or exits with 0, only if the record has the ending `exit 0`. It counts a marker as in time only if the record has it as one, no later than the accounts close. That it counts every such marker, at its own time, is only tested.
 - A replay is out of time only if no reserve has anything left, and the record has no `command ended` by then.
 - A record that's accepted gives as many entries as it has line breaks, in order of time, with none after an ending. What each line is read as is only tested.
 - Nothing is written to a record after a write has failed.

@@ -84,6 +84,10 @@ fn report_after_signal(run: running.Run, losses: [Text]) {
 }
 
 fn print_replay(plan: Plan, path: Path, name: Str) -> u8 {
+  claim if result == 0 {
+    any replaying.replay(_, _) returned run { run.outcome is :exited(0) }
+  }
+
   record = records.parse(io.read(path)) catch e {
     return match e {
       io.Error(cause) => complain(own_failure_code, "{cause}")
