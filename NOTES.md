@@ -1,9 +1,7 @@
 # Notes
 
 ## Open questions
-- **If a replay's cutoff comes when only leftovers remained, is a failed command's last line with no line break dropped too?** We say no, though it's timed after the leftovers are gone. It may start the second attempt that crashed, so rule 5 wins over "all that follows is dropped", and it counts as late.
-- **What if the command had ended by a replay's cutoff, and the record goes past the cutoff but has no `exit` or `killed`?** We say UNKNOWN, with the accounts closed at the cutoff. Rule 10 rules out 124, and the command's own result is lost.
-- **How long may a stalled disk hold up the report?** We say 5 seconds, and then the write has failed. A signal in that wait acts as one in the wait for a reader does.
+- **What if a stage starts after it was skipped?** We say it's over, since its minimum may have been spent. Its markers are reported as ignored, its work counts toward whichever stage is running, and it stays `skipped`, even if the command crashes in it. As in a repeat, the stages inside it are meanwhile the nearest, so its work doesn't start a later stage of the same name.
 
 ## Rules that must always hold
 1. A unit of spare time is lent at most once, and no time is made up or lost.
@@ -20,20 +18,23 @@
 12. Replaying a record with the plan that it was made under gives the very same report, byte for byte, however the run ended.
 13. A record that's cut off at any byte never shows a success, or shows a stage as complete without its whole end line.
 14. A replay keeps every rule of a live run's accounts.
+15. No run is stopped to keep time for a stage that it has skipped.
+16. A live run under a plan with no skip marker is just as it was before there were skips.
 
 ## Other rules
 - An overrun may take a later stage's time above its minimum. The later stage is then granted less than its budget, and may borrow in turn.
 - Bad markers don't change the exit code, so that a scheduler doesn't repeat a close that worked.
-- Stages with different parents may share a name, and a marker then means the nearest. If none is a child of a running stage, and the marker starts none, it means the one that ended last. A stage can't share one with a sibling or an ancestor, and a name can't contain a colon.
+- Stages with different parents may share a name, and a marker then means the nearest. If none is a child of a running stage, and the marker starts none, it means the one that ended last. A stage can't share one with a sibling or an ancestor, and a name can't contain a colon. A top-level stage can't be named after a setting, such as `skip marker`.
 - A plan whose minimums take the whole deadline is refused, since its command would have no time to start.
 - A stage with no end marker is closed when a stage outside it starts, or one around it ends. One with no start marker starts with its first child, or else takes no time, and its work counts as its parent's.
 - A stage that's out of order is timed and reported. A stage is timed once, so a repeated marker is reported and doesn't change the accounts, like one that the plan doesn't know.
-- A repeat of a stage lasts until its end marker, or until a stage outside it starts, restarts or ends. Meanwhile the stages inside it are the nearest. So while emea is repeated, `load` means emea/load, and doesn't start apac/load or restart it.
+- A repeat of a stage lasts until its end marker, or until a stage outside it starts, restarts or ends. Meanwhile the stages inside it are the nearest. So while emea is repeated, `load` means emea/load, and doesn't start, skip or restart apac/load. A skip marker never ends a repeat, or clears a restart.
+- A stage that was skipped is over, and so are those inside it, so a further skip marker for one is ignored as "already over". It never ended, so it isn't "the one that ended last".
 - A stage can be RESTARTED even if its first attempt lacked a marker. One that hadn't run when its parent ended can't be, and stays "no markers".
 - Color codes, window titles, links, bells and surrounding spaces don't hide a marker, and a carriage return ends a line. A line of over 64 KiB is passed on, but is never a marker.
-- In a pattern, `{stage}` takes the longest name from the plan that fits. Otherwise it takes as little text as it can, as each `*` does. If a line fits both patterns, the one that names a stage wins, or if neither does, the one that gives the shorter name. A tie is a start.
+- In a pattern, `{stage}` takes the longest name from the plan that fits. Otherwise it takes as little text as it can, as each `*` does. If a line fits several patterns, one that names a stage wins, or if none does, the one that gives the shortest name. In a tie, a start beats an end, and both beat a skip.
 - Once the run or its leftover processes are being stopped, a start marker can still make a stage RESTARTED or STARTED LATE, but no other marker counts or is reported. The same goes for a last line with no line break, unless the command succeeds and none of the line came during a stop.
-- Late markers are read in order, as if they had all come in time. So a stage isn't STARTED LATE if a late marker had already ended it, or a stage around it.
+- Late markers are read in order, as if they had all come in time. So a stage isn't STARTED LATE if a late marker had already ended it, or a stage around it. But a late skip marker is left out, so its stage can still be STARTED LATE. In a record, it does make the markers after it late.
 - Time is counted in milliseconds, from when a marker is read, and not while the machine sleeps. A marker exactly at the cutoff is in time. The grace period comes on top of the deadline.
 - Processes that outlive the command are stopped after a second or at the cutoff, whichever comes first, and are reported. The time until they're gone counts as part of the run, but never past the cutoff.
 - A signal in the leftovers' second is passed on to them, and the report and the exit code are the command's own.
@@ -44,6 +45,8 @@
 - If output can't be written, the command still runs to its end, and a success becomes exit code 125.
 - A record has the accounts' times, which stand still during a stop. So a late marker may have come after its time in the record, and no time is past the cutoff.
 - After a write to the record fails, nothing more is written, so that it has no gaps.
+- A stalled disk holds up the report for at most 5 seconds, and then the write has failed. A signal in that wait acts as one in the wait for a reader does.
 - A record may have a byte-order mark, CR LF and extra spaces around a time or a name. A blank line, a comment and a line that isn't UTF-8 are malformed.
-- If a replay's cutoff comes when only leftovers remained, the report says that they were stopped, whatever became of them in the record.
+- If a replay's cutoff comes when only leftovers remained, the report says that they were stopped, whatever became of them in the record. A failed command's last line with no line break still counts, as late, since it may start the attempt that crashed.
+- If the command had ended by a replay's cutoff, and the record goes past the cutoff but has no `exit` or `killed`, the run is UNKNOWN, with the accounts closed at the cutoff.
 - Lost output and a signal in the wait for a reader aren't part of the report, so they aren't recorded, and don't change a replay's exit code. A replay that can't print its report exits with 125.
