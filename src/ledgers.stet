@@ -3,7 +3,7 @@
 // A stage that starts is granted time by its parent. It sets aside its children's minimums, and the
 // rest is its reserve. The innermost stage spends its own reserve, and then borrows from those
 // around it, nearest first. When a stage ends, all that it still holds goes to its parent's
-// reserve.
+// reserve, and so does the minimum of one that's skipped.
 import ./millis { Millis }
 import ./stages { Stage, has_name }
 
@@ -25,8 +25,9 @@ pub data Account {
   borrowed: Millis = 0,  // from outside this stage, whether for itself or for one inside it
   own: Millis = 0,
   reserve: Millis,
-  waiting: List<Stage>,  // the children that haven't started, in the plan's order
+  waiting: List<Stage>,  // the children that may yet start, in the plan's order
   finished: List<Statement> = [],
+  skipped: List<Stage> = [],
 }
 
 // A stage that's over.
@@ -41,6 +42,7 @@ pub type Statement {
   pub readonly returned: Millis,
   pub readonly own: Millis,
   pub readonly children: List<Statement>,
+  pub readonly skipped: List<Stage>,
   pub readonly unstarted: List<Stage>,
 }
   // Its own time plus its children's time is its total, as the clock measured it.
@@ -52,9 +54,11 @@ pub type Statement {
   // Whatever came before it, it had its minimum.
   claim @stage.minimum <= @granted <= @stage.budget
 
-  // Each of its planned children either ran, once, or is listed as unstarted.
+  // Each of its planned children either ran, once, or is listed as skipped or as unstarted.
   claim every stage: Stage {
-    @children.count(child => child.stage == stage) + @unstarted.count_of(stage)
+    @children.count(child => child.stage == stage)
+        + @skipped.count_of(stage)
+        + @unstarted.count_of(stage)
       == @stage.children.count_of(stage)
   }
 
@@ -65,10 +69,15 @@ pub data Loan { lender: Text, borrower: Text, from: Millis, until: Millis }
 
 pub fn Loan.amount(self) -> Int { @until - @from }
 
+// Its `turn` is how many starts, ends and skips came before it, since their times may tie.
+pub data Skip { stage: Stage, at: Millis, turn: Size }
+
 pub type Ledger {
   pub readonly now: Millis,             // the time since the run started
   pub readonly running: List<Account>,  // the whole run first, and the innermost stage last
   pub readonly loans: List<Loan>,
+  pub readonly skips: List<Skip> = [],
+  turn: Size = 0,
 }
   claim @running.size > 0
 
@@ -82,7 +91,8 @@ pub type Ledger {
     account.stage.minimum <= account.granted <= account.stage.budget
   }
 
-  // No planned stage is dropped, and its promise with it. Each is finished, running or waiting.
+  // No planned stage is dropped, and its promise with it. Each is finished, running, skipped
+  // or waiting, and only one of those.
   claim every depth in 1..@running.size { follows_plan(@running[depth - 1], @running[depth].stage) }
   claim follows_plan(@running[@running.size - 1], none)
 
@@ -115,6 +125,7 @@ pub spec fn settles(statement: Statement, account: Account, ending: Ending) -> B
     and statement.granted == account.granted
     and statement.borrowed == account.borrowed
     and statement.own == account.own
+    and statement.skipped == account.skipped
     and statement.unstarted == account.waiting
 }
 
@@ -162,6 +173,7 @@ spec fn follows_plan(account: Account, running_child: Stage?) -> Bool {
   every stage: Stage {
     account.finished.count(child => child.stage == stage)
         + (if running_child == stage { 1 } else { 0 })
+        + account.skipped.count_of(stage)
         + account.waiting.count_of(stage)
       == account.stage.children.count_of(stage)
   }
@@ -191,6 +203,7 @@ fn Account.statement(take self, now: Millis, ending: Ending) -> Statement {
     returned,
     own: @own,
     children: @finished,
+    skipped: @skipped,
     unstarted: @waiting,
   }
 }
@@ -202,7 +215,8 @@ pub fn Ledger.new(root: Stage) -> Ledger {
 // The innermost stage's position in `running`.
 pub fn Ledger.depth(self) -> Size { @running.size - 1 }
 
-// The time at which there will be nothing left to borrow, unless a stage starts or ends first.
+// The time at which there will be nothing left to borrow, unless a stage starts, ends or is skipped
+// first.
 pub fn Ledger.cutoff(self) -> Millis {
   claim result == @running[0].stage.budget - promised(@running)
 
@@ -250,6 +264,44 @@ pub fn Ledger.open(edit self, position: Size, beginning: Beginning) {
   granted = min(stage.budget, available)
   parent.reserve = available - granted
   @running.push(Account(stage, beginning, @now, granted))
+  @turn += 1
+}
+
+// Gives up one of the waiting children of `running[depth]`.
+pub fn Ledger.skip(edit self, depth: Size, position: Size) {
+  require depth < @running.size and position < @running[depth].waiting.size
+  spec given_up = (old @running)[depth].waiting[position]
+  claim @skips == old @skips + [Skip { stage: given_up, at: @now, turn: old @turn }]
+
+  // No time is kept for it any more. Its minimum is spare time in its parent's reserve.
+  claim promised(@running) == promised(old @running) - given_up.minimum
+  claim @running[depth].reserve == (old @running)[depth].reserve + given_up.minimum
+
+  // Whatever is running goes on, and no other reserve or promise changes.
+  claim @running.size == old @running.size and @now == old @now and @loans == old @loans
+  claim every at, account in @running {
+    was = (old @running)[at]
+    account
+      == if at == depth {
+        Account {
+          ..was,
+          reserve: account.reserve,
+          waiting: was.waiting[..position] + was.waiting[position + 1..],
+          skipped: was.skipped + [given_up],
+        }
+      } else {
+        was
+      }
+  }
+
+  claim ended(@running) == ended(old @running)
+
+  edit parent = @running[depth]
+  stage = parent.waiting.remove(position)
+  parent.reserve += stage.minimum
+  parent.skipped.push(stage)
+  @skips.push(Skip { stage, at: @now, turn: @turn })
+  @turn += 1
 }
 
 // Ends the innermost stage.
@@ -278,6 +330,7 @@ pub fn Ledger.close(edit self, ending: Ending) {
   edit parent = @running[depth - 1]
   parent.reserve += statement.returned
   parent.finished.push(statement)
+  @turn += 1
 }
 
 // Charges the innermost stage for the time up to `until`, or up to the cutoff if that's sooner.

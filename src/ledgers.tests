@@ -50,10 +50,28 @@ test "an overrun empties the nearest reserve first, and stops short of the minim
   expect ledger.running[2].granted == 10_000 and ledger.cutoff() == 70_000
 }
 
-test "a skipped stage's minimum is released when its parent ends" {
+test "the minimum of a stage that never starts is released when its parent ends" {
   var ledger = sample_in_first_stage()
   ledger.close(:announced)
   expect ledger.cutoff() == 60_000
   ledger.close(:announced)
   expect ledger.cutoff() == 70_000
+}
+
+test "a skipped stage's minimum goes to its parent's reserve, and can be borrowed at once" {
+  var ledger = sample_in_first_stage()
+  ledger.advance(60_000)
+  ledger.skip(0, 0)
+  ledger.skip(1, 0)
+  expect ledger.running.map(account => account.reserve) == [30_000, 10_000, 0]
+  expect ledger.skips.map(skip => "{skip.stage.path} {skip.at} {skip.turn}")
+    == ["publish 60000 2", "extract/banks 60000 3"]
+
+  ledger.advance(Int.max_value())
+  expect ledger.now == 100_000
+  expect ledger.loans[2..].map(loan => "{loan.lender} {loan.amount()}")
+    == ["extract 10000", "the run 30000"]
+
+  run = ledger.finish(false)
+  expect run.skipped.map(stage => stage.path) == ["publish"] and run.unstarted.is_empty()
 }
