@@ -13,6 +13,7 @@ pub table Status  | label: Str {
   cut_short       | "CUT SHORT"
   restarted       | "RESTARTED"
   started_late    | "STARTED LATE"
+  skipped         | "skipped"
   not_reached     | "not reached"
   unknown         | "unknown"
 }
@@ -54,7 +55,7 @@ pub fn status_of(ran: Statement, history: History) -> Status {
 pub proof fn unfinished_work_is_never_complete(history: History, ran: Statement) {
   require tracking.has_distinct_paths(history.stages())
   require history.stages().has(ran) and history.unanswered.has(ran.stage.name)
-  claim has_skipped(history, ran.stage.name) or any namesake in history.stages() {
+  claim was_passed_over(history, ran.stage.name) or any namesake in history.stages() {
     namesake.stage.name == ran.stage.name and status_of(namesake, history).label != "complete"
   }
 
@@ -63,7 +64,7 @@ pub proof fn unfinished_work_is_never_complete(history: History, ran: Statement)
 
 // A stage of this name hadn't run when the stage around it ended, and was started only after that.
 // Its row has no times, and says "no markers".
-pub spec fn has_skipped(history: History, name: Str) -> Bool {
+pub spec fn was_passed_over(history: History, name: Str) -> Bool {
   any path in history.restarted {
     tracking.has_stage(history.stages(), name, path)
       and every ran in history.stages() { ran.stage.path != path }
@@ -71,7 +72,7 @@ pub spec fn has_skipped(history: History, name: Str) -> Bool {
 }
 
 // The children whose turn hadn't come when the run was cut short. Any others that didn't start
-// should have had markers.
+// should have had markers, unless they were skipped.
 pub fn not_reached(parent: Statement) -> Set<Text> {
   claim every name in result { may_be_unreached(parent, name) }
 
@@ -165,11 +166,11 @@ pub fn marker_problems(history: History) -> List<Event> {
   }
 
   claim every stray, _ in history.strays {
-    mentions(
-      result,
-      stray.marker.name,
-      if stray.marker.kind == :start { "start marker ignored" } else { "end marker ignored" },
-    )
+    mentions(result, stray.marker.name, match stray.marker.kind {
+      :start => "start marker ignored"
+      :end => "end marker ignored"
+      :skip => "skip marker ignored"
+    })
   }
 
   var problems =

@@ -1,6 +1,6 @@
 // Recognizes the lines that announce a stage's start or end.
 
-pub type Kind = start | end
+pub type Kind = start | end | skip
 pub data Marker { kind: Kind, name: Text }
 
 // The shape of a whole line, such as "[*] Finished {stage} in *".

@@ -48,7 +48,7 @@ fn parse_event(text: Str) -> Event? {
   (word, after) = text.cut(' ')
   rest = (after else "").trim()
   match (word, rest) {
-    ("start" | "end", _) => :marker(try parse_marker(text))
+    ("start" | "end" | "skip", _) => :marker(try parse_marker(text))
     ("late", _) => :late(try parse_marker(rest))
     ("partial", _) => :partial(try parse_marker(rest))
     ("command", "ended") => :command_ended

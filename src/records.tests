@@ -51,6 +51,7 @@ test "a malformed line is refused" {
     "1500us start a",
     "2m start",
     "2m end  ",
+    "2m skip",
     "2m begin a",
     "2m oops start a",
     "2m late",

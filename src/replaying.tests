@@ -69,6 +69,8 @@ test "late markers and warnings count as they did, even if the rest is unknown" 
 test "every marker after a late one is late" {
   expect results("0s start load\n1s late start publish\n2s end load\n2s exit 1\n")
     == ["exit 1", "CUT SHORT", "STARTED LATE"]
+  expect results("0s start load\n1s late skip publish\n2s end load\n2s exit 1\n")
+    == ["exit 1", "CUT SHORT", "not reached"]
 }
 
 test "a command that ended in time keeps its result, and its leftovers are stopped at the cutoff" {
@@ -98,4 +100,16 @@ test "a record that's cut at any byte shows no success, and just its ended stage
   expect shown[0] == "UNKNOWN"
   expect (shown[1] == "complete") == torn.contains("end load\n")
   expect (shown[2] == "complete") == torn.contains("end publish\n")
+}
+
+test "a skip at the cutoff frees its minimum, and a later one doesn't" {
+  expect results("6s skip publish\n10s exit 0\n") == ["exit 0", "no markers", "skipped"]
+  expect results("6s skip publish\n6s stopped\n") == ["UNKNOWN", "unknown", "skipped"]
+  expect results("6.001s skip publish\n10s exit 0\n") == ["STOPPED", "not reached", "not reached"]
+}
+
+test "a late skip changes nothing, even for a late start that follows it" {
+  skip = "6s {each("late", "partial")} skip {each("publish", "load", "audit")}\n"
+  rest = "{each("", "6s late start publish\n")}6s stopped\n"
+  expect report_of("0s start load\n{skip}{rest}") == report_of("0s start load\n{rest}")
 }

@@ -27,6 +27,10 @@ fn format_events(events: [Event]) -> Text {
 
 fn timeline(history: History) -> Text {
   var events = history.run.children.flat_map(child => starts_and_ends(child))
+  for skip in history.skips {
+    events.insert(skip.turn, Event(skip.at, skip.stage, "is skipped{refund(skip.stage.minimum)}"))
+  }
+
   for loan in history.loans {
     events.push(Event {
       at: loan.from,
@@ -50,10 +54,9 @@ fn starts_and_ends(ran: Statement) -> List<Event> {
     ""
   }
 
-  refund = if ran.returned > 0 { ", and returns {format(ran.returned)}" } else { "" }
   ending = match ran.ending {
-    :announced => "ends after {format(ran.total())}{refund}"
-    :unannounced => "is closed with no end marker after {format(ran.total())}{refund}"
+    :announced => "ends after {format(ran.total())}{refund(ran.returned)}"
+    :unannounced => "is closed with no end marker after {format(ran.total())}{refund(ran.returned)}"
     :cut_short => "is cut short after {format(ran.total())}"
   }
 
@@ -63,6 +66,10 @@ fn starts_and_ends(ran: Statement) -> List<Event> {
   for child in ran.children { events.append(starts_and_ends(child)) }
   events.push(Event(ran.ended_at, ran.stage, ending))
   events
+}
+
+fn refund(returned: Millis) -> Text {
+  if returned > 0 { ", and returns {format(returned)}" } else { "" }
 }
 
 fn stage_table(run: Run) -> Text {
@@ -104,10 +111,13 @@ fn add_children(
   proved require not_yet_due is :not_reached | :unknown
 
   not_reached = findings.not_reached(parent)
+  skipped = Set.of(parent.skipped.map(stage => stage.name))
   for stage in parent.stage.children {
     if parent.children.first_where(child => child.stage.name == stage.name) is some(ran) {
       rows.push(row("{indent}{stage.name}", findings.status_of(ran, history).label, ran, history))
       add_children(edit rows, ran, "{indent}  ", not_yet_due, history)
+    } else if skipped.has(stage.name) {
+      add_unstarted(edit rows, stage, indent, :skipped, history)
     } else {
       add_unstarted(
         edit rows,
@@ -127,7 +137,7 @@ fn add_unstarted(
   status: Status,
   history: History,
 ) {
-  proved require status is :not_reached | :unknown | :no_markers
+  proved require status is :not_reached | :unknown | :no_markers | :skipped
 
   shown = if history.started_late.has(stage.path) { Status.started_late } else { status }
   rows.push(["{indent}{stage.name}", shown.label, format(stage.budget)])

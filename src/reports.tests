@@ -131,7 +131,13 @@ type Progress = Int where 0 <= it <= 12  // a number of markers from the flawles
 type Name = emea | apac | banks | load
 type Markers = List<(Kind, Name)> where it.size <= 12
 
-fn word(kind: Kind, name: Name) -> Text { "{if kind == :start { "+" } else { "-" }}{name.name}" }
+fn word(kind: Kind, name: Name) -> Text {
+  match kind {
+    :start => "+{name.name}"
+    :end => "-{name.name}"
+    :skip => "~{name.name}"
+  }
+}
 
 // The stage that a marker would mean if it came after `script`, provided that stage is over. This
 // works from the stages that a crash at that point shows to have been running.
@@ -181,7 +187,7 @@ test "wherever a run crashes, just the stages with an unfinished repeat are REST
   var script = flawless.words().list()[..progress].join(" "), unfinished = Set<Text>()
   var repeating = List<Text>()
   for (kind, name) in extra {
-    if repeated_stage(script, kind, name.name, repeating) is some(path) {
+    if kind != :skip and repeated_stage(script, kind, name.name, repeating) is some(path) {
       if kind == :start { _ = unfinished.add(path) } else { _ = unfinished.swap_remove(path) }
       if kind == :start or repeating.has(path) {
         repeating.retain(outer => path.starts_with("{outer}/"))
@@ -192,13 +198,15 @@ test "wherever a run crashes, just the stages with an unfinished repeat are REST
 
     earlier_strays = stray_count(script)
     script.add(" {word(kind, name)}")
-    if stray_count(script) == earlier_strays { repeating.clear() }
+    if kind != :skip and stray_count(script) == earlier_strays { repeating.clear() }
 
-    run = replay(script, false, shared_plan).run
+    history = replay(script, false, shared_plan)
     shown = results(shared_plan, script, :killed(9))
     for at, path in shared_paths {
-      if first_result(run, path) is some(earned) {
+      if first_result(history.run, path) is some(earned) {
         expect shown[at] == if unfinished.has(path) { "RESTARTED" } else { earned }
+      } else if history.skips.any(skip => "{path}/".starts_with("{skip.stage.path}/")) {
+        expect shown[at] == "skipped"
       } else {
         expect shown[at] is "not reached" | "no markers"
       }
@@ -212,7 +220,8 @@ test "whatever the markers, a stage is complete only if the last of its own is a
   outline = "deadline: 9s\nemea: 3s\napac: 3s\n  banks: 2s\n    load: 1s"
   shown = results(outline, printed.map(((kind, name)) => word(kind, name)).join(" "))
   for at, name in Name.all {
-    has_ended = printed.last_where(marker => marker.1 == name) is some((:end, _))
+    has_ended =
+      printed.last_where(marker => marker.1 == name and marker.0 != :skip) is some((:end, _))
     expect shown[at] != "complete" or has_ended
   }
 }
@@ -355,4 +364,35 @@ test "if the outcome is unknown, so are just the stages that would be not reache
   expect results(regions_plan, "+apac", :unknown)
     == ["no markers", "no markers", "CUT SHORT", "unknown"]
   expect last_line(:unknown) == "The record ends in load after 1s of 10s, so the rest is unknown."
+}
+
+test "skips keep their places in the timeline, even within one millisecond" {
+  expect timeline(replay("+extract +ledgers 20s ~publish ~check 1s -ledgers")).lines()[..5] == [
+    " 0s  extract          starts with 50s",
+    " 0s  extract/ledgers  starts with 20s",
+    "20s  publish          is skipped, and returns 30s",
+    "20s  extract/check    is skipped, and returns 10s",
+    "20s  extract/ledgers  borrows 1s from extract",
+  ]
+  expect timeline(replay("+publish ~extract ~check -publish")).lines()[..4] == [
+    "0s  publish        starts with 40s",
+    "0s  extract        is skipped, and returns 15s",
+    "0s  publish/check  is skipped",
+    "0s  publish        ends after 0s, and returns 40s",
+  ]
+}
+
+test "a skip makes nothing out of order, and doesn't change which others are not reached" {
+  expect results(flat_plan, "~publish") == ["not reached", "skipped"]
+  expect results(flat_plan, "+publish ~load") == ["skipped", "CUT SHORT"]
+  script = each("~publish +load -load", "+publish -publish ~load")
+  expect not report_lines(flat_plan, script, :exited(0)).has("Marker problems")
+}
+
+test "a skip marker doesn't restart a stage, clear a restart or end a repeat" {
+  expect results(flat_plan, "+load -load ~load")[0] == "complete"
+  expect results(flat_plan, "+load -load +load ~load")[0] == "RESTARTED"
+  expect results("{regions_plan}\ntax: 1s", "{whole_emea} +emea ~tax +load")
+    == ["RESTARTED", "RESTARTED", "not reached", "not reached", "skipped"]
+  expect results("{regions_plan}\nload: 1s", "{whole_emea} +emea ~load")[4] == "not reached"
 }

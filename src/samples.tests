@@ -13,7 +13,7 @@ pub const plan = """
     check: 10s
   """
 
-// "+a" starts a stage, "-a" ends one, and any other word is a time to let pass.
+// "+a" starts a stage, "-a" ends one, "~a" skips one, and any other word is a time to let pass.
 pub fn replay(script: Str, has_succeeded: Bool = true, outline: Str = plan) -> History {
   var tracker = Tracker(plans.parse(outline).root), now = 0
   for word in script.words() {
@@ -21,6 +21,8 @@ pub fn replay(script: Str, has_succeeded: Bool = true, outline: Str = plan) -> H
       tracker.apply(Marker { kind: :start, name })
     } else if word.strip_prefix("-") is some(name) {
       tracker.apply(Marker { kind: :end, name })
+    } else if word.strip_prefix("~") is some(name) {
+      tracker.apply(Marker { kind: :skip, name })
     } else {
       now += millis.parse(word) else panic("a script's word is a marker or a time")
       if not tracker.advance(now) { return tracker.finish(false) }

@@ -1,5 +1,5 @@
 // Turns markers into nested stages, and makes the best of those that are missing or misplaced.
-import ./ledgers { Ending, Ledger, Loan, Statement }
+import ./ledgers { Ending, Ledger, Loan, Skip, Statement }
 import ./markers { Kind, Marker }
 import ./millis { Millis }
 import ./stages { Stage }
@@ -15,18 +15,20 @@ pub table Reason  | message: Str {
   already_running | "it was already running"
   already_over    | "it, or the stage around it, was already over"
   not_running     | "it wasn't running"
+  too_early       | "the stage around it hadn't started"
 }
 
 // Only `Tracker.finish` makes one.
 pub type History {
   pub readonly run: Statement,
   pub readonly loans: List<Loan>,
+  pub readonly skips: List<Skip>,
   pub readonly strays: Map<Stray, Sightings>,
   // the paths of the stages that started again, and didn't end again
   pub readonly restarted: Set<Text>,
   pub readonly started_late: Set<Text>,  // the paths of those that late markers would have started
   pub readonly seen: ProofOnly<List<Marker>>,  // all the markers that were applied
-  pub readonly unanswered: ProofOnly<SpecSet<Text>>,  // the names whose latest marker is a start
+  pub readonly unanswered: ProofOnly<SpecSet<Text>>,  // the names with a start, and no end since
 }
   claim every ran in @stages() { is_backed_by(ran, @seen) }
   claim if has_distinct_paths(@stages()) {
@@ -105,6 +107,7 @@ spec fn Tracker.has_placed(self, marker: Marker, earlier: Tracker) -> Bool {
   match marker.kind {
     :start => @has_just_started(marker.name)
     :end => @has_just_ended(marker.name, earlier)
+    :skip => @has_just_skipped(marker.name, earlier)
   }
 }
 
@@ -121,6 +124,13 @@ spec fn Tracker.has_just_ended(self, name: Str, earlier: Tracker) -> Bool {
     and @ended().last() is some(ran)
     and ran.stage.name == name
     and ran.ending == :announced
+}
+
+spec fn Tracker.has_just_skipped(self, name: Str, earlier: Tracker) -> Bool {
+  @ledger.skips.last() is some(skip)
+    and @ledger.skips == earlier.ledger.skips + [skip]
+    and skip.stage.name == name
+    and skip.at == @ledger.now
 }
 
 // One of the marker's counts has gone up by one, and no other count has changed.
@@ -177,11 +187,15 @@ pub fn Tracker.apply(edit self, marker: Marker) {
   claim @seen == old @seen + [marker] and @ledger.now == old @ledger.now
   claim every name: Text {
     @unanswered.has(name)
-      == if name == marker.name { marker.kind == :start } else { (old @unanswered).has(name) }
+      == if name == marker.name and marker.kind != :skip {
+        marker.kind == :start
+      } else {
+        (old @unanswered).has(name)
+      }
   }
 
-  // No marker is dropped. It starts or ends a stage of its name, or else it's counted as a stray
-  // and leaves the accounts alone.
+  // No marker is dropped. It starts, ends or skips a stage of its name, or else it's counted as a
+  // stray and leaves the accounts alone.
   claim (@has_placed(marker, old self) and identical(@strays, old @strays))
     or (@has_counted(marker, old self) and identical(@ledger, old @ledger))
 
@@ -196,13 +210,21 @@ pub fn Tracker.apply(edit self, marker: Marker) {
       or (marker.kind == :start and has_stage(old @ended(), marker.name, path))
   }
 
-  // The helpers have to keep the type's claims, so a start counts as unanswered only after them.
   @seen = proof_only(@seen + [marker])
-  @unanswered = proof_only(@unanswered.without(marker.name))
-  is_placed = @repeated_parent(marker) is none and match marker.kind {
-    :start => @start(marker.name)
-    :end => @end(marker.name)
+
+  // A skip says nothing of any attempt, so it leaves the repeats and restarts alone.
+  if marker.kind == :skip {
+    if @repeated_parent(marker) is not none or not @skip(marker.name) {
+      @count(Stray { marker, reason: @why_stray(marker) })
+    }
+
+    return
   }
+
+  // The helpers have to keep the type's claims, so a start counts as unanswered only after them.
+  @unanswered = proof_only(@unanswered.without(marker.name))
+  is_placed = @repeated_parent(marker) is none
+    and if marker.kind == :start { @start(marker.name) } else { @end(marker.name) }
 
   if is_placed {
     @repeating.clear()
@@ -219,6 +241,7 @@ pub fn Tracker.apply(edit self, marker: Marker) {
 // A late marker can't change the accounts, but a start or a restart is noted. `ahead` is a copy of
 // this tracker that follows such markers, to tell what they would have done.
 pub fn Tracker.apply_late(edit self, marker: Marker, edit ahead: Tracker) {
+  proved require marker.kind != :skip
   claim identical(@ledger, old @ledger)
   claim every path in old @restarted { @restarted.has(path) }
   claim every path in @restarted {
@@ -243,12 +266,13 @@ pub fn Tracker.apply_late(edit self, marker: Marker, edit ahead: Tracker) {
   }
 }
 
-// Like `apply_late`, but `ahead` is none until the first late marker makes the copy.
+// Like `apply_late`, but `ahead` is none until the first late marker makes the copy. A late skip
+// is kept from the copy too, or it would hide a late start of its stage.
 pub fn Tracker.follow_late(edit self, marker: Marker, edit ahead: Tracker?) {
   claim identical(@ledger, old @ledger) and @seen == old @seen
 
   var follower = ahead.take() else self
-  @apply_late(marker, edit follower)
+  if marker.kind != :skip { @apply_late(marker, edit follower) }
   ahead = follower
 }
 
@@ -348,6 +372,11 @@ fn Tracker.nearest_parent(self, name: Str) -> Size? {
   @ledger.running.find_last_where(account => account.stage.has_child(name))
 }
 
+// The depth of the innermost running stage that has this name in, or inside, a waiting child.
+fn Tracker.nearest_waiting(self, name: Str) -> Size? {
+  @ledger.running.find_last_where(account => account.waiting.any(stage => stage.includes(name)))
+}
+
 fn Tracker.start(edit self, name: Str) -> Bool {
   proved require has_marker(@seen, :start, name)
   claim before Ledger.close(_, ending) { ending == :unannounced }
@@ -371,9 +400,7 @@ fn Tracker.start_with_ancestors(edit self, name: Str) -> Bool {
   claim @has_same_notes(old self)
   claim result or identical(self, old self)
 
-  ancestor =
-    @ledger.running.find_last_where(account => account.waiting.any(stage => stage.includes(name)))
-  depth = ancestor else return false
+  depth = @nearest_waiting(name) else return false
   @close_inside(depth)
   while @waiting().find_where(stage => stage.includes(name)) is some(position) {
     invariant (@has_running(name) and @has_just_started(name))
@@ -411,6 +438,14 @@ fn Tracker.end(edit self, name: Str) -> Bool {
   true
 }
 
+fn Tracker.skip(edit self, name: Str) -> Bool {
+  depth = @nearest_parent(name) else return false
+  position =
+    @ledger.running[depth].waiting.find_where(stage => stage.name == name) else return false
+  @ledger.skip(depth, position)
+  true
+}
+
 fn Tracker.close(edit self, ending: Ending) {
   proved require ending != :announced
     or not @unanswered.has(@ledger.running[@ledger.depth()].stage.name)
@@ -440,7 +475,7 @@ fn Tracker.close_inside(edit self, depth: Size) {
   }
 }
 
-// The innermost stage's children that haven't started.
+// The innermost stage's children that may yet start.
 fn Tracker.waiting(self) -> [Stage] { @ledger.running[@ledger.depth()].waiting }
 
 fn Tracker.is_running(self, name: Str) -> Bool {
@@ -455,7 +490,14 @@ fn Tracker.why_stray(self, marker: Marker) -> Reason {
   proof ledgers.ended_are_planned(@ledger)
   if not @ledger.running[0].stage.includes(marker.name) { return :unknown }
   if marker.kind == :end { return :not_running }
-  if @is_running(marker.name) { :already_running } else { :already_over }
+  if @is_running(marker.name) { return :already_running }
+
+  // Here a start marker would have started the stages around this one.
+  is_too_early = marker.kind == :skip
+    and @repeated_parent(marker) is none
+    and @nearest_parent(marker.name) is none
+    and @nearest_waiting(marker.name) is not none
+  if is_too_early { :too_early } else { :already_over }
 }
 
 pub fn Tracker.finish(take self, has_succeeded: Bool) -> History {
@@ -463,15 +505,18 @@ pub fn Tracker.finish(take self, has_succeeded: Bool) -> History {
 
   // Nothing that was recorded is lost, however the run ends.
   claim result.run.ended_at == old @ledger.now and result.loans == old @ledger.loans
+  claim result.skips == old @ledger.skips
   claim identical(result.strays, old @strays) and identical(result.restarted, old @restarted)
   claim identical(result.started_late, old @started_late)
   claim result.seen == old @seen and identical(result.unanswered, old @unanswered)
 
   Tracker { ledger, strays, restarted, started_late, seen, unanswered, .. } = take self
   loans = copy ledger.loans
+  skips = copy ledger.skips
   History {
     run: ledger.finish(has_succeeded),
     loans,
+    skips,
     strays,
     restarted,
     started_late,

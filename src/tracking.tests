@@ -59,8 +59,27 @@ test "a marker that fits nowhere is counted, and changes nothing" {
   ]
 }
 
+test "a skip applies to the nearest stage of its name, and whatever is running goes on" {
+  script = "+extract +ledgers 1s ~check ~publish 1s -ledgers -extract"
+  expect shape(script) == "extract[0..2 ledgers[0..2]]" and strays(script).is_empty()
+  expect replay(script).skips.map(skip => skip.stage.path) == ["extract/check", "publish"]
+}
+
+test "a skip that's ignored gets a start's reason, unless the stage around it is yet to start" {
+  expect strays("~x ~ledgers +extract ~extract")
+    == ["x unknown 1", "ledgers too_early 1", "extract already_running 1"]
+  expect strays("~extract ~extract ~ledgers")
+    == ["extract already_over 1", "ledgers already_over 1"]
+  expect strays("+extract -extract ~ledgers") == ["ledgers already_over 1"]
+
+  // publish/check is meant only once extract/check is no longer the nearest.
+  expect strays("+extract +check -check ~check") == ["check already_over 1"]
+  expect strays("+extract +check -check -extract ~check") == ["check too_early 1"]
+  expect strays("+extract -extract +extract ~check")[1] == "check already_over 1"
+}
+
 type Name = extract | ledgers | check | publish | other
-type Step = start(Name) | end(Name) | wait(Seconds)
+type Step = start(Name) | end(Name) | skip(Name) | wait(Seconds)
 type Seconds = Int where 0 <= it <= 40
 
 test "whatever the markers, each is accounted for and the books balance" (
@@ -72,6 +91,7 @@ test "whatever the markers, each is accounted for and the books balance" (
     match step {
       :start(name) => tracker.apply(Marker { kind: :start, name: name.name })
       :end(name) => tracker.apply(Marker { kind: :end, name: name.name })
+      :skip(name) => tracker.apply(Marker { kind: :skip, name: name.name })
       :wait(seconds) => now += seconds * 1000
     }
 
@@ -83,6 +103,7 @@ test "whatever the markers, each is accounted for and the books balance" (
   all = flatten(history.run)
   used = all[1..].count(stage => stage.beginning == :announced)
     + all[1..].count(stage => stage.ending == :announced)
+    + history.skips.size
   expect used + history.strays.values().sum(seen => seen.count) == marker_count
 
   for statement in all {
@@ -91,7 +112,8 @@ test "whatever the markers, each is accounted for and the books balance" (
       history.loans.filter(loan => inside.has(loan.borrower) and not inside.has(loan.lender))
     expect statement.borrowed == from_outside.sum(loan => loan.amount())
     expect statement.granted >= statement.stage.minimum
-    expect statement.children.size + statement.unstarted.size == statement.stage.children.size
+    expect statement.children.size + statement.skipped.size + statement.unstarted.size
+      == statement.stage.children.size
   }
 
   expect all.sum(stage => stage.own) == history.run.total()
