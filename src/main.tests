@@ -584,3 +584,48 @@ test "a skip marker that doesn't apply is reported" with scenarios {
     """
   expect_replay(plan, "{record}\n", 3, report)
 }
+
+fn run_with_patterns(patterns: Str) -> CommandResult {
+  scenarios.write_file(
+    "quarter",
+    "deadline: 7s\n{patterns}\nextract: 1s\ntax: 5s minimum 5s\npublish: 1s\n",
+  )
+  run_command("--pipe quarter close")
+}
+
+test "a live run skips a stage only if its plan has a skip marker" with scenarios {
+  with_tool(() => {
+    output = "BEGIN extract\nEND extract\n[02:00] Skipping tax\nBEGIN publish\n"
+    Exec.register("close", Script {
+      steps: [:stdout(output), :sleep(3s), :stdout("END publish\n")],
+    })
+
+    ran = run_with_patterns(`skip marker: [*] Skipping {stage}`)
+    expect ran.exit_code == 0 and ran.stdout == "{output}END publish\n"
+    expect ran.stderr.contains("is skipped, and returns 5s")
+
+    Exec.register("close", Script { steps: [:stdout("{output}SKIP tax\n"), :sleep(8s)] })
+    stopped = run_with_patterns("")
+    expect stopped.exit_code == 124
+    expect stopped.stderr.contains("The other 5s was promised to tax (5s).")
+  })
+}
+
+test "a skip marker may fit the start marker's pattern too, but can't be the same" with scenarios {
+  with_tool(() => {
+    patterns = """
+      start marker: == \{stage}
+      end marker: == \{stage} done
+      skip marker: == \{stage} skipped
+      """
+    output = "== extract\n== extract done\n== tax skipped\n== publish\n== publish done\n"
+    Exec.register("close", Script { steps: [:stdout(output)] })
+    ran = run_with_patterns(patterns)
+    expect ran.exit_code == 0 and ran.stderr.contains("is skipped, and returns 5s")
+
+    expect run_with_patterns(`skip marker: END {stage}`) == CommandResult {
+      exit_code: 125,
+      stderr: "phases: quarter:2: the skip marker is the same as the end marker\n",
+    }
+  })
+}

@@ -1,4 +1,4 @@
-// Recognizes the lines that announce a stage's start or end.
+// Recognizes the lines that announce that a stage starts, ends or is skipped.
 
 pub type Kind = start | end | skip
 pub data Marker { kind: Kind, name: Text }
@@ -67,7 +67,7 @@ fn Pattern.name_in(self, line: Str, planned: [Text]) -> Text? {
   longest
 }
 
-pub data Patterns { start: Pattern, end: Pattern, stage_names: List<Text> }
+pub data Patterns { start: Pattern, end: Pattern, skip: Pattern? = none, stage_names: List<Text> }
 
 pub fn Patterns.standard(take stage_names: List<Text>) -> Patterns {
   Patterns { start: Pattern.name_after("BEGIN "), end: Pattern.name_after("END "), stage_names }
@@ -75,19 +75,24 @@ pub fn Patterns.standard(take stage_names: List<Text>) -> Patterns {
 
 pub fn Patterns.recognize(self, line: Str) -> Marker? {
   text = line.trim()
-  starting = @start.name_in(text, @stage_names)
-  if @end.name_in(text, @stage_names) is some(name)
-      and not (starting is some(rival) and @prefers_start(rival, name)) {
-    return Marker { kind: :end, name }
-  }
-
-  Marker { kind: :start, name: try starting }
+  var best: Marker? = none
+  @try_pattern(@start, :start, text, edit best)
+  @try_pattern(@end, :end, text, edit best)
+  if @skip is some(pattern) { @try_pattern(pattern, :skip, text, edit best) }
+  best
 }
 
-// If both patterns fit, as "== {stage}" and "== {stage} done" may, the one that names a stage wins,
-// or else the one that explains more of the line. A tie is a start, since that can't make a stage
-// look complete.
-fn Patterns.prefers_start(self, start_name: Str, end_name: Str) -> Bool {
-  @stage_names.has(start_name)
-    or (not @stage_names.has(end_name) and start_name.size <= end_name.size)
+fn Patterns.try_pattern(self, pattern: Pattern, kind: Kind, line: Str, edit best: Marker?) {
+  name = pattern.name_in(line, @stage_names) else return
+  if not (best is some(rival) and @prefers_earlier(rival.name, name)) {
+    best = Marker { kind, name }
+  }
+}
+
+// If two patterns fit, as "== {stage}" and "== {stage} done" may, the one that names a stage wins,
+// or else the one that explains more of the line. A tie goes to the one that was tried first. So a
+// start wins it, since that can't make a stage look complete, and a skip loses it.
+fn Patterns.prefers_earlier(self, earlier_name: Str, later_name: Str) -> Bool {
+  @stage_names.has(earlier_name)
+    or (not @stage_names.has(later_name) and earlier_name.size <= later_name.size)
 }

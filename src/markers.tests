@@ -25,6 +25,18 @@ test "when both patterns fit, the closer one wins" {
   expect patterns(`{stage}.`, `.{stage}`).recognize(".a.")?.kind == :start
 }
 
+test "a skip wins by naming a stage, or else by a shorter name, and loses any tie" {
+  var all = Patterns { ..patterns(`== {stage}`, `-- {stage} *`), skip: Pattern(`* {stage} off`) }
+  expect all.recognize("== tax off") == Marker { kind: :skip, name: "tax" }
+  expect all.recognize("-- tax off") == Marker { kind: :end, name: "tax" }
+  expect all.recognize("-- old tax off") == Marker { kind: :end, name: "old" }
+
+  all.stage_names = ["old tax", "tax", "tax off"]
+  expect all.recognize("== tax off") == Marker { kind: :start, name: "tax off" }
+  expect all.recognize("-- old tax off") == Marker { kind: :end, name: "old tax" }
+  expect all.recognize("== old tax off") == Marker { kind: :skip, name: "old tax" }
+}
+
 test "an unusable pattern is refused" {
   expect Pattern(each("", "BEGIN *", `{stage} {stage}`)) fails :needs_one_name
   expect Pattern(each(`*{stage}`, `go {stage}*`, `** {stage}`)) fails :gaps_touch

@@ -14,7 +14,7 @@ type Line { number: Int, indent: Size, label: Text, value: Text }
 fn Line.error(self, message: Str) -> BadPlan { BadPlan { line_number: @number, message } }
 
 fn Line.is_setting(self) -> Bool {
-  @indent == 0 and @label is "deadline" | "start marker" | "end marker"
+  @indent == 0 and @label is "deadline" | "start marker" | "end marker" | "skip marker"
 }
 
 // Leaves out blank lines and comments.
@@ -53,6 +53,19 @@ fn parse_patterns(settings: Map<Text, Line>, outline: [Line]) -> Patterns {
   var patterns = Patterns.standard(outline.map(line => line.label))
   if settings.get("start marker") is some(line) { patterns.start = parse_pattern(line) }
   if settings.get("end marker") is some(line) { patterns.end = parse_pattern(line) }
+  if settings.get("skip marker") is some(line) {
+    skip = parse_pattern(line)
+    if skip == patterns.start {
+      fail line.error("the skip marker is the same as the start marker")
+    }
+
+    if skip == patterns.end {
+      fail line.error("the skip marker is the same as the end marker")
+    }
+
+    patterns.skip = skip
+  }
+
   if patterns.start == patterns.end {
     fail BadPlan { line_number: none, message: "the start marker and the end marker are the same" }
   }

@@ -49,6 +49,18 @@ test "a mistake in the settings is explained" {
     == "the start marker and the end marker are the same"
 }
 
+test "there's no skip marker unless the plan sets one, and it has to differ from the others" {
+  expect parse("deadline: 1s").patterns.skip is none
+  expect parse("deadline: 1s\nskip marker: [*] Skipping \{stage}").patterns
+      .recognize("[2] Skipping tax")
+    == Marker { kind: :skip, name: "tax" }
+  expect complaint("deadline: 1s\nskip marker: none") == "2: a marker needs exactly one \{stage}"
+  expect complaint("deadline: 1s\nskip marker: END \{stage}")
+    == "2: the skip marker is the same as the end marker"
+  expect complaint("deadline: 1s\nskip marker: go \{stage}\nstart marker: go \{stage}")
+    == "2: the skip marker is the same as the start marker"
+}
+
 test "a mistake in the outline is explained" {
   expect complaint("deadline: 9s\na 1s") == "2: expected a name and a colon, as in \"tax: 10m\""
   expect complaint("deadline: 9s\n: 1s") == "2: a stage needs a name"

@@ -44,6 +44,24 @@ test "a silent stage is stopped once only the minimums are left" {
   expect Clock.monotonic() - began == 60_001ms and Exec.signals[0] == :term
 }
 
+test "a skip puts off the stop by its stage's minimum" {
+  began = Clock.monotonic()
+  steps: List<ScriptStep> = [
+    :stdout("BEGIN ledgers\n"),
+    :sleep(60s),
+    :stdout("SKIP publish\n"),
+    :sleep(1h),
+  ]
+  played = play(Script { steps })
+  expect played.outcome == :stopped(:out_of_time) and played.history.run.total() == 90_000
+  expect Clock.monotonic() - began == 90_001ms
+}
+
+test "a skip with no line break counts only if the command succeeds" {
+  code = each(0, 1)
+  expect play(Script { code, steps: [:stdout("SKIP publish")] }).history.skips.size == 1 - code
+}
+
 test "a marker at the cutoff is in time, and a later one isn't" {
   delay = each(60_000ms, 60_001ms)
   played =
@@ -182,10 +200,14 @@ test "a restart that was still unread at the end counts, however the run ended" 
 type Name = extract | ledgers | check | publish
 type Markers = List<(Kind, Name)> where it.size <= 10
 
+table keyword(kind: Kind) -> Str {
+  :start => "BEGIN"
+  :end   => "END"
+  :skip  => "SKIP"
+}
+
 fn output_of(printed: [(Kind, Name)]) -> Text {
-  printed
-    .map(((kind, name)) => "{if kind == :start { "BEGIN" } else { "END" }} {name.name}\n")
-    .join("")
+  printed.map(((kind, name)) => "{keyword(kind)} {name.name}\n").join("")
 }
 
 fn history_in_time(printed: [(Kind, Name)]) -> History {
@@ -217,8 +239,9 @@ test "markers that come during a stop restart what they would have in time, and 
     == findings.flatten(history_in_time(early).run).map(each => (each.stage.path, each.ending))
 
   var restarted = Set<Text>()
-  for count in 0..=late.size {
-    restarted.add_all(history_in_time(early + late[..count]).restarted)
+  heeded = late.filter(marker => marker.0 != :skip)
+  for count in 0..=heeded.size {
+    restarted.add_all(history_in_time(early + heeded[..count]).restarted)
   }
 
   for statement in ran {

@@ -6,6 +6,7 @@ import ./tracking { History, Tracker }
 
 pub const plan = """
   deadline: 100s
+  skip marker: SKIP \{stage}
   extract: 50s
     ledgers: 20s minimum 5s
     check: 25s minimum 10s

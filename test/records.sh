@@ -53,6 +53,17 @@ expect_report '^  a +RESTARTED'
 expect_report 'killed by SIGKILL after 2s of 1m2s'
 expect_report 'left processes running'
 
+# A skip frees its minimum at once, and is replayed under a plan with no skip marker too.
+{ cat tight; echo 'skip marker: SKIP {stage}'; } > optional
+expect_round_trip 0 optional 'echo BEGIN a; echo SKIP b; sleep 3; echo END a'
+expect_replay 0 tight
+expect_report 'b +is skipped, and returns 1m$'
+
+# One that comes during the stop is recorded, and changes nothing.
+expect_round_trip 124 optional 'trap : TERM; echo BEGIN a; sleep 8; echo SKIP b'
+expect_report '^  b +not reached'
+grep -q ' late skip b$' run.rec || fail "the late skip wasn't recorded: $(cat run.rec)"
+
 # Odd characters in names come out the same on both streams.
 name=$(printf 'a\t\001\177\302\205\342\200\216\342\200\250\342\200\256\357\273\277\\z')
 printf 'deadline: 1m\n%s: 1s\n' "$name" > odd
