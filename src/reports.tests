@@ -156,7 +156,8 @@ fn repeated_stage(script: Str, kind: Kind, name: Str, repeating: [Text]) -> Text
     .map(ran => ran.stage.path)
   nearby = open.flat_map(ran => ran.stage.children)
   if nearby.last_where(stage => stage.name == name) is some(nearest) {
-    return if over.has(nearest.path) { nearest.path } else { none }
+    is_skipped = open.any(ran => ran.skipped.has(nearest))
+    return if is_skipped or over.has(nearest.path) { nearest.path } else { none }
   }
 
   can_start = open.any(ran => ran.unstarted.any(stage => stage.includes(name)))
@@ -395,4 +396,19 @@ test "a skip marker doesn't restart a stage, clear a restart or end a repeat" {
   expect results("{regions_plan}\ntax: 1s", "{whole_emea} +emea ~tax +load")
     == ["RESTARTED", "RESTARTED", "not reached", "not reached", "skipped"]
   expect results("{regions_plan}\nload: 1s", "{whole_emea} +emea ~load")[4] == "not reached"
+}
+
+test "a skipped stage that runs after all is reported, and isn't taken for another" {
+  script = "~emea +emea +load -load -emea"
+  expect results(regions_plan, script) == ["skipped", "skipped", "not reached", "not reached"]
+  expect report_lines(regions_plan, script, :exited(1)).filter(line => line.contains("ignored"))
+    == [
+      "0s  emea  start marker ignored: it, or the stage around it, was already over",
+      "0s  load  start marker ignored: it, or the stage around it, was already over",
+      "0s  load  end marker ignored: it wasn't running",
+      "0s  emea  end marker ignored: it wasn't running",
+    ]
+  expect results(regions_plan, "{script} +apac +load")[2..] == ["CUT SHORT", "CUT SHORT"]
+  expect results(regions_plan, "{whole_emea} +apac ~load +load")
+    == ["complete", "complete", "CUT SHORT", "skipped"]
 }

@@ -355,7 +355,8 @@ fn Tracker.repeated_parent(self, marker: Marker) -> Size? {
 }
 
 // A repeated marker means the nearest stage of its name, or else the one that ended last. Returns
-// none if the nearest is still running or waiting.
+// none if the nearest is still running or waiting. One that was skipped counts, so that if it runs
+// after all, its children aren't taken for those of a later stage.
 fn Tracker.finished_stage(self, name: Str) -> Stage? {
   claim if result is some(stage) { stage.name == name and is_over(@ended(), stage) }
   claim result is not none or @has_trace(name) or @is_waiting_nearby(name)
@@ -363,7 +364,9 @@ fn Tracker.finished_stage(self, name: Str) -> Stage? {
   depth = @nearest_parent(name) else return @last_ended.get(name)
   proof ledgers.finished_have_ended(@ledger.running, depth)
   proof ledgers.children_have_places(@ledger, depth)
-  @ledger.running[depth].finished.first_where(ran => ran.stage.name == name)?.stage
+  parent = @ledger.running[depth]
+  parent.finished.first_where(ran => ran.stage.name == name)?.stage
+    else parent.skipped.first_where(stage => stage.name == name)
 }
 
 // Stages with different parents may share a name, which then means the nearest of them. Returns
