@@ -1,5 +1,7 @@
 // A slow, plain version of the rules in README.md and NOTES.md. It keeps the stages in one flat
-// list, and passes time a millisecond at a time. It shares only the format of a time with the code.
+// list, and passes time a millisecond at a time. It shares only the format of a time and the kinds
+// of marker with the code.
+import ./markers { Kind }
 import ./millis { format }
 
 const already_over = "it, or the stage around it, was already over"
@@ -34,6 +36,7 @@ pub type Model {
   running: List<Size> = [0],
   started: List<Size> = [0],
   ended: List<Size> = [],
+  skipped: List<Size> = [],
   repeating: List<Size> = [],
   pub readonly now: Int = 0,
   pub is_rest_unknown: Bool = false,
@@ -54,7 +57,7 @@ fn Model.children(self, parent: Size) -> List<Size> {
 }
 
 fn Model.waiting(self, parent: Size) -> List<Size> {
-  @children(parent).filter(at => not @started.has(at))
+  @children(parent).filter(at => not @started.has(at) and not @skipped.has(at))
 }
 
 fn Model.promised_by(self, parent: Size) -> Int { @waiting(parent).sum(at => @nodes[at].minimum) }
@@ -188,7 +191,19 @@ fn Model.line(self, outer: Size, inner: Size) -> List<Size> {
   if inner == outer { [outer] } else { @line(outer, @parent(inner)) + [inner] }
 }
 
-pub fn Model.start(edit self, name: Str) {
+pub fn Model.apply(edit self, kind: Kind, name: Str) {
+  match kind {
+    :start => @start(name)
+    :end => @end(name)
+    :skip => @skip(name)
+  }
+}
+
+// Whether it was skipped, or a stage around it was.
+fn Model.is_skipped(self, at: Size) -> Bool { @line(0, at).any(outer => @skipped.has(outer)) }
+
+// The stages that a start marker would start, outermost first.
+fn Model.line_to_start(self, name: Str) -> List<Size>? {
   repeated = @in_repeat(name)
   candidates: List<Size> = if (repeated else @nearest(name)) is some(at) {
     [at]
@@ -196,19 +211,37 @@ pub fn Model.start(edit self, name: Str) {
     @all().filter(at => @nodes[at].name == name)
   }
 
-  lines = candidates.map(at => @unstarted_line(at))
-  for parent in reverse copy @running {
+  lines = candidates.filter(at => not @is_skipped(at)).map(at => @unstarted_line(at))
+  for parent in reverse @running {
     line =
       lines.first_where(each => each.first() is some(top) and @parent(top) == parent) else continue
-    for at in line { @open(at, at == line.last()) }
-    return
+    return line
   }
 
-  is_running = @running.any(at => @nodes[at].name == name)
-  @ignore("start", name, if is_running { "it was already running" } else { already_over })
+  none
 }
 
-pub fn Model.end(edit self, name: Str) {
+fn Model.why_not_start(self, name: Str) -> Text {
+  if @running.any(at => @nodes[at].name == name) { "it was already running" } else { already_over }
+}
+
+fn Model.start(edit self, name: Str) {
+  line = @line_to_start(name) else return @ignore("start", name, @why_not_start(name))
+  for at in line { @open(at, at == line.last()) }
+}
+
+fn Model.skip(edit self, name: Str) {
+  line = @line_to_start(name) else return @count_stray("skip", name, @why_not_start(name))
+  [at] = line else return @count_stray("skip", name, "the stage around it hadn't started")
+  minimum = @nodes[at].minimum
+  @nodes[@parent(at)].reserve += minimum
+  @skipped.push(at)
+  @events.push(
+    @note(at, if minimum == 0 { "is skipped" } else { "is skipped, and returns {format(minimum)}" })
+  )
+}
+
+fn Model.end(edit self, name: Str) {
   is_running = @running.any(at => @nodes[at].name == name)
   if @repeating.any(at => @nodes[at].name == name)
       or (not is_running and @in_repeat(name) is not none) {
@@ -239,7 +272,7 @@ fn Model.ignore(edit self, kind: Str, name: Str, reason: Str) {
   repeated = @in_repeat(name)
   meant =
     repeated else @nearest(name) else @ended.last_where(at => @nodes[at].name == name) else return
-  if repeated is none and not @ended.has(meant) { return }
+  if repeated is none and not @ended.has(meant) and not @skipped.has(meant) { return }
 
   @nodes[meant].is_restarted = kind == "start" and @ended.has(meant)
   if kind == "start" {
@@ -251,11 +284,13 @@ fn Model.ignore(edit self, kind: Str, name: Str, reason: Str) {
 
 // Of the markers that come during a stop, only one that starts or restarts a stage leaves any
 // trace.
-pub fn Model.note_late(edit self, markers: [(Bool, Text)]) {
+pub fn Model.note_late(edit self, markers: [(Kind, Text)]) {
   var ahead = copy self
-  for (is_start, name) in markers {
+  for (kind, name) in markers {
+    if kind == :skip { continue }
+    is_start = kind == :start
     earlier = ahead.started.size
-    if is_start { ahead.start(name) } else { ahead.end(name) }
+    ahead.apply(kind, name)
     for opened in ahead.started[earlier..] { @nodes[opened].is_started_late = is_start }
 
     at = ahead.repeating.last() else continue
@@ -309,6 +344,7 @@ fn dash_if_zero(length: Int) -> Text {
 
 fn Model.result(self, at: Size) -> Text {
   node = @nodes[at]
+  if @is_skipped(at) { return "skipped" }
   if node.is_restarted { return "RESTARTED" }
   if node.is_started_late { return "STARTED LATE" }
   match node.ending {

@@ -6,6 +6,7 @@ import system { FakeStdout }
 import unix { Machine, ProcessControl }
 import ./launching { Job }
 import ./leftovers { FakeCommand }
+import ./markers { Kind }
 import ./model { Model, Node }
 import ./plans
 import ./records
@@ -28,11 +29,12 @@ type Few = Int where 0 <= it <= 3
 data Entry { indent: Few, name: Name, own_budget: Few, own_minimum: Few }
 type Outline = List<Entry> where it.size <= 8
 
-// `next` prints the next marker of a flawless run, and `skip` loses it. Then the time passes.
-type Step = next | skip | start(Name) | end(Name)
+// `next` prints the next marker of a flawless run, and `lose` loses it. If that's a start,
+// `skip_next` skips its stage instead. Then the time passes.
+type Step = next | lose | skip_next | start(Name) | end(Name) | skip(Name)
 type Steps = List<(Step, Few)> where it.size <= 16
 type Pauses = List<Few> where it.size <= 16
-type Markers = List<(Bool, Name)> where it.size <= 6  // with true for a start
+type Markers = List<(Kind, Name)> where it.size <= 6
 type Finale = succeed | crash | hang
 
 fn nodes_of(outline: Outline, spare: Few) -> List<Node> {
@@ -62,7 +64,7 @@ fn nodes_of(outline: Outline, spare: Few) -> List<Node> {
 }
 
 fn plan_text(nodes: [Node]) -> Text {
-  var text = "deadline: {nodes[0].budget}ms"
+  var text = "deadline: {nodes[0].budget}ms\nskip marker: SKIP \{stage}"
   for node in nodes[1..] {
     indent = "  ".repeat(node.path.count("/"))
     text.add("\n{indent}{node.name}: {node.budget}ms minimum {node.minimum}ms")
@@ -71,14 +73,14 @@ fn plan_text(nodes: [Node]) -> Text {
   text
 }
 
-// The markers inside this stage, with true for a start.
-fn flawless(nodes: [Node], parent: Size) -> List<(Bool, Text)> {
-  var markers = List<(Bool, Text)>()
+// The markers inside this stage.
+fn flawless(nodes: [Node], parent: Size) -> List<(Kind, Text)> {
+  var markers = List<(Kind, Text)>()
   for at, node in nodes {
     if node.parent != parent { continue }
-    markers.push((true, node.name))
+    markers.push((:start, node.name))
     markers.append(flawless(nodes, at))
-    markers.push((false, node.name))
+    markers.push((:end, node.name))
   }
 
   markers
@@ -92,33 +94,42 @@ fn cells(section: Str) -> List<Text> {
   })
 }
 
-fn marker_of(step: Step, edit due: List<(Bool, Text)>) -> (Bool, Text)? {
-  marker: (Bool, Text)? = match step {
-    :next | :skip => due.pop()
-    :start(name) => (true, name.name)
-    :end(name) => (false, name.name)
+fn marker_of(step: Step, edit due: List<(Kind, Text)>) -> (Kind, Text)? {
+  match step {
+    :start(name) => (:start, name.name)
+    :end(name) => (:end, name.name)
+    :skip(name) => (:skip, name.name)
+    :next => due.pop()
+    :lose => {
+      _ = due.pop()
+      none
+    }
+    :skip_next => {
+      (kind, name) = try due.pop()
+      if kind == :end { return (kind, name) }
+      while due.pop() is some(inside) and inside.1 != name {}
+      (:skip, name)
+    }
   }
-
-  if step == :skip { none } else { marker }
 }
 
-fn print_marker(is_start: Bool, name: Str) -> ScriptStep {
-  :stdout("{if is_start { "BEGIN" } else { "END" }} {name}\n")
+fn print_marker(kind: Kind, name: Str) -> ScriptStep {
+  :stdout("{if kind == :start { "BEGIN" } else { kind.name.upper_ascii() }} {name}\n")
 }
 
 // A command with `last_words` ignores SIGTERM, and one of its processes prints them five seconds
 // on.
 fn compare(nodes: List<Node>, steps: [(Step, Few)], finale: Finale, last_words: Markers?) {
   lingers = last_words is not none
-  var model = Model(nodes), is_in_time = true, elapsed = 0, late = List<(Bool, Text)>()
+  var model = Model(nodes), is_in_time = true, elapsed = 0, late = List<(Kind, Text)>()
   var script = List<ScriptStep>(), due = flawless(nodes, 0).reversed()
   for (step, pause) in steps {
-    if marker_of(step, edit due) is some((is_start, name)) {
-      script.push(print_marker(is_start, name))
+    if marker_of(step, edit due) is some((kind, name)) {
+      script.push(print_marker(kind, name))
       if is_in_time {
-        if is_start { model.start(name) } else { model.end(name) }
+        model.apply(kind, name)
       } else if lingers or elapsed == model.now + 1 {
-        late.push((is_start, name))  // It's printed as the command is being stopped.
+        late.push((kind, name))  // It's printed as the command is being stopped.
       }
     }
 
@@ -132,9 +143,9 @@ fn compare(nodes: List<Node>, steps: [(Step, Few)], finale: Finale, last_words: 
     while model.tick() {}
   }
 
-  for (is_start, name) in last_words else [] {
-    script.push(print_marker(is_start, name.name))
-    late.push((is_start, name.name))
+  for (kind, name) in last_words else [] {
+    script.push(print_marker(kind, name.name))
+    late.push((kind, name.name))
   }
 
   if finale == :hang {
@@ -230,8 +241,8 @@ test "a replay agrees with the model, on any plan and record" (
   var lines = List<(Int, Text)>(), elapsed = 0
   for index, (step, pause) in own + (leftovers else []) {
     if index == own.size { lines.push((elapsed, "command ended")) }
-    if marker_of(step, edit due) is some((is_start, name)) {
-      lines.push((elapsed, "{if is_start { "start" } else { "end" }} {name}"))
+    if marker_of(step, edit due) is some((kind, name)) {
+      lines.push((elapsed, "{kind.name} {name}"))
     }
 
     elapsed += pause
@@ -244,8 +255,10 @@ test "a replay agrees with the model, on any plan and record" (
   for (at, event) in lines {
     while is_in_time and model.now < at { is_in_time = model.tick() }
     if not is_in_time { break }
-    if event.strip_prefix("start ") is some(name) { model.start(name) }
-    if event.strip_prefix("end ") is some(name) { model.end(name) }
+    for kind in Kind.all {
+      if event.strip_prefix("{kind.name} ") is some(name) { model.apply(kind, name) }
+    }
+
     if event == "command ended" { has_ended = true }
   }
 
