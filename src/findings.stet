@@ -53,20 +53,22 @@ pub fn status_of(ran: Statement, history: History) -> Status {
 // If the latest marker with a name is a start, whichever attempt that was, the stage isn't shown as
 // complete. Where stages share the name, this holds for one of them, and doesn't say which.
 pub proof fn unfinished_work_is_never_complete(history: History, ran: Statement) {
-  require tracking.has_distinct_paths(history.stages())
+  require tracking.has_distinct_paths(history.stages(), history.skips)
   require history.stages().has(ran) and history.unanswered.has(ran.stage.name)
   claim was_passed_over(history, ran.stage.name) or any namesake in history.stages() {
     namesake.stage.name == ran.stage.name and status_of(namesake, history).label != "complete"
   }
 
-  prove every other in history.stages() { tracking.is_over(history.stages(), other.stage) }
+  prove every other in history.stages() {
+    tracking.is_over(history.stages(), history.skips, other.stage)
+  }
 }
 
-// A stage of this name hadn't run when the stage around it ended, and was started only after that.
-// Its row has no times, and says "no markers".
+// A stage of this name was started only after it was skipped, or after the stage around it was
+// over. Its row has no times, and says "skipped" or "no markers".
 pub spec fn was_passed_over(history: History, name: Str) -> Bool {
   any path in history.restarted {
-    tracking.has_stage(history.stages(), name, path)
+    tracking.has_stage(history.stages(), history.skips, name, path)
       and every ran in history.stages() { ran.stage.path != path }
   }
 }

@@ -96,6 +96,12 @@ pub type Ledger {
   claim every depth in 1..@running.size { follows_plan(@running[depth - 1], @running[depth].stage) }
   claim follows_plan(@running[@running.size - 1], none)
 
+  claim every account in @running {
+    every stage in account.skipped {
+      any skip in @skips { skip.stage == stage }
+    }
+  }
+
   // No stretch of the clock is paid for by two loans.
   claim every loan in @loans { loan.from < loan.until <= @now }
   claim every at in 1..@loans.size { @loans[at - 1].until <= @loans[at].from }

@@ -31,9 +31,9 @@ pub type History {
   pub readonly unanswered: ProofOnly<SpecSet<Text>>,  // the names with a start, and no end since
 }
   claim every ran in @stages() { is_backed_by(ran, @seen) }
-  claim if has_distinct_paths(@stages()) {
+  claim if has_distinct_paths(@stages(), @skips) {
     every name: Text {
-      if @unanswered.has(name) { shows_unfinished(@stages(), @restarted, name) }
+      if @unanswered.has(name) { shows_unfinished(@stages(), @skips, @restarted, name) }
     }
   }
 
@@ -53,16 +53,21 @@ pub spec fn has_marker(seen: [Marker], kind: Kind, name: Str) -> Bool {
 }
 
 // If any stage of this name has ended, one of them lacks its end marker or has a restart recorded.
-pub spec fn shows_unfinished(all: [Statement], restarted: Set<Text>, name: Str) -> Bool {
+pub spec fn shows_unfinished(
+  all: [Statement],
+  skips: [Skip],
+  restarted: Set<Text>,
+  name: Str,
+) -> Bool {
   (every ran in all { ran.stage.name != name })
     or (any ran in all { ran.stage.name == name and ran.ending != :announced })
-    or any path in restarted { has_stage(all, name, path) }
+    or any path in restarted { has_stage(all, skips, name, path) }
 }
 
 // Restarts are recorded by path. `plans.parse` refuses a plan in which this could be false.
-pub spec fn has_distinct_paths(all: [Statement]) -> Bool {
+pub spec fn has_distinct_paths(all: [Statement], skips: [Skip]) -> Bool {
   every one: Stage, other: Stage {
-    if is_over(all, one) and is_over(all, other) and one.path == other.path {
+    if is_over(all, skips, one) and is_over(all, skips, other) and one.path == other.path {
       one.name == other.name
     }
   }
@@ -84,19 +89,21 @@ pub type Tracker {
     account.beginning != :announced or has_marker(@seen, :start, account.stage.name)
   }
 
-  claim every name, stage in @last_ended { stage.name == name and is_over(@ended(), stage) }
-  claim every stage in @repeating { is_over(@ended(), stage) }
+  claim every name, stage in @last_ended {
+    stage.name == name and is_over(@ended(), @ledger.skips, stage)
+  }
+  claim every stage in @repeating { is_over(@ended(), @ledger.skips, stage) }
   claim every ran in @ended() { @last_ended.has(ran.stage.name) }
 
   // A start marker with no end marker after it always leaves a trace.
-  claim if has_distinct_paths(@ended()) {
+  claim if has_distinct_paths(@ended(), @ledger.skips) {
     every name: Text {
       if @unanswered.has(name) { @has_trace(name) }
     }
   }
 
 spec fn Tracker.has_trace(self, name: Str) -> Bool {
-  @has_running(name) or shows_unfinished(@ended(), @restarted, name)
+  @has_running(name) or shows_unfinished(@ended(), @ledger.skips, @restarted, name)
 }
 
 spec fn Tracker.has_running(self, name: Str) -> Bool {
@@ -131,6 +138,18 @@ spec fn Tracker.has_just_skipped(self, name: Str, earlier: Tracker) -> Bool {
     and @ledger.skips == earlier.ledger.skips + [skip]
     and skip.stage.name == name
     and skip.at == @ledger.now
+    and ledgers.promised(@ledger.running)
+      == ledgers.promised(earlier.ledger.running) - skip.stage.minimum
+}
+
+// A running stage has a waiting child of this name, and none further in has a child of that name.
+spec fn Tracker.can_skip(self, name: Str) -> Bool {
+  any depth, account in @ledger.running {
+    (any stage in account.waiting { stage.name == name })
+      and every inner in depth + 1..@ledger.running.size {
+        every child in @ledger.running[inner].stage.children { child.name != name }
+      }
+  }
 }
 
 // One of the marker's counts has gone up by one, and no other count has changed.
@@ -142,15 +161,16 @@ spec fn Tracker.has_counted(self, marker: Marker, earlier: Tracker) -> Bool {
   }
 }
 
-pub spec fn has_stage(all: [Statement], name: Str, path: Str) -> Bool {
+pub spec fn has_stage(all: [Statement], skips: [Skip], name: Str, path: Str) -> Bool {
   any stage: Stage {
-    is_over(all, stage) and stage.name == name and stage.path == path
+    is_over(all, skips, stage) and stage.name == name and stage.path == path
   }
 }
 
-// A stage is over once it has ended, or a stage around it has.
-pub spec fn is_over(all: [Statement], stage: Stage) -> Bool {
-  any ran in all { stages.encloses(ran.stage, stage) }
+// A stage is over once it, or a stage around it, has ended or been skipped.
+pub spec fn is_over(all: [Statement], skips: [Skip], stage: Stage) -> Bool {
+  (any ran in all { stages.encloses(ran.stage, stage) })
+    or any skip in skips { stages.encloses(skip.stage, stage) }
 }
 
 spec fn Tracker.ended(self) -> [Statement] { ledgers.ended(@ledger.running) }
@@ -199,15 +219,31 @@ pub fn Tracker.apply(edit self, marker: Marker) {
   claim (@has_placed(marker, old self) and identical(@strays, old @strays))
     or (@has_counted(marker, old self) and identical(@ledger, old @ledger))
 
+  // Only a skip marker skips a stage. Outside a repeat, it does so whenever it can.
+  claim marker.kind == :skip or @ledger.skips == old @ledger.skips
+  claim if marker.kind == :skip
+      and (old @repeating).is_empty()
+      and (old self).can_skip(marker.name) {
+    @has_just_skipped(marker.name, old self)
+  }
+
+  // It never starts or ends a stage, or touches a repeat.
+  claim if marker.kind == :skip {
+    @ledger.running.size == old @ledger.running.size
+      and @ended() == old @ended()
+      and @repeating == old @repeating
+  }
+
   // A restart stays recorded until an end marker with that stage's name comes.
   claim every path in old @restarted {
-    @restarted.has(path) or (marker.kind == :end and has_stage(old @ended(), marker.name, path))
+    @restarted.has(path)
+      or (marker.kind == :end and has_stage(old @ended(), old @ledger.skips, marker.name, path))
   }
 
   // One is recorded only for a stage that's over, and by a start marker with its name.
   claim every path in @restarted {
     (old @restarted).has(path)
-      or (marker.kind == :start and has_stage(old @ended(), marker.name, path))
+      or (marker.kind == :start and has_stage(old @ended(), old @ledger.skips, marker.name, path))
   }
 
   @seen = proof_only(@seen + [marker])
@@ -245,7 +281,8 @@ pub fn Tracker.apply_late(edit self, marker: Marker, edit ahead: Tracker) {
   claim identical(@ledger, old @ledger)
   claim every path in old @restarted { @restarted.has(path) }
   claim every path in @restarted {
-    (old @restarted).has(path) or (marker.kind == :start and has_stage(@ended(), marker.name, path))
+    (old @restarted).has(path)
+      or (marker.kind == :start and has_stage(@ended(), @ledger.skips, marker.name, path))
   }
 
   // A stage is noted as started late just if it would now be running and isn't, and it stays noted.
@@ -270,6 +307,11 @@ pub fn Tracker.apply_late(edit self, marker: Marker, edit ahead: Tracker) {
 // is kept from the copy too, or it would hide a late start of its stage.
 pub fn Tracker.follow_late(edit self, marker: Marker, edit ahead: Tracker?) {
   claim identical(@ledger, old @ledger) and @seen == old @seen
+  claim if marker.kind == :skip {
+    identical(self, old self)
+      and ahead is some(copied)
+      and identical(copied, old ahead else old self)
+  }
 
   var follower = ahead.take() else self
   if marker.kind != :skip { @apply_late(marker, edit follower) }
@@ -281,7 +323,7 @@ fn Tracker.is_inside(self, path: Str) -> Bool {
 }
 
 fn Tracker.is_done_with(self, stage: Stage) -> Bool {
-  claim if result { is_over(@ended(), stage) }
+  claim if result { is_over(@ended(), @ledger.skips, stage) }
 
   depth = @ledger.running.find_where(
     account => account.finished.any(ran => stages.encloses(ran.stage, stage))
@@ -296,12 +338,12 @@ fn Tracker.count(edit self, stray: Stray) {
 
 // The ledger times only a stage's first attempt, but the last decides whether it finished.
 fn Tracker.note_attempt(edit self, marker: Marker) {
-  proved require not @unanswered.has(marker.name)
+  proved require marker.kind != :skip and not @unanswered.has(marker.name)
   claim identical(self, Tracker { ..old self, restarted: @restarted, repeating: @repeating })
   claim every path: Text {
     @restarted.has(path) == (old @restarted).has(path)
       or (@restarted.has(path) == (marker.kind == :start)
-        and has_stage(@ended(), marker.name, path))
+        and has_stage(@ended(), @ledger.skips, marker.name, path))
   }
 
   claim if marker.kind == :start
@@ -312,7 +354,7 @@ fn Tracker.note_attempt(edit self, marker: Marker) {
 
   // `line` ends with the stage that's meant, and belongs at `depth` among those being repeated.
   (depth, line): (Int, List<Stage>) = if @repeated_parent(marker) is some(parent) {
-    proof inner_stages_are_over(@ended(), @repeating[parent])
+    proof inner_stages_are_over(@ended(), @ledger.skips, @repeating[parent])
     (parent + 1, @repeating[parent].line_to(marker.name))
   } else {
     (0, [@finished_stage(marker.name) else return])
@@ -329,7 +371,8 @@ fn Tracker.note_attempt(edit self, marker: Marker) {
 }
 
 fn Tracker.set_restarted(edit self, stage: Stage, is_restarted: Bool) {
-  proved require is_over(@ended(), stage) and (is_restarted or not @unanswered.has(stage.name))
+  proved require is_over(@ended(), @ledger.skips, stage)
+    and (is_restarted or not @unanswered.has(stage.name))
   claim identical(self, Tracker { ..old self, restarted: @restarted })
   claim every path: Text {
     @restarted.has(path)
@@ -358,7 +401,10 @@ fn Tracker.repeated_parent(self, marker: Marker) -> Size? {
 // none if the nearest is still running or waiting. One that was skipped counts, so that if it runs
 // after all, its children aren't taken for those of a later stage.
 fn Tracker.finished_stage(self, name: Str) -> Stage? {
-  claim if result is some(stage) { stage.name == name and is_over(@ended(), stage) }
+  claim if result is some(stage) {
+    stage.name == name and is_over(@ended(), @ledger.skips, stage)
+  }
+
   claim result is not none or @has_trace(name) or @is_waiting_nearby(name)
 
   depth = @nearest_parent(name) else return @last_ended.get(name)
@@ -442,6 +488,11 @@ fn Tracker.end(edit self, name: Str) -> Bool {
 }
 
 fn Tracker.skip(edit self, name: Str) -> Bool {
+  claim if result { @has_just_skipped(name, old self) } else { identical(self, old self) }
+  claim result or not @can_skip(name)
+  claim @ledger.running.size == old @ledger.running.size and @ended() == old @ended()
+
+  proof ledgers.waiting_are_children(@ledger)
   depth = @nearest_parent(name) else return false
   position =
     @ledger.running[depth].waiting.find_where(stage => stage.name == name) else return false

@@ -8,13 +8,28 @@ pub proof fn finished_have_ended(accounts: [Account], depth: Size) {
   prove every child in accounts[depth].finished { whole_tree(child).has(child) }
 }
 
-// A child that isn't waiting is either finished or running.
+// A child that isn't waiting is skipped, finished or running.
 pub proof fn children_have_places(ledger: Ledger, depth: Size) {
   require depth < ledger.running.size
   claim every stage in ledger.running[depth].stage.children {
     ledger.running[depth].waiting.has(stage)
+      or ledger.running[depth].skipped.has(stage)
       or (depth < ledger.depth() and ledger.running[depth + 1].stage == stage)
       or any child in ledger.running[depth].finished { child.stage == stage }
+  }
+}
+
+pub proof fn waiting_are_children(ledger: Ledger) {
+  claim every account in ledger.running {
+    every stage in account.waiting { account.stage.children.has(stage) }
+  }
+
+  prove every depth, account in ledger.running {
+    if depth < ledger.depth() {
+      follows_plan(account, ledger.running[depth + 1].stage)
+    } else {
+      follows_plan(account, none)
+    }
   }
 }
 

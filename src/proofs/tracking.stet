@@ -13,10 +13,10 @@ spec fn Tracker.is_waiting_nearby(self, name: Str) -> Bool {
     and any stage in @ledger.running[depth].waiting { stage.name == name }
 }
 
-proof fn inner_stages_are_over(all: [Statement], outer: Stage) {
-  require is_over(all, outer)
+proof fn inner_stages_are_over(all: [Statement], skips: [Skip], outer: Stage) {
+  require is_over(all, skips, outer)
   claim every inner: Stage {
-    if stages.encloses(outer, inner) { is_over(all, inner) }
+    if stages.encloses(outer, inner) { is_over(all, skips, inner) }
   }
 
   prove every ran in all {
@@ -27,6 +27,16 @@ proof fn inner_stages_are_over(all: [Statement], outer: Stage) {
     }
   } by {
     enclosing_is_transitive(ran.stage, outer, inner)
+  }
+
+  prove every skip in skips {
+    every inner: Stage {
+      if stages.encloses(skip.stage, outer) and stages.encloses(outer, inner) {
+        stages.encloses(skip.stage, inner)
+      }
+    }
+  } by {
+    enclosing_is_transitive(skip.stage, outer, inner)
   }
 }
 
