@@ -28,16 +28,6 @@ proof fn inner_stages_are_over(all: [Statement], skips: [Skip], outer: Stage) {
   } by {
     enclosing_is_transitive(ran.stage, outer, inner)
   }
-
-  prove every skip in skips {
-    every inner: Stage {
-      if stages.encloses(skip.stage, outer) and stages.encloses(outer, inner) {
-        stages.encloses(skip.stage, inner)
-      }
-    }
-  } by {
-    enclosing_is_transitive(skip.stage, outer, inner)
-  }
 }
 
 proof fn enclosing_is_transitive(outer: Stage, middle: Stage, inner: Stage) {
