@@ -79,9 +79,15 @@ Indentation nests the stages, and the budgets inside a stage have to fit in its 
 
 In the table, Borrowed is what came from outside a stage, for itself or its children, and Lent is what overruns took from its own reserve.
 
+If the command says when it skips a stage, give the plan a third pattern. It has no default, and can't be the same as either of the others:
+
+    skip marker: [*] Skipping {stage}
+
+A skip marker applies to a stage that hasn't started, and whose parent is running. The stage needn't be next, and whatever is running goes on. Its minimum goes at once to its parent's reserve. It and all the stages inside it have the Result `skipped`, no times and no missing markers. Any other skip marker is reported as ignored, and restarts nothing.
+
 If a stage's start marker comes again after the stage is over, and no end marker for it follows, its Result is RESTARTED, however the run ends. No other stage's Result changes, not even its parent's. Only the first attempt is timed as that stage, and a later one counts toward whichever stage is running.
 
-A marker is late if it comes once the run or its leftover processes are being stopped, or is a failed command's last line with no line break. A late marker never ends a stage. If it would have started one, that stage is STARTED LATE and has no times, and so is any stage around it that would have started with it. It may have done some or all of its work.
+A marker is late if it comes once the run or its leftover processes are being stopped, or is a failed command's last line with no line break. A late marker never ends or skips a stage. If it would have started one, that stage is STARTED LATE and has no times, and so is any stage around it that would have started with it. It may have done some or all of its work.
 
 When time runs out, the stage that "Used up the deadline" is the one whose Own is furthest over its plan, which is its budget less its children's. If there's none, or it's over by less than a hundredth of the stopped stage's Own, the stopped stage is blamed: the innermost that was running, or the run if none was.
 
@@ -108,9 +114,9 @@ Times are as in a plan, count from the run's start, and never go back. After the
 
 | Line | Meaning |
 |-|-|
-| `start NAME`, `end NAME` | A marker. The name is the rest of the line. |
-| `late start NAME`, `late end NAME` | A marker that came during a stop. Every marker after a late one is late too. |
-| `partial start NAME`, `partial end NAME` | A marker that's late only because it was a failed or stopped command's last line, with no line break. |
+| `start NAME`, `end NAME`, `skip NAME` | A marker. The name is the rest of the line. |
+| `late start NAME`, `late end NAME`, `late skip NAME` | A marker that came during a stop. Every marker after a late one is late too. |
+| `partial start NAME`, `partial end NAME`, `partial skip NAME` | A marker that's late only because it was a failed or stopped command's last line, with no line break. |
 | `command ended` | From here on, only leftover processes remained. It may also come just before the ending of a run that had none. |
 | `warning leftovers` | Leftover processes were stopped. |
 | `warning grace expired` | The command didn't stop when asked, and was killed. |
@@ -132,7 +138,8 @@ An empty record is valid. A last line with no line break may be torn, and is ign
 ## Limits
 
 - The blame is a guess, since phases can't know how much longer the stopped stage needed.
-- A skipped stage keeps its minimum until its parent ends, since it may only be out of order. So the run can be stopped that much early. Give an optional stage no minimum.
+- A stage that's left out with no skip marker keeps its minimum until its parent ends, since it may only be out of order. So the run can be stopped that much early. Have the command print a skip marker once the stage's parent is running, or else give an optional stage no minimum.
+- A skip can't be taken back. If the stage runs after all, it has no minimum and stays `skipped`, and its markers are reported as ignored.
 - An end marker that a stage prints as it fails, say from a `finally` block, is believed, so the stage is shown as complete. That includes one from a worker that outlives a crashed command, until phases begins to stop that worker. Have the command print it only on success.
 - If a pattern has a `*` after `{stage}`, a stage that the plan leaves out can be taken for one that it has. With `Finished {stage} in *`, the end of `cash in hand` ends `cash`, unless the plan lists both.
 - If /proc hides the command, as `hidepid` does one that runs as another user, phases can't see it end before its leftover processes do, and counts them as part of it.
@@ -145,21 +152,23 @@ These hold with any plan, markers and timing. They start from the markers that w
 **Time**
 - Every millisecond of the deadline is in exactly one place: spent, in a reserve, or promised. What's lent leaves the lender's reserve, and no two loans pay for the same moment.
 - Each stage's own time plus its children's time equals its total, and those are the times in its row. What it was granted and borrowed equals what it spent and returned.
-- A stage that starts is granted its budget, or all that its parent can spare, and never less than its minimum. An overrun never touches the minimums of the stages that are waiting, and none of them is dropped before its parent ends.
+- A stage that starts is granted its budget, or all that its parent can spare, and never less than its minimum. An overrun never touches the minimums of the stages that are waiting, and none of them is dropped before its parent ends, unless it's skipped.
+- Only a skip marker with its name skips a stage. The stage then stops waiting, so no time is kept for it. Its minimum goes to its parent's reserve, and no other reserve or promise changes.
+- Outside a repeat, a skip marker skips a stage whenever the nearest of its name is a waiting child of a running stage. That it skips that very one where stages share a name, and how a skip is shown in the report, are only tested.
 - The nearest reserve lends first. Each stage has borrowed just what left the reserves outside it, and the loans name each lender for what it gave. Which borrower a loan names, and the Borrowed and Lent columns, are only tested.
-- Time runs out exactly when the time spent, plus those minimums, would pass the deadline, and the run is never stopped for time while a reserve has any left. Stopping it promptly is only tested.
+- Time runs out exactly when the time spent, plus the waiting stages' minimums, would pass the deadline, and the run is never stopped for time while a reserve has any left. Stopping it promptly is only tested.
 
 **Results**
 - When the command fails or crashes, or the run is stopped, every stage that's still running is recorded as cut short. When it succeeds, they're recorded as having no end marker. Neither changes a stage that was over.
 - A stage is labeled "complete" only if a start marker and an end marker with its name both came, and it has no restart recorded.
-- A restart is recorded only by a start marker with the name of a stage that's over, and stays until an end marker with that name comes. That the end marker does clear it is only tested.
-- If the last marker with a stage's name is a start, on whichever attempt, the stage isn't labeled "complete". This supposes that no two stages have the same path, and refusing such a plan is only tested.
+- A restart is recorded only by a start marker with the name of a stage that's over or skipped, and stays until an end marker with that name comes. A skip marker neither records nor clears one. That the end marker does clear it is only tested.
+- If the last start or end marker with a stage's name is a start, on whichever attempt, the stage isn't labeled "complete". This supposes that no two stages have the same path, and refusing such a plan is only tested.
 - Where stages share a name, those three rules go by the name alone, so the last says only that one of them isn't complete. Choosing the one that a marker means is only tested.
 - Once phases has begun to stop processes, no whole line that it reads is taken as in time. That this goes for a leftover's last line with no line break too, and that all that was printed before then is read first, are only tested.
-- A late marker never changes a stage's times, ends a stage, or clears a restart or a late start. Which stages it makes RESTARTED or STARTED LATE is only tested.
+- A late marker never changes a stage's times, ends or skips a stage, or clears a restart or a late start. A late skip marker changes nothing that's reported. Which stages it makes RESTARTED or STARTED LATE is only tested.
 
 **The report and the exit**
-- Every marker either starts or ends a stage of its name, or is counted as ignored. The list of marker problems has each ignored marker, each stage that's out of order, and each marker that's missing from a first attempt, unless the run was cut short before it was due, the stage started late or its parent never ran. The problems' times and reasons, and that there are no false ones, are only tested.
+- Every marker starts, ends or skips a stage of its name, or is counted as ignored. The list of marker problems has each ignored marker, each stage that's out of order, and each marker that's missing from a first attempt, unless the run was cut short before it was due, the stage was skipped or started late, or its parent never ran. The problems' times and reasons, and that there are no false ones, are only tested.
 - An "Over budget" line names a stage whose total is more than its budget. Every stage whose own work ran over is ranked, with the worst first. That no line is left out is only tested.
 - A run that's stopped for time has exactly one "Used up the deadline" line in its verdict, and no other run has any. Which stage it names is only tested.
 - Once the command has run, the exit code is 0 only if its own was, no lost output or failed write to the record was noticed, and no signal came in the wait for a reader or the disk. Noticing those, and printing the report after such a signal, are only tested.
