@@ -147,14 +147,16 @@ An empty record is valid. A last line with no line break may be torn, and is ign
 
 ## What's proved
 
-These hold with any plan, markers and timing. They start from the markers that were recognized and the times at which they were read. Late markers are left out of these rules, except where one names them.
+These hold with any plan, markers and timing. They start from the markers that were recognized and the times at which they were read, so a marker that's misread, or held back by a slow reader, is outside them. Late markers are left out too, except where a rule names them.
+
+Where stages share a name, the rules about markers go by the name alone: they hold for some stage of that name. Choosing the one that a marker means is only tested.
 
 **Time**
 - Every millisecond of the deadline is in exactly one place: spent, in a reserve, or promised. What's lent leaves the lender's reserve, and no two loans pay for the same moment.
 - Each stage's own time plus its children's time equals its total, and those are the times in its row. What it was granted and borrowed equals what it spent and returned.
 - A stage that starts is granted its budget, or all that its parent can spare, and never less than its minimum. An overrun never touches the minimums of the stages that are waiting, and none of them is dropped before its parent ends, unless it's skipped.
 - Only a skip marker with its name skips a stage. The stage then stops waiting, so no time is kept for it. Its minimum goes to its parent's reserve, and no other reserve or promise changes.
-- Outside a repeat, a skip marker skips a stage whenever the nearest of its name is a waiting child of a running stage. That it skips that very one where stages share a name, and how a skip is shown in the report, are only tested.
+- A skip marker does skip a stage if the nearest stage of that name is still waiting, and its parent is running. The proof leaves out repeats, in which the command runs a stage that was already over or skipped. Telling when a repeat begins and ends, and showing a skip in the report, are only tested.
 - The nearest reserve lends first. Each stage has borrowed just what left the reserves outside it, and the loans name each lender for what it gave. Which borrower a loan names, and the Borrowed and Lent columns, are only tested.
 - Time runs out exactly when the time spent, plus the waiting stages' minimums, would pass the deadline, and the run is never stopped for time while a reserve has any left. Stopping it promptly is only tested.
 
@@ -163,13 +165,12 @@ These hold with any plan, markers and timing. They start from the markers that w
 - A stage is labeled "complete" only if a start marker and an end marker with its name both came, and it has no restart recorded.
 - A restart is recorded only by a start marker with the name of a stage that's over or skipped, and stays until an end marker with that name comes. A skip marker neither records nor clears one. That the end marker does clear it is only tested.
 - If the last start or end marker with a stage's name is a start, on whichever attempt, the stage isn't labeled "complete". This supposes that no two stages have the same path, and refusing such a plan is only tested.
-- Where stages share a name, those three rules go by the name alone, so the last says only that one of them isn't complete. Choosing the one that a marker means is only tested.
-- Once phases has begun to stop processes, no whole line that it reads is taken as in time. That this goes for a leftover's last line with no line break too, and that all that was printed before then is read first, are only tested.
+- Once phases has begun to stop processes, every marker that it reads on a whole line is late. Two things are only tested: reading all the earlier output before leftovers are stopped, and treating a last line with no line break as late, whether it's a failed command's or a stopped leftover's.
 - A late marker never changes a stage's times, ends or skips a stage, or clears a restart or a late start. A late skip marker changes nothing that's reported. Which stages it makes RESTARTED or STARTED LATE is only tested.
 
 **The report and the exit**
 - Every marker starts, ends or skips a stage of its name, or is counted as ignored. The list of marker problems has each ignored marker, each stage that's out of order, and each marker that's missing from a first attempt, unless the run was cut short before it was due, the stage was skipped or started late, or its parent never ran. The problems' times and reasons, and that there are no false ones, are only tested.
-- An "Over budget" line names a stage whose total is more than its budget. Every stage whose own work ran over is ranked, with the worst first. That no line is left out is only tested.
+- An "Over budget" line names a stage whose total is more than its budget. phases finds every stage whose own work ran over, and which ran over most. That no line is left out, and their order, are only tested.
 - A run that's stopped for time has exactly one "Used up the deadline" line in its verdict, and no other run has any. Which stage it names is only tested.
 - Once the command has run, the exit code is 0 only if its own was, no lost output or failed write to the record was noticed, and no signal came in the wait for a reader or the disk. Noticing those, and printing the report after such a signal, are only tested.
 - A command that's seen to end by the cutoff is never reported as out of time. Seeing it end is only tested.
@@ -179,10 +180,10 @@ These hold with any plan, markers and timing. They start from the markers that w
 - A replay keeps its accounts with the same code as a live run, so the rules above hold for the markers that it counts, apart from those about processes and the exit.
 - A replay shows a success, or exits with 0, only if the record has the ending `exit 0`. It counts a marker as in time only if the record has it as one, no later than the accounts close. That it counts every such marker, at its own time, is only tested.
 - A replay is out of time only if no reserve has anything left, and the record has no `command ended` by then.
-- A record that's accepted gives as many entries as it has line breaks, in order of time, with none after an ending. What each line is read as is only tested.
+- If a record is accepted, each whole line gives one event, and a torn last line gives none. The events are in order of time, and none follows an ending. What each line is read as is only tested.
 - Nothing is written to a record after a write has failed.
 - That a record gives the very same report under its own plan is only tested, on generated runs and real ones. So is cutting a record at each byte.
 
-The rest is only tested: reading the plan, cutting output into lines, recognizing markers, finding the stage for each row, laying out and printing the report, and all that involves real processes, signals, terminals and the clock. On generated plans, commands and records, the report's text is compared with that of a plain model, apart from the chart.
+The rest is only tested: reading the plan, cutting output into lines, recognizing markers, finding the stage for each row, laying out and printing the report, the warning of a slow reader, and all that involves real processes, signals, terminals and the clock. On generated plans, commands and records, the report's text is compared with that of a plain model, apart from the chart.
 
 Arithmetic and indexes that the compiler can't show to be safe are checked at run time, and so is that the clock never goes back. A failed check ends phases with exit code 101.
