@@ -629,3 +629,55 @@ test "a skip marker may fit the start marker's pattern too, but can't be the sam
     }
   })
 }
+
+test "a retry that reaches the running stage doesn't hide the crash before it" with scenarios {
+  plan = """
+    deadline: 10h
+    emea: 1h
+      load: 1h
+    apac: 8h
+      load: 8h minimum 8h
+    """
+  record = """
+    1m start emea
+    2m start load
+    20m end load
+    21m end emea
+    22m start apac
+    30m start emea
+    31m start load
+    40m start apac
+    41m start load
+    4h end load
+    4h1m end apac
+    4h2m exit 0
+    """
+  report = """
+    Timeline
+      1m  emea       starts with 1h
+      2m  emea/load  starts with 59m of its 1h budget
+     20m  emea/load  ends after 18m, and returns 41m
+     21m  emea       ends after 20m, and returns 40m
+     22m  apac       starts with 8h
+     22m  apac       borrows 19m from the run
+     41m  apac/load  starts with 8h
+      4h  apac/load  ends after 3h19m, and returns 4h41m
+    4h1m  apac       ends after 3h39m, and returns 4h40m
+    4h2m  the run    ends with 5h58m unspent
+
+    Stage     Result     Budget    Own  Children  Total  Borrowed  Lent  = running, + borrowing
+    the run   exit 0        10h     3m     3h59m   4h2m         -   19m  ========================
+      emea    RESTARTED      1h     2m       18m    20m         -     -  ===.....................
+        load  RESTARTED      1h    18m         -    18m         -     -  ==......................
+      apac    complete       8h    20m     3h19m  3h39m       19m     -  ..+++===================
+        load  complete       8h  3h19m         -  3h19m         -     -  ....====================
+
+    Marker problems
+    30m  emea  start marker ignored: it, or the stage around it, was already over
+    31m  load  start marker ignored: it, or the stage around it, was already over
+    40m  apac  start marker ignored: it was already running
+
+    The command succeeded after 4h2m of 10h.
+    """
+  expect_replay(plan, "{record}\n", 0, report)
+}
