@@ -272,6 +272,7 @@ fn Model.ignore(edit self, kind: Str, name: Str, reason: Str) {
   repeated = @in_repeat(name)
   meant =
     repeated else @nearest(name) else @ended.last_where(at => @nodes[at].name == name) else return
+  if kind == "start" and @running.has(meant) { @repeating.clear() }
   if repeated is none and not @ended.has(meant) and not @skipped.has(meant) { return }
 
   @nodes[meant].is_restarted = kind == "start" and @ended.has(meant)

@@ -164,6 +164,11 @@ fn repeated_stage(script: Str, kind: Kind, name: Str, repeating: [Text]) -> Text
   if kind == :start and can_start { none } else { over.last() }
 }
 
+fn is_running_after(script: Str, name: Str) -> Bool {
+  findings.flatten(replay(script, false, shared_plan).run)
+    .any(ran => ran.ending == :cut_short and ran.stage.name == name)
+}
+
 fn stray_count(script: Str) -> Int {
   replay(script, false, shared_plan).strays.values().sum(seen => seen.count)
 }
@@ -195,6 +200,8 @@ test "wherever a run crashes, just the stages with an unfinished repeat are REST
       }
 
       if kind == :start { repeating.push(path) }
+    } else if kind == :start and is_running_after(script, name.name) {
+      repeating.clear()
     }
 
     earlier_strays = stray_count(script)
@@ -254,6 +261,41 @@ test "whatever a command repeats, and wherever it crashes, just its finished wor
     for at, path in shared_paths + ["load"] {
       is_finished = timed.has(path) and not inside.any(stage => stage.path == path)
       expect (shown[at] == "complete") == is_finished
+    }
+  }
+}
+
+// The command tries a region, and prints this many of its four markers. Then it goes on to its next
+// try, even if that one crashed.
+type Region = emea | apac
+type Reach = Int where 1 <= it <= 4
+type Tries = List<(Region, Reach)> where it.size <= 10
+
+test "however a command crashes and retries, each stage goes by its own last attempt" (
+  tries: Tries,
+) {
+  var script = "", last_marker = Map<Text, Kind>()
+  for (region, reach) in tries {
+    load = "{region.name}/load"
+    markers: List<(Kind, Text)> = [
+      (:start, region.name),
+      (:start, load),
+      (:end, load),
+      (:end, region.name),
+    ]
+    for (kind, path) in markers[..reach] {
+      script.add(" {if kind == :start { "+" } else { "-" }}{path.cut('/').1 else path}")
+      last_marker[path] = kind
+    }
+
+    shown = results(regions_plan, script, :killed(9))
+    for at, path in ["emea", "emea/load", "apac", "apac/load"] {
+      match last_marker.get(path) {
+        some(:start) =>
+          expect shown[at] is "RESTARTED" | "CUT SHORT" | "no end marker" | "no markers"
+        some(_) => expect shown[at] is "complete" | "no end marker" | "no markers"
+        none => expect shown[at] is "not reached" | "no markers"
+      }
     }
   }
 }
