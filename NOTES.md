@@ -28,7 +28,7 @@
 - A plan whose minimums take the whole deadline is refused, since its command would have no time to start.
 - A stage with no end marker is closed when a stage outside it starts, or one around it ends. One with no start marker starts with its first child, or else takes no time, and its work counts as its parent's.
 - A stage that's out of order is timed and reported. A stage is timed once, so a repeated marker is reported and doesn't change the accounts, like one that the plan doesn't know.
-- A repeat of a stage lasts until its end marker, or until a stage outside it starts, restarts or ends. Meanwhile the stages inside it are the nearest. So while emea is repeated, `load` means emea/load, and doesn't start, skip or restart apac/load. A skip marker never ends a repeat, or clears a restart.
+- A repeat of a stage lasts until its end marker, until a stage outside it starts, restarts or ends, or until a start marker means a stage that's still running. That marker is still reported as ignored. During a repeat, the stages inside it are the nearest. So while emea is repeated, `load` means emea/load, and doesn't start, skip or restart apac/load. A skip marker never ends a repeat, or clears a restart.
 - A stage that was skipped is over, and so are those inside it, so a further skip marker for one is ignored as "already over". It never ended, so it isn't "the one that ended last".
 - A stage can be RESTARTED even if its first attempt lacked a marker. One that hadn't run when its parent ended can't be, and stays "no markers".
 - Color codes, window titles, links, bells and surrounding spaces don't hide a marker, and a carriage return ends a line. A line of over 64 KiB is passed on, but is never a marker.

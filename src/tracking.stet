@@ -259,7 +259,8 @@ pub fn Tracker.apply(edit self, marker: Marker) {
 
   // The helpers have to keep the type's claims, so a start counts as unanswered only after them.
   @unanswered = proof_only(@unanswered.without(marker.name))
-  is_placed = @repeated_parent(marker) is none
+  is_in_repeat = @repeated_parent(marker) is not none
+  is_placed = not is_in_repeat
     and if marker.kind == :start { @start(marker.name) } else { @end(marker.name) }
 
   if is_placed {
@@ -267,7 +268,11 @@ pub fn Tracker.apply(edit self, marker: Marker) {
   } else {
     reason = @why_stray(marker)
     @count(Stray { marker, reason })
-    if reason != :unknown { @note_attempt(marker) }
+    if reason == :already_running and not is_in_repeat {
+      @repeating.clear()  // The command is back in a stage that's running.
+    } else if reason != :unknown {
+      @note_attempt(marker)
+    }
   }
 
   prove marker.kind != :start or @has_trace(marker.name)
