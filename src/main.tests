@@ -681,3 +681,106 @@ test "a retry that reaches the running stage doesn't hide the crash before it" w
     """
   expect_replay(plan, "{record}\n", 0, report)
 }
+
+test "a skipped stage that runs after all, and each inside it, goes by its own markers"
+    with scenarios {
+  plan = """
+    deadline: 8h
+    extract: 1h
+    tax: 4h minimum 3h
+      federal: 2h
+      state: 1h
+      city: 1h
+    audit: 1h
+    publish: 1h
+    """
+  record = """
+    1m start extract
+    2m skip tax
+    3m skip audit
+    4m end audit
+    50m end extract
+    1h start tax
+    1h1m start federal
+    2h end federal
+    2h1m start state
+    2h30m killed 9
+    """
+  report = """
+    Timeline
+       1m  extract  starts with 1h
+       2m  tax      is skipped, and returns 3h
+       3m  audit    is skipped
+      50m  extract  ends after 49m, and returns 11m
+    2h30m  the run  ends with 5h30m unspent
+
+    Stage        Result       Budget    Own  Children  Total  Borrowed  Lent  = running, + borrowing
+    the run      CRASHED          8h  1h41m       49m  2h30m         -     -  ========================
+      extract    complete         1h    49m         -    49m         -     -  ========................
+      tax        RESTARTED        4h
+        federal  ran anyway       2h
+        state    RESTARTED        1h
+        city     skipped          1h
+      audit      skipped          1h
+      publish    not reached      1h
+
+    Marker problems
+      4m  audit    end marker ignored: it wasn't running
+      1h  tax      start marker ignored: it, or the stage around it, was already over
+    1h1m  federal  start marker ignored: it, or the stage around it, was already over
+      2h  federal  end marker ignored: it wasn't running
+    2h1m  state    start marker ignored: it, or the stage around it, was already over
+
+    The command was killed by SIGKILL after 2h30m of 8h.
+    """
+  expect_replay(plan, "{record}\n", 137, report)
+}
+
+test "a skipped stage can start after its parent has ended, or late" with scenarios {
+  plan = """
+    deadline: 5h
+    filings: 2h
+      tax: 1h minimum 1h
+    consolidate: 2h
+    publish: 1h minimum 1h
+    """
+  record = """
+    1m start filings
+    2m skip tax
+    3m skip publish
+    10m end filings
+    11m start tax
+    40m end tax
+    41m start consolidate
+    5h late start publish
+    5h late end publish
+    5h stopped
+    """
+  report = """
+    Timeline
+       1m  filings      starts with 2h
+       2m  filings/tax  is skipped, and returns 1h
+       3m  publish      is skipped, and returns 1h
+      10m  filings      ends after 9m, and returns 1h51m
+      41m  consolidate  starts with 2h
+    2h41m  consolidate  borrows 2h19m from the run
+       5h  consolidate  is cut short after 4h19m
+       5h  the run      ends with 0s unspent
+
+    Stage          Result      Budget    Own  Children  Total  Borrowed   Lent  = running, + borrowing
+    the run        STOPPED         5h    32m     4h28m     5h         -  2h19m  ========================
+      filings      complete        2h     9m         -     9m         -      -  =.......................
+        tax        ran anyway      1h
+      consolidate  CUT SHORT       2h  4h19m         -  4h19m     2h19m      -  ...=========++++++++++++
+      publish      RESTARTED       1h
+
+    Marker problems
+    11m  tax      start marker ignored: it, or the stage around it, was already over
+    40m  tax      end marker ignored: it wasn't running
+     5h  publish  start marker ignored: it, or the stage around it, was already over
+
+    With nothing left to borrow, the run was stopped in consolidate after 5h of 5h.
+    Used up the deadline: consolidate, whose own work took 4h19m, 2h19m more than planned.
+    """
+  expect_replay(plan, "{record}\n", 124, report)
+}
