@@ -19,6 +19,7 @@ pub data Node {
   has_start_marker: Bool = false,
   ending: Ending? = none,
   is_restarted: Bool = false,
+  has_started_again: Bool = false,
   is_started_late: Bool = false,
   reserve: Int = 0,
   own: Int = 0,
@@ -270,13 +271,17 @@ fn Model.count_stray(edit self, kind: Str, name: Str, reason: Str) {
 fn Model.ignore(edit self, kind: Str, name: Str, reason: Str) {
   @count_stray(kind, name, reason)
   repeated = @in_repeat(name)
-  meant =
-    repeated else @nearest(name) else @ended.last_where(at => @nodes[at].name == name) else return
+  meant = repeated
+    else @nearest(name)
+    else @ended.last_where(at => @nodes[at].name == name)
+    else @all().first_where(at => @nodes[at].name == name and @is_skipped(at))
+    else return
   if kind == "start" and @running.has(meant) { @repeating.clear() }
-  if repeated is none and not @ended.has(meant) and not @skipped.has(meant) { return }
+  if repeated is none and not @ended.has(meant) and not @is_skipped(meant) { return }
 
-  @nodes[meant].is_restarted = kind == "start" and @ended.has(meant)
+  @nodes[meant].is_restarted = kind == "start" and (@ended.has(meant) or @is_skipped(meant))
   if kind == "start" {
+    @nodes[meant].has_started_again = true
     @repeating = @line(if repeated is none { meant } else { @repeating[0] }, meant)
   } else if @repeating.has(meant) {
     @repeating.retain(at => at < meant)
@@ -295,9 +300,10 @@ pub fn Model.note_late(edit self, markers: [(Kind, Text)]) {
     for opened in ahead.started[earlier..] { @nodes[opened].is_started_late = is_start }
 
     at = ahead.repeating.last() else continue
-    if is_start and @nodes[at].name == name and @line(0, at).any(outer => @ended.has(outer)) {
+    is_over = @is_skipped(at) or @line(0, at).any(outer => @ended.has(outer))
+    if is_start and @nodes[at].name == name and is_over {
       @count_stray("start", name, already_over)
-      @nodes[at].is_restarted = @ended.has(at)
+      @nodes[at].is_restarted = @ended.has(at) or @is_skipped(at)
     }
   }
 }
@@ -345,8 +351,11 @@ fn dash_if_zero(length: Int) -> Text {
 
 fn Model.result(self, at: Size) -> Text {
   node = @nodes[at]
-  if @is_skipped(at) { return "skipped" }
   if node.is_restarted { return "RESTARTED" }
+  if @is_skipped(at) {
+    return if node.has_started_again { "ran anyway" } else { "skipped" }
+  }
+
   if node.is_started_late { return "STARTED LATE" }
   match node.ending {
     none => if @is_overdue(at) {

@@ -1,4 +1,4 @@
-import ./markers { Kind }
+import ./markers { Kind, Marker }
 import ./samples { replay }
 
 test "the run's bar is full, however short the run" {
@@ -29,9 +29,12 @@ fn report_lines(outline: Str, script: Str, outcome: Outcome) -> List<Text> {
   report(Run { outcome, history, cleanup: :clean, held_up: 0s }).lines().map(line => copy line)
 }
 
-// Reads the Result of each stage out of the printed table, in the plan's order.
 fn results(outline: Str, script: Str, outcome: Outcome = :exited(1)) -> List<Text> {
-  lines = report_lines(outline, script, outcome)
+  results_in(report_lines(outline, script, outcome))
+}
+
+// Reads the Result of each stage out of the printed table, in the plan's order.
+fn results_in(lines: [Text]) -> List<Text> {
   heading = lines.find_where(line => line.starts_with("Stage ")) else panic("there's a table")
   rows = lines[heading + 2..]
   end = rows.find_where(line => line.is_empty()) else panic("a blank line follows the table")
@@ -142,7 +145,8 @@ fn word(kind: Kind, name: Name) -> Text {
 // The stage that a marker would mean if it came after `script`, provided that stage is over. This
 // works from the stages that a crash at that point shows to have been running.
 fn repeated_stage(script: Str, kind: Kind, name: Str, repeating: [Text]) -> Text? {
-  all = findings.flatten(replay(script, false, shared_plan).run)
+  history = replay(script, false, shared_plan)
+  all = findings.flatten(history.run)
   open = all.filter(ran => ran.ending == :cut_short)
   if repeating.map(path => "{path}/{name}").last_where(path => shared_paths.has(path))
       is some(child) {
@@ -156,12 +160,19 @@ fn repeated_stage(script: Str, kind: Kind, name: Str, repeating: [Text]) -> Text
     .map(ran => ran.stage.path)
   nearby = open.flat_map(ran => ran.stage.children)
   if nearby.last_where(stage => stage.name == name) is some(nearest) {
-    is_skipped = open.any(ran => ran.skipped.has(nearest))
-    return if is_skipped or over.has(nearest.path) { nearest.path } else { none }
+    is_over = is_skipped(history, nearest.path) or over.has(nearest.path)
+    return if is_over { nearest.path } else { none }
   }
 
   can_start = open.any(ran => ran.unstarted.any(stage => stage.includes(name)))
-  if kind == :start and can_start { none } else { over.last() }
+  if kind == :start and can_start { return none }
+  over.last() else shared_paths.first_where(
+    path => "/{path}".ends_with("/{name}") and is_skipped(history, path)
+  )
+}
+
+fn is_skipped(history: History, path: Str) -> Bool {
+  history.skips.any(skip => "{path}/".starts_with("{skip.stage.path}/"))
 }
 
 fn is_running_after(script: Str, name: Str) -> Bool {
@@ -191,7 +202,7 @@ test "wherever a run crashes, just the stages with an unfinished repeat are REST
   extra: Markers,
 ) {
   var script = flawless.words().list()[..progress].join(" "), unfinished = Set<Text>()
-  var repeating = List<Text>()
+  var repeating = List<Text>(), repeated = Set<Text>()
   for (kind, name) in extra {
     if kind != :skip and repeated_stage(script, kind, name.name, repeating) is some(path) {
       if kind == :start { _ = unfinished.add(path) } else { _ = unfinished.swap_remove(path) }
@@ -199,7 +210,10 @@ test "wherever a run crashes, just the stages with an unfinished repeat are REST
         repeating.retain(outer => path.starts_with("{outer}/"))
       }
 
-      if kind == :start { repeating.push(path) }
+      if kind == :start {
+        repeating.push(path)
+        _ = repeated.add(path)
+      }
     } else if kind == :start and is_running_after(script, name.name) {
       repeating.clear()
     }
@@ -213,8 +227,9 @@ test "wherever a run crashes, just the stages with an unfinished repeat are REST
     for at, path in shared_paths {
       if first_result(history.run, path) is some(earned) {
         expect shown[at] == if unfinished.has(path) { "RESTARTED" } else { earned }
-      } else if history.skips.any(skip => "{path}/".starts_with("{skip.stage.path}/")) {
-        expect shown[at] == "skipped"
+      } else if is_skipped(history, path) {
+        finished = if repeated.has(path) { "ran anyway" } else { "skipped" }
+        expect shown[at] == if unfinished.has(path) { "RESTARTED" } else { finished }
       } else {
         expect shown[at] is "not reached" | "no markers"
       }
@@ -231,6 +246,35 @@ test "whatever the markers, a stage is complete only if the last of its own is a
     has_ended =
       printed.last_where(marker => marker.1 == name and marker.0 != :skip) is some((:end, _))
     expect shown[at] != "complete" or has_ended
+  }
+}
+
+// No name is shared here, so each marker can only be for one stage.
+test "whatever is skipped, and whichever markers are late, no unfinished work is hidden" (
+  skips: Markers,
+  in_time: Markers,
+  late: Markers,
+) {
+  outline = "deadline: 9s\nemea: 3s\napac: 3s\n  banks: 2s\n    load: 1s"
+  var tracker = tracking.Tracker(replay("", true, outline).run.stage)
+  var ahead: tracking.Tracker? = none
+  timely = skips.filter(marker => marker.0 == :skip) + in_time
+  for (kind, name) in timely { tracker.apply(Marker { kind, name: name.name }) }
+  for (kind, name) in late {
+    tracker.follow_late(Marker { kind, name: name.name }, edit ahead)
+  }
+
+  run = Run { outcome: :killed(9), history: tracker.finish(false), cleanup: :clean, held_up: 0s }
+  shown = results_in(report(run).lines().map(line => copy line))
+  heeded = timely.filter(marker => marker.0 != :skip) + late.filter(marker => marker.0 == :start)
+  for at, name in Name.all {
+    kinds = heeded.filter(marker => marker.1 == name).map(marker => marker.0)
+    if kinds.last() == :start {
+      expect shown[at] is not "complete" | "skipped" | "ran anyway"
+    }
+
+    if shown[at] == "skipped" { expect not kinds.has(:start) }
+    if shown[at] == "ran anyway" { expect kinds.has(:start) }
   }
 }
 
@@ -442,7 +486,7 @@ test "a skip marker doesn't restart a stage, clear a restart or end a repeat" {
 
 test "a skipped stage that runs after all is reported, and isn't taken for another" {
   script = "~emea +emea +load -load -emea"
-  expect results(regions_plan, script) == ["skipped", "skipped", "not reached", "not reached"]
+  expect results(regions_plan, script) == ["ran anyway", "ran anyway", "not reached", "not reached"]
   expect report_lines(regions_plan, script, :exited(1)).filter(line => line.contains("ignored"))
     == [
       "0s  emea  start marker ignored: it, or the stage around it, was already over",
@@ -452,5 +496,17 @@ test "a skipped stage that runs after all is reported, and isn't taken for anoth
     ]
   expect results(regions_plan, "{script} +apac +load")[2..] == ["CUT SHORT", "CUT SHORT"]
   expect results(regions_plan, "{whole_emea} +apac ~load +load")
-    == ["complete", "complete", "CUT SHORT", "skipped"]
+    == ["complete", "complete", "CUT SHORT", "RESTARTED"]
+}
+
+test "a marker with no other stage means the plan's first skipped one of its name" {
+  skips = each("~emea ~apac", "~apac ~emea")
+  expect results(shared_plan, "{skips} +load")
+    == ["skipped", "skipped", "RESTARTED", "skipped", "skipped", "skipped"]
+  expect results(shared_plan, "{skips} +load +apac -load")[2..]
+    == ["RESTARTED", "skipped", "RESTARTED", "skipped"]
+  expect results(regions_plan, "{skips} +load -load")[..2] == ["skipped", "ran anyway"]
+  expect results(regions_plan, "{skips} +load -load +load")[..2] == ["skipped", "RESTARTED"]
+  expect results(regions_plan, "~emea +apac +load -load -apac +load")
+    == ["skipped", "skipped", "complete", "RESTARTED"]
 }
