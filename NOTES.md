@@ -1,8 +1,5 @@
 # Notes
 
-## Open questions
-- **What if a stage starts after it was skipped?** We say it's over, since its minimum may have been spent. Its markers are reported as ignored, its work counts toward whichever stage is running, and it stays `skipped`, even if the command crashes in it. As in a repeat, the stages inside it are meanwhile the nearest, so its work doesn't start a later stage of the same name.
-
 ## Rules that must always hold
 1. A unit of spare time is lent at most once, and no time is made up or lost.
 2. Each stage's own time plus its children's time equals its total.
@@ -20,17 +17,18 @@
 14. A replay keeps every rule of a live run's accounts.
 15. No run is stopped to keep time for a stage that it has skipped.
 16. A live run under a plan with no skip marker is just as it was before there were skips.
+17. A stage whose last start marker has no end after it is never `complete`, `skipped` or `ran anyway`.
 
 ## Other rules
 - An overrun may take a later stage's time above its minimum. The later stage is then granted less than its budget, and may borrow in turn.
 - Bad markers don't change the exit code, so that a scheduler doesn't repeat a close that worked.
-- Stages with different parents may share a name, and a marker then means the nearest. If none is a child of a running stage, and the marker starts none, it means the one that ended last. A stage can't share one with a sibling or an ancestor, and a name can't contain a colon. A top-level stage can't be named after a setting, such as `skip marker`.
+- Stages with different parents may share a name, and a marker then means the nearest. If none is a child of a running stage, and the marker starts none, it means the one that ended last. If none has ended, a start or end marker means the plan's first skipped stage of that name, counting those inside skipped ones. A stage can't share one with a sibling or an ancestor, and a name can't contain a colon. A top-level stage can't be named after a setting, such as `skip marker`.
 - A plan whose minimums take the whole deadline is refused, since its command would have no time to start.
 - A stage with no end marker is closed when a stage outside it starts, or one around it ends. One with no start marker starts with its first child, or else takes no time, and its work counts as its parent's.
 - A stage that's out of order is timed and reported. A stage is timed once, so a repeated marker is reported and doesn't change the accounts, like one that the plan doesn't know.
 - A repeat of a stage lasts until its end marker, until a stage outside it starts, restarts or ends, or until a start marker means a stage that's still running. That marker is still reported as ignored. During a repeat, the stages inside it are the nearest. So while emea is repeated, `load` means emea/load, and doesn't start, skip or restart apac/load. A skip marker never ends a repeat, or clears a restart.
-- A stage that was skipped is over, and so are those inside it, so a further skip marker for one is ignored as "already over". It never ended, so it isn't "the one that ended last".
-- A stage can be RESTARTED even if its first attempt lacked a marker. One that hadn't run when its parent ended can't be, and stays "no markers".
+- A stage that was skipped is over, and so are those inside it, so a further skip marker for one is ignored as "already over". It never ended, so it isn't "the one that ended last". If it runs after all, that's a repeat, and its work counts toward whichever stage is running. An end marker with no start leaves it `skipped`.
+- A stage can be RESTARTED even if its first attempt lacked a marker. One that had neither run nor been skipped when its parent ended can't be, and stays "no markers".
 - Color codes, window titles, links, bells and surrounding spaces don't hide a marker, and a carriage return ends a line. A line of over 64 KiB is passed on, but is never a marker.
 - In a pattern, `{stage}` takes the longest name from the plan that fits. Otherwise it takes as little text as it can, as each `*` does. If a line fits several patterns, one that names a stage wins, or if none does, the one that gives the shortest name. In a tie, a start beats an end, and both beat a skip.
 - Once the run or its leftover processes are being stopped, a start marker can still make a stage RESTARTED or STARTED LATE, but no other marker counts or is reported. The same goes for a last line with no line break, unless the command succeeds and none of the line came during a stop.

@@ -85,6 +85,8 @@ If the command says when it skips a stage, give the plan a third pattern. It has
 
 A skip marker applies to a stage that hasn't started, and whose parent is running. The stage needn't be next, and whatever is running goes on. Its minimum goes at once to its parent's reserve. It and all the stages inside it have the Result `skipped`, no times and no missing markers. Any other skip marker is reported as ignored, and restarts nothing.
 
+If a start marker comes for a skipped stage after all, even a late one, its Result is RESTARTED. If its end marker follows in time, it's `ran anyway`, until it starts again. Each stage inside a skipped one goes by its own markers, and stays `skipped` if no start comes for it. Those markers are reported as ignored.
+
 If a stage's start marker comes again after the stage is over, and no end marker for it follows, its Result is RESTARTED, however the run ends. No other stage's Result changes, not even its parent's. Only the first attempt is timed as that stage, and a later one counts toward whichever stage is running.
 
 A marker is late if it comes once the run or its leftover processes are being stopped, or is a failed command's last line with no line break. A late marker never ends or skips a stage. If it would have started one, that stage is STARTED LATE and has no times, and so is any stage around it that would have started with it. It may have done some or all of its work.
@@ -139,7 +141,7 @@ An empty record is valid. A last line with no line break may be torn, and is ign
 
 - The blame is a guess, since phases can't know how much longer the stopped stage needed.
 - A stage that's left out with no skip marker keeps its minimum until its parent ends, since it may only be out of order. So the run can be stopped that much early. Have the command print a skip marker once the stage's parent is running, or else give an optional stage no minimum.
-- A skip can't be taken back. If the stage runs after all, it has no minimum and stays `skipped`, and its markers are reported as ignored.
+- A skip can't be taken back. If the stage runs after all, it has no minimum and no times.
 - An end marker that a stage prints as it fails, say from a `finally` block, is believed, so the stage is shown as complete. That includes one from a worker that outlives a crashed command, until phases begins to stop that worker. Have the command print it only on success.
 - If a pattern has a `*` after `{stage}`, a stage that the plan leaves out can be taken for one that it has. With `Finished {stage} in *`, the end of `cash in hand` ends `cash`, unless the plan lists both.
 - If /proc hides the command, as `hidepid` does one that runs as another user, phases can't see it end before its leftover processes do, and counts them as part of it.

@@ -14,6 +14,7 @@ pub table Status  | label: Str {
   restarted       | "RESTARTED"
   started_late    | "STARTED LATE"
   skipped         | "skipped"
+  ran_anyway      | "ran anyway"
   not_reached     | "not reached"
   unknown         | "unknown"
 }
@@ -50,6 +51,12 @@ pub fn status_of(ran: Statement, history: History) -> Status {
   status(ran.beginning, ran.ending, history.restarted.has(ran.stage.path))
 }
 
+// For a stage that was skipped, or is inside one that was.
+pub fn status_of_skipped(stage: Stage, history: History) -> Status {
+  if history.restarted.has(stage.path) { return :restarted }
+  if history.ended_again.has(stage.path) { :ran_anyway } else { :skipped }
+}
+
 // If the latest marker with a name is a start, whichever attempt that was, the stage isn't shown as
 // complete. Where stages share the name, this holds for one of them, and doesn't say which.
 pub proof fn unfinished_work_is_never_complete(history: History, ran: Statement) {
@@ -65,7 +72,7 @@ pub proof fn unfinished_work_is_never_complete(history: History, ran: Statement)
 }
 
 // A stage of this name was started only after it was skipped, or after the stage around it was
-// over. Its row has no times, and says "skipped" or "no markers".
+// over. Its row has no times, and says "RESTARTED" or "no markers".
 pub spec fn was_passed_over(history: History, name: Str) -> Bool {
   any path in history.restarted {
     tracking.has_stage(history.stages(), history.skips, name, path)

@@ -139,7 +139,14 @@ fn add_unstarted(
 ) {
   proved require status is :not_reached | :unknown | :no_markers | :skipped
 
-  shown = if history.started_late.has(stage.path) { Status.started_late } else { status }
+  shown: Status = if status == :skipped {
+    findings.status_of_skipped(stage, history)
+  } else if history.started_late.has(stage.path) {
+    :started_late
+  } else {
+    status
+  }
+
   rows.push(["{indent}{stage.name}", shown.label, format(stage.budget)])
   for child in stage.children {
     add_unstarted(edit rows, child, "{indent}  ", status, history)

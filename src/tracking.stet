@@ -26,6 +26,7 @@ pub type History {
   pub readonly strays: Map<Stray, Sightings>,
   // the paths of the stages that started again, and didn't end again
   pub readonly restarted: Set<Text>,
+  pub readonly ended_again: Set<Text>,  // the paths of those that ever did end again
   pub readonly started_late: Set<Text>,  // the paths of those that late markers would have started
   pub readonly seen: ProofOnly<List<Marker>>,  // all the markers that were applied
   pub readonly unanswered: ProofOnly<SpecSet<Text>>,  // the names with a start, and no end since
@@ -77,6 +78,7 @@ pub type Tracker {
   pub readonly ledger: Ledger,
   strays: Map<Stray, Sightings> = Map(),
   restarted: Set<Text> = Set(),
+  ended_again: Set<Text> = Set(),
   started_late: Set<Text> = Set(),
   last_ended: Map<Text, Stage> = Map(),  // for each name, the latest stage to end
   repeating: List<Stage> = [],           // the stages that are being run again, outermost first
@@ -171,6 +173,23 @@ pub spec fn has_stage(all: [Statement], skips: [Skip], name: Str, path: Str) -> 
 pub spec fn is_over(all: [Statement], skips: [Skip], stage: Stage) -> Bool {
   (any ran in all { stages.encloses(ran.stage, stage) })
     or any skip in skips { stages.encloses(skip.stage, stage) }
+}
+
+// Whether the stage was skipped, or one around it was.
+fn is_skipped(skips: [Skip], stage: Stage) -> Bool {
+  skips.any(skip => stages.encloses(skip.stage, stage))
+}
+
+// The first skipped stage of this name in the plan, from `stage` down.
+fn first_skipped(stage: Stage, name: Str, skips: [Skip]) -> Stage? {
+  claim if result is some(found) { found.name == name and is_skipped(skips, found) }
+
+  if stage.name == name and is_skipped(skips, stage) { return stage }
+  for child in stage.children {
+    if first_skipped(child, name, skips) is some(found) { return found }
+  }
+
+  none
 }
 
 spec fn Tracker.ended(self) -> [Statement] { ledgers.ended(@ledger.running) }
@@ -330,6 +349,7 @@ fn Tracker.is_inside(self, path: Str) -> Bool {
 fn Tracker.is_done_with(self, stage: Stage) -> Bool {
   claim if result { is_over(@ended(), @ledger.skips, stage) }
 
+  if is_skipped(@ledger.skips, stage) { return true }
   depth = @ledger.running.find_where(
     account => account.finished.any(ran => stages.encloses(ran.stage, stage))
   ) else return false
@@ -344,7 +364,13 @@ fn Tracker.count(edit self, stray: Stray) {
 // The ledger times only a stage's first attempt, but the last decides whether it finished.
 fn Tracker.note_attempt(edit self, marker: Marker) {
   proved require marker.kind != :skip and not @unanswered.has(marker.name)
-  claim identical(self, Tracker { ..old self, restarted: @restarted, repeating: @repeating })
+  claim identical(self, Tracker {
+    ..old self,
+    restarted: @restarted,
+    ended_again: @ended_again,
+    repeating: @repeating,
+  })
+
   claim every path: Text {
     @restarted.has(path) == (old @restarted).has(path)
       or (@restarted.has(path) == (marker.kind == :start)
@@ -378,13 +404,17 @@ fn Tracker.note_attempt(edit self, marker: Marker) {
 fn Tracker.set_restarted(edit self, stage: Stage, is_restarted: Bool) {
   proved require is_over(@ended(), @ledger.skips, stage)
     and (is_restarted or not @unanswered.has(stage.name))
-  claim identical(self, Tracker { ..old self, restarted: @restarted })
+  claim identical(self, Tracker { ..old self, restarted: @restarted, ended_again: @ended_again })
   claim every path: Text {
     @restarted.has(path)
       == if path == stage.path { is_restarted } else { (old @restarted).has(path) }
   }
 
-  _ = if is_restarted { @restarted.add(stage.path) } else { @restarted.swap_remove(stage.path) }
+  if is_restarted {
+    _ = @restarted.add(stage.path)
+  } else if @restarted.swap_remove(stage.path) {
+    _ = @ended_again.add(stage.path)
+  }
 }
 
 // While a stage is being run again, the stages inside it are the nearest. Returns the position in
@@ -402,9 +432,8 @@ fn Tracker.repeated_parent(self, marker: Marker) -> Size? {
   if @nearest_parent(name) is none { depth } else { none }
 }
 
-// A repeated marker means the nearest stage of its name, or else the one that ended last. Returns
-// none if the nearest is still running or waiting. One that was skipped counts, so that if it runs
-// after all, its children aren't taken for those of a later stage.
+// A repeated marker means the nearest stage of its name, or else the one that ended last, or else
+// the plan's first that was skipped. Returns none if the nearest is still running or waiting.
 fn Tracker.finished_stage(self, name: Str) -> Stage? {
   claim if result is some(stage) {
     stage.name == name and is_over(@ended(), @ledger.skips, stage)
@@ -412,7 +441,10 @@ fn Tracker.finished_stage(self, name: Str) -> Stage? {
 
   claim result is not none or @has_trace(name) or @is_waiting_nearby(name)
 
-  depth = @nearest_parent(name) else return @last_ended.get(name)
+  depth = @nearest_parent(name) else {
+    return @last_ended.get(name) else first_skipped(@ledger.running[0].stage, name, @ledger.skips)
+  }
+
   proof ledgers.finished_have_ended(@ledger.running, depth)
   proof ledgers.children_have_places(@ledger, depth)
   parent = @ledger.running[depth]
@@ -566,10 +598,11 @@ pub fn Tracker.finish(take self, has_succeeded: Bool) -> History {
   claim result.run.ended_at == old @ledger.now and result.loans == old @ledger.loans
   claim result.skips == old @ledger.skips
   claim identical(result.strays, old @strays) and identical(result.restarted, old @restarted)
+  claim identical(result.ended_again, old @ended_again)
   claim identical(result.started_late, old @started_late)
   claim result.seen == old @seen and identical(result.unanswered, old @unanswered)
 
-  Tracker { ledger, strays, restarted, started_late, seen, unanswered, .. } = take self
+  Tracker { ledger, strays, restarted, ended_again, started_late, seen, unanswered, .. } = take self
   loans = copy ledger.loans
   skips = copy ledger.skips
   History {
@@ -578,6 +611,7 @@ pub fn Tracker.finish(take self, has_succeeded: Bool) -> History {
     skips,
     strays,
     restarted,
+    ended_again,
     started_late,
     seen,
     unanswered,
