@@ -784,3 +784,58 @@ test "a skipped stage can start after its parent has ended, or late" with scenar
     """
   expect_replay(plan, "{record}\n", 124, report)
 }
+
+// Returns the report.
+fn expect_clean_run(plan: Str) -> Text {
+  scenarios.write_file("quarter", plan)
+  ran = run_command("--pipe quarter close")
+  expect ran.exit_code == 0
+  expect not ran.stderr.contains("Marker problems")
+  ran.stderr
+}
+
+test "a star's text may contain the text that follows it" with scenarios {
+  with_tool(() => {
+    plan = """
+      deadline: 7s
+      start marker: * * * \{stage} started
+      end marker: * * * \{stage} finished
+      skip marker: *:\{stage} skipped
+      audit: 1s
+      tax: 5s minimum 5s
+      """
+    Exec.register("close", Script {
+      steps: [
+        :stdout("INFO:root:audit skipped\nJan  8 02:00:00 tax started\n"),
+        :sleep(3s),
+        :stdout("Jan  8 02:00:03 tax finished\n"),
+      ],
+    })
+
+    report = expect_clean_run(plan)
+    expect report.contains("audit  skipped") and report.contains("tax    complete")
+  })
+}
+
+test "a star's text may be empty at the end of a line" with scenarios {
+  with_tool(() => {
+    plan = """
+      deadline: 7s
+      start marker: * \{stage}
+      end marker: * Finished \{stage}
+      skip marker: Skipping \{stage}: *
+      tax: 5s minimum 5s
+      publish: 2s
+      """
+    Exec.register("close", Script {
+      steps: [
+        :stdout("Skipping tax: \n02:00 publish\n"),
+        :sleep(3s),
+        :stdout("02:03 Finished publish\n"),
+      ],
+    })
+
+    report = expect_clean_run(plan)
+    expect report.contains("tax      skipped") and report.contains("publish  complete")
+  })
+}
