@@ -1,5 +1,8 @@
 # Notes
 
+## Open questions
+- **Is a line that names no stage a marker if it fits only by a space at its start or end?** We say no, since the wider reading is only given for the plan's stages. Under `Skipping {stage}: *`, a misspelled `Skipping txa: ` with nothing after the space is neither reported nor recorded.
+
 ## Rules that must always hold
 1. A unit of spare time is lent at most once, and no time is made up or lost.
 2. Each stage's own time plus its children's time equals its total.
@@ -31,6 +34,7 @@
 - A stage can be RESTARTED even if its first attempt lacked a marker. One that had neither run nor been skipped when its parent ended can't be, and stays "no markers".
 - Color codes, window titles, links, bells and surrounding spaces don't hide a marker, and a carriage return ends a line. A line of over 64 KiB is passed on, but is never a marker.
 - In a pattern, `{stage}` takes the longest name from the plan that fits. Otherwise it takes as little text as it can, as each `*` does. If a line fits several patterns, one that names a stage wins, or if none does, the one that gives the shortest name. In a tie, a start beats an end, and both beat a skip.
+- If that names no stage, each `*` may take any text or none. Of the plan's names that then fit any pattern, the earliest in the line wins, and then the longest, with ties as above. A pattern's own spaces have to be there, so `Skipping tax:` with no space after it doesn't fit `Skipping {stage}: *`.
 - Once the run or its leftover processes are being stopped, a start marker can still make a stage RESTARTED or STARTED LATE, but no other marker counts or is reported. The same goes for a last line with no line break, unless the command succeeds and none of the line came during a stop.
 - Late markers are read in order, as if they had all come in time. So a stage isn't STARTED LATE if a late marker had already ended it, or a stage around it. But a late skip marker is left out, so its stage can still be STARTED LATE. In a record, it does make the markers after it late.
 - Time is counted in milliseconds, from when a marker is read, and not while the machine sleeps. A marker exactly at the cutoff is in time. The grace period comes on top of the deadline.
