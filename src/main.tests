@@ -839,3 +839,15 @@ test "a star's text may be empty at the end of a line" with scenarios {
     expect report.contains("tax      skipped") and report.contains("publish  complete")
   })
 }
+
+test "a marker is found after an erased progress message or a spinner" with scenarios {
+  with_tool(() => {
+    start = "connecting...\u{1b}[2K\u{1b}[1GBEGIN tax\n"
+    end = "|\u{8}/\u{8}END tax\n"
+    Exec.register("close", Script { steps: [:stdout(start), :sleep(3s), :stdout(end)] })
+    scenarios.write_file("quarter", "deadline: 7s\ntax: 5s minimum 5s\n")
+    ran = run_command("--pipe quarter close")
+    expect ran.exit_code == 0 and ran.stdout == "{start}{end}"
+    expect ran.stderr.contains("tax    complete")
+  })
+}
