@@ -32,7 +32,7 @@
 - A repeat of a stage lasts until its end marker, until a stage outside it starts, restarts or ends, or until a start marker means a stage that's still running. That marker is still reported as ignored. During a repeat, the stages inside it are the nearest. So while emea is repeated, `load` means emea/load, and doesn't start, skip or restart apac/load. A skip marker never ends a repeat, or clears a restart.
 - A stage that was skipped is over, and so are those inside it, so a further skip marker for one is ignored as "already over". It never ended, so it isn't "the one that ended last". If it runs after all, that's a repeat, and its work counts toward whichever stage is running. An end marker with no start leaves it `skipped`.
 - A stage can be RESTARTED even if its first attempt lacked a marker. One that had neither run nor been skipped when its parent ended can't be, and stays "no markers".
-- Color codes, window titles, links, bells and surrounding spaces don't hide a marker, and a carriage return ends a line. A line of over 64 KiB is passed on, but is never a marker.
+- Color codes, window titles, links, bells and surrounding spaces don't hide a marker. A line of over 64 KiB is passed on, but is never a marker. Its codes count toward that, except those before a backspace, so a spinner can run for any time.
 - In a pattern, `{stage}` takes the longest name from the plan that fits. Otherwise it takes as little text as it can, as each `*` does. If a line fits several patterns, one that names a stage wins, or if none does, the one that gives the shortest name. In a tie, a start beats an end, and both beat a skip.
 - If that names no stage, each `*` may take any text or none. Of the plan's names that then fit any pattern, the earliest in the line wins, and then the longest, with ties as above. A pattern's own spaces have to be there, so `Skipping tax:` with no space after it doesn't fit `Skipping {stage}: *`.
 - Once the run or its leftover processes are being stopped, a start marker can still make a stage RESTARTED or STARTED LATE, but no other marker counts or is reported. The same goes for a last line with no line break, unless the command succeeds and none of the line came during a stop.

@@ -72,6 +72,8 @@ publish: 2s minimum 2s
 
 Indentation nests the stages, and the budgets inside a stage have to fit in its own. A stage's minimum is by default the sum of its children's. A marker matches a whole line, in which `*` stands for any text or none. The default markers are `BEGIN {stage}` and `END {stage}`.
 
+In looking for markers, a carriage return ends a line, and so does erasing the whole line (ESC[2K) or moving to its first column (ESC[G, ESC[0G, ESC[1G). A backspace takes back the line's last character, if it has one. The output is still passed on unchanged.
+
 - A stage that starts is granted its budget, or as much of it as its parent can spare, but never less than its minimum.
 - It sets aside its children's minimums. The rest is its reserve, which pays for its own work and for its children's grants above their minimums.
 - When its reserve is empty, it borrows from its parent's, then its grandparent's, and so on.
@@ -144,6 +146,7 @@ An empty record is valid. A last line with no line break may be torn, and is ign
 - A skip can't be taken back. If the stage runs after all, it has no minimum and no times.
 - An end marker that a stage prints as it fails, say from a `finally` block, is believed, so the stage is shown as complete. That includes one from a worker that outlives a crashed command, until phases begins to stop that worker. Have the command print it only on success.
 - If a pattern has a `*` after `{stage}`, a stage that the plan leaves out can be taken for one that it has. With `Finished {stage} in *`, the end of `cash in hand` ends `cash`, unless the plan lists both. So it can with a `*` before `{stage}`. With `* {stage} started`, a `sales tax` that the plan leaves out is taken for `tax`.
+- A progress message has to be ended or erased in one of the ways above. Any other text before a marker on its line hides it, unless the pattern allows for that text.
 - If /proc hides the command, as `hidepid` does one that runs as another user, phases can't see it end before its leftover processes do, and counts them as part of it.
 - A replay holds the whole record in memory, at about 80 bytes for a short line. While a disk stalls, the lines that wait for it are in memory too.
 
