@@ -851,3 +851,54 @@ test "a marker is found after an erased progress message or a spinner" with scen
     expect ran.stderr.contains("tax    complete")
   })
 }
+
+const posting_plan = "deadline: 2h\npost: 1h\n"
+const posting_report = """
+  Timeline
+   1m  post     starts with 1h
+  30m  post     ends after 29m, and returns 31m
+  31m  the run  ends with 1h29m unspent
+
+  Stage    Result    Budget  Own  Children  Total  Borrowed  Lent  = running, + borrowing
+  the run  exit 0        2h   2m       29m    31m         -     -  ========================
+    post   complete      1h  29m         -    29m         -     -  ========================
+
+  Marker problems
+  """
+
+test "just the first 100 markers that name no stage are listed, and the rest are counted"
+    with scenarios {
+  var record = "1m start post\n", report = "{posting_report}\n"
+  for number in 1..=103 { record.add("2m start invoice {number}\n") }
+  record.add("3m start invoice 1\n3m start invoice 103\n3m end invoice 1\n")
+  record.add("4m start post\n30m end post\n31m exit 0\n")
+
+  for number in 1..=100 {
+    name = "invoice {number}".pad_end(11)
+    repeats = if number == 1 { " 2 times" } else { "" }
+    report.add("2m  {name}  start marker ignored{repeats}: the plan has no such stage\n")
+  }
+
+  report.add("4m  post         start marker ignored: it was already running\n")
+  report.add("Other markers that name no stage: 5\n\nThe command succeeded after 31m of 2h.")
+  expect_replay(posting_plan, record, 0, report)
+}
+
+test "a long name that's no stage's is cut to 80 characters" with scenarios {
+  name = "batch {"0123456789".repeat(7)}0123"
+  record = """
+    1m start post
+    2m start {name}
+    3m start {name}4
+    4m start {name}456789
+    30m end post
+    31m exit 0
+    """
+  problems = """
+    2m  {name}     start marker ignored: the plan has no such stage
+    3m  {name}...  start marker ignored: the plan has no such stage
+    4m  {name}...  start marker ignored: the plan has no such stage
+    """
+  report = "{posting_report}\n{problems}\n\nThe command succeeded after 31m of 2h."
+  expect_replay(posting_plan, "{record}\n", 0, report)
+}
