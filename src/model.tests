@@ -43,6 +43,8 @@ pub type Model {
   pub is_rest_unknown: Bool = false,
   events: List<Note> = [],
   problems: List<Note> = [],
+  unknown: List<Text> = [],  // the kind and name of each listed marker that names no stage
+  other_unknown: Int = 0,
 }
 
 pub fn Model.new(take nodes: List<Node>) -> Model {
@@ -259,8 +261,19 @@ fn Model.end(edit self, name: Str) {
   @close(:marked)
 }
 
+fn Model.has_stage(self, name: Str) -> Bool { @nodes.any(node => node.name == name) }
+
 fn Model.count_stray(edit self, kind: Str, name: Str, reason: Str) {
-  why = if @nodes.any(node => node.name == name) { reason } else { "the plan has no such stage" }
+  why = if @has_stage(name) { reason } else { "the plan has no such stage" }
+  if not @has_stage(name) and not @unknown.has("{kind} {name}") {
+    if @unknown.size == 100 {
+      @other_unknown += 1
+      return
+    }
+
+    @unknown.push("{kind} {name}")
+  }
+
   count(
     edit @problems,
     Note { at: @now, stage: name, text: "{kind} marker ignored: {why}" },
@@ -323,10 +336,16 @@ pub fn Model.timeline(self) -> List<Text> {
 }
 
 pub fn Model.marker_problems(self) -> List<Text> {
-  @problems.map(problem => {
+  var lines = @problems.map(problem => {
     repeats = if problem.count > 1 { " {problem.count} times" } else { "" }
-    "{format(problem.at)}|{problem.stage}|{problem.text.replace("ignored", "ignored{repeats}")}"
+    letters = problem.stage.char_list().map(char => "{char}")
+    is_cut = problem.text.ends_with("no such stage") and letters.size > 80
+    name = (if is_cut { letters[..80] + ["..."] } else { letters }).join("")
+    "{format(problem.at)}|{name}|{problem.text.replace("ignored", "ignored{repeats}")}"
   })
+
+  if @other_unknown > 0 { lines.push("Other markers that name no stage: {@other_unknown}") }
+  lines
 }
 
 // The rows of the table, without the chart.

@@ -97,6 +97,9 @@ pub type Tracker {
   claim every stage in @repeating { is_over(@ended(), @ledger.skips, stage) }
   claim every ran in @ended() { @last_ended.has(ran.stage.name) }
 
+  // However many markers name no stage, only so many are kept.
+  claim @strays.count((stray, _) => stray.reason == :unknown) <= 100
+
   // A start marker with no end marker after it always leaves a trace.
   claim if has_distinct_paths(@ended(), @ledger.skips) {
     every name: Text {

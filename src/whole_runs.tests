@@ -162,13 +162,17 @@ fn compare(nodes: List<Node>, steps: [(Step, Few)], finale: Finale, last_words: 
     (true, _) => "exit 3"
   }
 
-  sim.set_max_delay(0ms)
   code = if finale == :crash { 3 } else { 0 }
-  Exec.register("close", Script { steps: script, code, ignores_signals: lingers })
+  report = report_of(nodes, Script { steps: script, code, ignores_signals: lingers })
+  expect_agreement(report, model, run_result, is_in_time and lingers)
+}
+
+fn report_of(nodes: [Node], script: Script) -> Text {
+  sim.set_max_delay(0ms)
+  Exec.register("close", script)
   job = Job { program: "close", arguments: [], channel: :pipe, grace: 10s }
   plan = plans.parse(plan_text(nodes))
-  report = reports.report(with_round_trip(plan, () => running.run(plan, job).0))
-  expect_agreement(report, model, run_result, is_in_time and lingers)
+  reports.report(with_round_trip(plan, () => running.run(plan, job).0))
 }
 
 table headline(run_result: Str) -> Str {
@@ -278,4 +282,38 @@ test "a replay agrees with the model, on any plan and record" (
   record = records.parse(lines.map(((at, event)) => "{at}ms {event}\n").join(""))
   report = reports.report(replaying.replay(plans.parse(plan_text(nodes)).root, record))
   expect_agreement(report, model, run_result, has_ended and not is_in_time)
+}
+
+// Markers for `count` numbered names, each after a stem of some length. Number 0 is in the plan.
+data Burst { kind: Kind, stem: Stem, first: Number, count: Number }
+type Number = Int where 0 <= it <= 70
+type Bursts = List<Burst> where it.size <= 6
+
+table Stem   | text: Str | repeats: Size {
+  short      | "invoice" | 1
+  borderline | "é"       | 79
+  long       | "reçu"    | 30
+}
+
+fn Stem.numbered(self, number: Int) -> Text { "{@text.repeat(@repeats)}{number}" }
+
+test "a live run agrees with the model, however many of its markers name no stage" (
+  bursts: Bursts,
+) {
+  var nodes = nodes_of([], 3)
+  for stem in Stem.all {
+    name = stem.numbered(0)
+    nodes.push(Node { name, path: name, parent: 0, budget: 0, own_budget: 0, minimum: 0 })
+  }
+
+  var model = Model(nodes), script = List<ScriptStep>()
+  for burst in bursts {
+    for number in burst.first..burst.first + burst.count {
+      script.push(print_marker(burst.kind, burst.stem.numbered(number)))
+      model.apply(burst.kind, burst.stem.numbered(number))
+    }
+  }
+
+  model.finish(true)
+  expect_agreement(report_of(nodes, Script { steps: script }), model, "exit 0", false)
 }

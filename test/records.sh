@@ -107,6 +107,13 @@ expect_replay 125 roomy
 expect_round_trip 0 roomy 'yes "BEGIN a
 END a" | head -n 1000000'
 
+# A million that name no stage, after a very long one, make a short report and a whole record.
+expect_round_trip 0 roomy 'printf "BEGIN %060000d\n" 0; seq -f "END invoice %.0f" 1000000'
+expect_report '^Other markers that name no stage: 999901$'
+[ "$(wc -c < err)" -lt 20000 ] || fail "the report has $(wc -c < err) bytes"
+[ "$(grep -c ' end invoice ' run.rec)" = 1000000 ] || fail "the record lost some markers"
+[ "$(head -n 1 run.rec | wc -c)" -gt 60000 ] || fail "the record cut a name"
+
 code=0
 "$PROGRAM" --replay run.rec roomy > /dev/full 2> err || code=$?
 [ "$code" = 125 ] || fail "a replay to a full disk gave exit code $code"
