@@ -1,6 +1,7 @@
 # Notes
 
 ## Open questions
+- **What should give way if a record's disk stalls while markers flood in?** The record has to keep every marker, the disk mustn't delay one, and memory mustn't grow with them. We keep the first two, so the lines wait in memory until the disk takes them.
 - **Is a line that names no stage a marker if it fits only by a space at its start or end?** We say no, since the wider reading is only given for the plan's stages. Under `Skipping {stage}: *`, a misspelled `Skipping txa: ` with nothing after the space is neither reported nor recorded.
 
 ## Rules that must always hold
@@ -9,7 +10,7 @@
 3. No overrun takes the minimum that was promised to a later stage.
 4. The run is stopped when nothing can be borrowed, and no sooner.
 5. A stage cut short by a crash is never shown as complete, on whichever attempt.
-6. Every missing or misplaced marker is reported.
+6. Every missing or misplaced marker is reported, if only in the count of those that name no stage.
 7. When the run is stopped, none of its processes is left running.
 8. Nothing is called over budget unless it took longer than its budget.
 9. No marker printed while phases is stopping processes makes a stage complete.
@@ -21,6 +22,7 @@
 15. No run is stopped to keep time for a stage that it has skipped.
 16. A live run under a plan with no skip marker is just as it was before there were skips.
 17. A stage whose last start marker has no end after it is never `complete`, `skipped` or `ran anyway`.
+18. A live run's memory doesn't grow with the markers that name no stage, apart from a record's lines that wait for a stalled disk.
 
 ## Other rules
 - An overrun may take a later stage's time above its minimum. The later stage is then granted less than its budget, and may borrow in turn.
@@ -29,6 +31,7 @@
 - A plan whose minimums take the whole deadline is refused, since its command would have no time to start.
 - A stage with no end marker is closed when a stage outside it starts, or one around it ends. One with no start marker starts with its first child, or else takes no time, and its work counts as its parent's.
 - A stage that's out of order is timed and reported. A stage is timed once, so a repeated marker is reported and doesn't change the accounts, like one that the plan doesn't know.
+- Markers that name no stage are told apart by their whole names, so two rows can look alike once they're cut. A character is a Unicode code point, there and for a backspace.
 - A repeat of a stage lasts until its end marker, until a stage outside it starts, restarts or ends, or until a start marker means a stage that's still running. That marker is still reported as ignored. During a repeat, the stages inside it are the nearest. So while emea is repeated, `load` means emea/load, and doesn't start, skip or restart apac/load. A skip marker never ends a repeat, or clears a restart.
 - A stage that was skipped is over, and so are those inside it, so a further skip marker for one is ignored as "already over". It never ended, so it isn't "the one that ended last". If it runs after all, that's a repeat, and its work counts toward whichever stage is running. An end marker with no start leaves it `skipped`.
 - A stage can be RESTARTED even if its first attempt lacked a marker. One that had neither run nor been skipped when its parent ended can't be, and stays "no markers".

@@ -93,6 +93,8 @@ If a stage's start marker comes again after the stage is over, and no end marker
 
 A marker is late if it comes once the run or its leftover processes are being stopped, or is a failed command's last line with no line break. A late marker never ends or skips a stage. If it would have started one, that stage is STARTED LATE and has no times, and so is any stage around it that would have started with it. It may have done some or all of its work.
 
+The report lists the first 100 different markers, by kind and name, that name no stage, with their repeats. If there are more, its marker problems end with `Other markers that name no stage: N`, which counts each one that came. Such a name is cut to its first 80 characters and `...` if it's longer. Other problems are all listed, and a record keeps every marker whole.
+
 When time runs out, the stage that "Used up the deadline" is the one whose Own is furthest over its plan, which is its budget less its children's. If there's none, or it's over by less than a hundredth of the stopped stage's Own, the stopped stage is blamed: the innermost that was running, or the run if none was.
 
 Any other stage gets an "Over budget" line if its Total is more than its Budget, and its own work also took more than its children's budgets leave for it. So a parent isn't listed just because a child was slow. The stage that "Used up the deadline" may be within its Budget.

@@ -3,7 +3,9 @@
 import ./ledgers { Beginning, Ending, Statement }
 import ./millis { Millis }
 import ./stages { Stage }
-import ./tracking { History }
+import ./tracking { History, Stray }
+
+const max_unknown_name_chars = 80
 
 pub table Status  | label: Str {
   complete        | "complete"
@@ -175,7 +177,7 @@ pub fn marker_problems(history: History) -> List<Event> {
   }
 
   claim every stray, _ in history.strays {
-    mentions(result, stray.marker.name, match stray.marker.kind {
+    mentions(result, listed_name(stray), match stray.marker.kind {
       :start => "start marker ignored"
       :end => "end marker ignored"
       :skip => "skip marker ignored"
@@ -195,11 +197,20 @@ pub fn marker_problems(history: History) -> List<Event> {
 
     repeats = if seen.count > 1 { " {seen.count} times" } else { "" }
     message = "{stray.marker.kind.name} marker ignored{repeats}: {stray.reason.message}"
-    problems.push(Event { at: seen.first_at, stage: stray.marker.name, message })
+    problems.push(Event { at: seen.first_at, stage: listed_name(stray), message })
   }
 
   problems.sort_by(problem => problem.at)
   problems
+}
+
+// A name that's no stage's can be any text that the command printed, and would widen every row.
+fn listed_name(stray: Stray) -> Text {
+  claim stray.reason == :unknown or result == stray.marker.name
+
+  name = stray.marker.name
+  start = name.first_chars(max_unknown_name_chars)
+  if stray.reason == :unknown and start != name { "{start}..." } else { name }
 }
 
 fn problems_of_children(parent: Statement, started_late: Set<Text>) -> List<Event> {

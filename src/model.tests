@@ -344,7 +344,10 @@ pub fn Model.marker_problems(self) -> List<Text> {
     "{format(problem.at)}|{name}|{problem.text.replace("ignored", "ignored{repeats}")}"
   })
 
-  if @other_unknown > 0 { lines.push("Other markers that name no stage: {@other_unknown}") }
+  if @other_unknown > 0 {
+    lines.push("Other markers that name no stage: {@other_unknown}")
+  }
+
   lines
 }
 

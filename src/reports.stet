@@ -15,7 +15,12 @@ const chart_width = 24
 pub fn report(run: Run) -> Text {
   var sections: List<Text> = ["Timeline\n{timeline(run.history)}", stage_table(run)]
   problems = findings.marker_problems(run.history)
-  if not problems.is_empty() { sections.push("Marker problems\n{format_events(problems)}") }
+  if not problems.is_empty() {
+    count = run.history.unlisted_count
+    others = if count > 0 { "Other markers that name no stage: {count}\n" } else { "" }
+    sections.push("Marker problems\n{format_events(problems)}{others}")
+  }
+
   sections.push(verdict(run).map(line => printf.replace_control_chars(line)).join("\n"))
   sections.join("\n")
 }

@@ -6,6 +6,9 @@ import ./stages { Stage }
 
 part proofs/tracking
 
+// How many different markers that name no stage are listed. Any others are only counted.
+const max_unknown_strays = 100
+
 // A marker that fit nowhere, and so didn't change the accounts.
 pub data Stray { marker: Marker, reason: Reason }
 pub data Sightings { first_at: Millis, count: Size }
@@ -24,6 +27,7 @@ pub type History {
   pub readonly loans: List<Loan>,
   pub readonly skips: List<Skip>,
   pub readonly strays: Map<Stray, Sightings>,
+  pub readonly unlisted_count: Size,  // of the markers that name no stage, and aren't in `strays`
   // the paths of the stages that started again, and didn't end again
   pub readonly restarted: Set<Text>,
   pub readonly ended_again: Set<Text>,  // the paths of those that ever did end again
@@ -77,6 +81,8 @@ pub spec fn has_distinct_paths(all: [Statement], skips: [Skip]) -> Bool {
 pub type Tracker {
   pub readonly ledger: Ledger,
   strays: Map<Stray, Sightings> = Map(),
+  unknown_stray_count: Size = 0,
+  unlisted_count: Size = 0,
   restarted: Set<Text> = Set(),
   ended_again: Set<Text> = Set(),
   started_late: Set<Text> = Set(),
@@ -98,7 +104,7 @@ pub type Tracker {
   claim every ran in @ended() { @last_ended.has(ran.stage.name) }
 
   // However many markers name no stage, only so many are kept.
-  claim @strays.count((stray, _) => stray.reason == :unknown) <= 100
+  claim @strays.count((stray, _) => stray.reason == :unknown) == @unknown_stray_count <= 100
 
   // A start marker with no end marker after it always leaves a trace.
   claim if has_distinct_paths(@ended(), @ledger.skips) {
@@ -157,13 +163,19 @@ spec fn Tracker.can_skip(self, name: Str) -> Bool {
   }
 }
 
-// One of the marker's counts has gone up by one, and no other count has changed.
+// One of the marker's counts has gone up by one, and no other count has changed. It's unlisted just
+// if it names no stage, and isn't among the first 100 that don't.
 spec fn Tracker.has_counted(self, marker: Marker, earlier: Tracker) -> Bool {
   counted = Stray { marker, reason: earlier.why_stray(marker) }
-  every stray: Stray {
-    (@strays.get(stray)?.count else 0)
-      == (earlier.strays.get(stray)?.count else 0) + if stray == counted { 1 } else { 0 }
-  }
+  is_unlisted = not stages.has_name(earlier.ledger.running[0].stage, marker.name)
+    and not earlier.strays.has(counted)
+    and earlier.unknown_stray_count == 100
+  @unlisted_count == earlier.unlisted_count + (if is_unlisted { 1 } else { 0 })
+    and every stray: Stray {
+      (@strays.get(stray)?.count else 0)
+        == (earlier.strays.get(stray)?.count else 0)
+          + if stray == counted and not is_unlisted { 1 } else { 0 }
+    }
 }
 
 pub spec fn has_stage(all: [Statement], skips: [Skip], name: Str, path: Str) -> Bool {
@@ -238,7 +250,9 @@ pub fn Tracker.apply(edit self, marker: Marker) {
 
   // No marker is dropped. It starts, ends or skips a stage of its name, or else it's counted as a
   // stray and leaves the accounts alone.
-  claim (@has_placed(marker, old self) and identical(@strays, old @strays))
+  claim (@has_placed(marker, old self)
+      and identical(@strays, old @strays)
+      and @unlisted_count == old @unlisted_count)
     or (@has_counted(marker, old self) and identical(@ledger, old @ledger))
 
   // Only a skip marker skips a stage. Outside a repeat, it does so whenever it can.
@@ -361,6 +375,15 @@ fn Tracker.is_done_with(self, stage: Stage) -> Bool {
 }
 
 fn Tracker.count(edit self, stray: Stray) {
+  if stray.reason == :unknown and not @strays.has(stray) {
+    if @unknown_stray_count == max_unknown_strays {
+      @unlisted_count += 1
+      return
+    }
+
+    @unknown_stray_count += 1
+  }
+
   @strays.get_or_insert(stray, Sightings { first_at: @ledger.now, count: 0 }).count += 1
 }
 
@@ -599,13 +622,24 @@ pub fn Tracker.finish(take self, has_succeeded: Bool) -> History {
 
   // Nothing that was recorded is lost, however the run ends.
   claim result.run.ended_at == old @ledger.now and result.loans == old @ledger.loans
-  claim result.skips == old @ledger.skips
+  claim result.skips == old @ledger.skips and result.unlisted_count == old @unlisted_count
   claim identical(result.strays, old @strays) and identical(result.restarted, old @restarted)
   claim identical(result.ended_again, old @ended_again)
   claim identical(result.started_late, old @started_late)
   claim result.seen == old @seen and identical(result.unanswered, old @unanswered)
 
-  Tracker { ledger, strays, restarted, ended_again, started_late, seen, unanswered, .. } = take self
+  Tracker {
+    ledger,
+    strays,
+    unlisted_count,
+    restarted,
+    ended_again,
+    started_late,
+    seen,
+    unanswered,
+    ..,
+  } = take self
+
   loans = copy ledger.loans
   skips = copy ledger.skips
   History {
@@ -613,6 +647,7 @@ pub fn Tracker.finish(take self, has_succeeded: Bool) -> History {
     loans,
     skips,
     strays,
+    unlisted_count,
     restarted,
     ended_again,
     started_late,
