@@ -1,6 +1,6 @@
 // What a run's history shows: how each stage fared, what was wrong with the markers, and which
 // stages used up the time.
-import ./ledgers { Beginning, Ending, Statement }
+import ./ledgers { Beginning, Ending, Skip, Statement }
 import ./millis { Millis }
 import ./stages { Stage }
 import ./tracking { History, Stray }
@@ -71,6 +71,21 @@ pub proof fn unfinished_work_is_never_complete(history: History, ran: Statement)
   prove every other in history.stages() {
     tracking.is_over(history.stages(), history.skips, other.stage)
   }
+}
+
+// Nor is it shown as "skipped" or "ran anyway". Where stages share the name, it may be another of
+// them that's restarted or lacks its end marker.
+pub proof fn unfinished_work_is_never_skipped(history: History, skip: Skip, stage: Stage) {
+  require tracking.has_distinct_paths(history.stages(), history.skips)
+  require history.skips.has(skip) and stages.encloses(skip.stage, stage)
+  require history.unanswered.has(stage.name)
+  claim (any namesake: Stage {
+    namesake.name == stage.name
+      and tracking.is_over(history.stages(), history.skips, namesake)
+      and status_of_skipped(namesake, history).label == "RESTARTED"
+  }) or any ran in history.stages() { ran.stage.name == stage.name and ran.ending != :announced }
+
+  stages.enclosed_names_are_included(skip.stage, stage)
 }
 
 // A stage of this name was started only after it was skipped, or after the stage around it was

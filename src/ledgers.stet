@@ -102,6 +102,8 @@ pub type Ledger {
     }
   }
 
+  claim every skip in @skips { stages.encloses(@running[0].stage, skip.stage) }
+
   // No stretch of the clock is paid for by two loans.
   claim every loan in @loans { loan.from < loan.until <= @now }
   claim every at in 1..@loans.size { @loans[at - 1].until <= @loans[at].from }
@@ -110,6 +112,13 @@ pub spec fn spare(accounts: [Account]) -> Int { accounts.sum(account => account.
 
 pub spec fn promised(accounts: [Account]) -> Int {
   accounts.sum(account => minimums(account.waiting))
+}
+
+// Whether a stage of this name is waiting, or is inside one that is.
+pub spec fn has_waiting(accounts: [Account], name: Str) -> Bool {
+  any account in accounts {
+    any stage in account.waiting { has_name(stage, name) }
+  }
 }
 
 // All the stages that are over, at any depth, in the order that they ended.
@@ -262,6 +271,11 @@ pub fn Ledger.open(edit self, position: Size, beginning: Beginning) {
 
   claim @running[@depth()].beginning == beginning and @running[@depth()].started_at == @now
   claim ended(@running) == ended(old @running)
+  claim every name: Text {
+    if has_waiting(@running, name) or @running[@depth()].stage.name == name {
+      has_waiting(old @running, name)
+    }
+  }
 
   depth = @depth()
   edit parent = @running[depth]
@@ -302,6 +316,9 @@ pub fn Ledger.skip(edit self, depth: Size, position: Size) {
 
   claim ended(@running) == ended(old @running)
 
+  proof waiting_are_children(self)
+  proof running_is_enclosed(self, depth)
+  proof stages.enclosing_is_transitive(@running[0].stage, @running[depth].stage, given_up)
   edit parent = @running[depth]
   stage = parent.waiting.remove(position)
   parent.reserve += stage.minimum

@@ -68,3 +68,25 @@ pub fn Stage.line_to(self, name: Str) -> List<Stage> {
 pub fn encloses(outer: Stage, inner: Stage) -> Bool {
   outer == inner or outer.children.any(child => encloses(child, inner))
 }
+
+pub proof fn enclosing_is_transitive(outer: Stage, middle: Stage, inner: Stage) {
+  require encloses(outer, middle) and encloses(middle, inner)
+  claim encloses(outer, inner)
+
+  prove every child in outer.children {
+    if encloses(child, middle) { encloses(child, inner) }
+  } by {
+    enclosing_is_transitive(child, middle, inner)
+  }
+}
+
+pub proof fn enclosed_names_are_included(outer: Stage, inner: Stage) {
+  require encloses(outer, inner)
+  claim every name: Text {
+    if has_name(inner, name) { has_name(outer, name) }
+  }
+
+  if outer.children.first_where(each => encloses(each, inner)) is some(child) {
+    enclosed_names_are_included(child, inner)
+  }
+}

@@ -57,15 +57,26 @@ pub spec fn has_marker(seen: [Marker], kind: Kind, name: Str) -> Bool {
   seen.count(marker => marker.kind == kind and marker.name == name) > 0
 }
 
-// If any stage of this name has ended, one of them lacks its end marker or has a restart recorded.
+// If any stage of this name has ended or been skipped, one of them lacks its end marker or has a
+// restart recorded.
 pub spec fn shows_unfinished(
   all: [Statement],
   skips: [Skip],
   restarted: Set<Text>,
   name: Str,
 ) -> Bool {
-  (every ran in all { ran.stage.name != name })
-    or (any ran in all { ran.stage.name == name and ran.ending != :announced })
+  ((every ran in all { ran.stage.name != name })
+      and every skip in skips { not stages.has_name(skip.stage, name) })
+    or is_marked_unfinished(all, skips, restarted, name)
+}
+
+pub spec fn is_marked_unfinished(
+  all: [Statement],
+  skips: [Skip],
+  restarted: Set<Text>,
+  name: Str,
+) -> Bool {
+  (any ran in all { ran.stage.name == name and ran.ending != :announced })
     or any path in restarted { has_stage(all, skips, name, path) }
 }
 
@@ -113,9 +124,14 @@ pub type Tracker {
     }
   }
 
+// A stage that's still waiting could yet be skipped.
 spec fn Tracker.has_trace(self, name: Str) -> Bool {
-  @has_running(name) or shows_unfinished(@ended(), @ledger.skips, @restarted, name)
+  @has_running(name)
+    or is_marked_unfinished(@ended(), @ledger.skips, @restarted, name)
+    or (shows_unfinished(@ended(), @ledger.skips, @restarted, name) and not @has_waiting(name))
 }
+
+spec fn Tracker.has_waiting(self, name: Str) -> Bool { ledgers.has_waiting(@ledger.running, name) }
 
 spec fn Tracker.has_running(self, name: Str) -> Bool {
   any depth in 1..@ledger.running.size { @ledger.running[depth].stage.name == name }
@@ -198,6 +214,9 @@ fn is_skipped(skips: [Skip], stage: Stage) -> Bool {
 // The first skipped stage of this name in the plan, from `stage` down.
 fn first_skipped(stage: Stage, name: Str, skips: [Skip]) -> Stage? {
   claim if result is some(found) { found.name == name and is_skipped(skips, found) }
+  claim result is not none or every inner: Stage {
+    if stages.encloses(stage, inner) and inner.name == name { not is_skipped(skips, inner) }
+  }
 
   if stage.name == name and is_skipped(skips, stage) { return stage }
   for child in stage.children {
@@ -405,7 +424,7 @@ fn Tracker.note_attempt(edit self, marker: Marker) {
 
   claim if marker.kind == :start
       and ((old self).repeated_parent(marker) is not none
-        or not (old self).is_waiting_nearby(marker.name)) {
+        or not (old self).can_start(marker.name)) {
     @has_trace(marker.name)
   }
 
@@ -465,9 +484,10 @@ fn Tracker.finished_stage(self, name: Str) -> Stage? {
     stage.name == name and is_over(@ended(), @ledger.skips, stage)
   }
 
-  claim result is not none or @has_trace(name) or @is_waiting_nearby(name)
+  claim result is not none or @has_trace(name) or @can_start(name)
 
   depth = @nearest_parent(name) else {
+    proof skipped_names_are_in_the_plan(@ledger, name)
     return @last_ended.get(name) else first_skipped(@ledger.running[0].stage, name, @ledger.skips)
   }
 
@@ -492,7 +512,7 @@ fn Tracker.nearest_waiting(self, name: Str) -> Size? {
 fn Tracker.start(edit self, name: Str) -> Bool {
   proved require has_marker(@seen, :start, name)
   claim before Ledger.close(_, ending) { ending == :unannounced }
-  claim if result { @has_running(name) } else { not @is_waiting_nearby(name) }
+  claim if result { @has_running(name) } else { not @can_start(name) }
   claim if result { @has_just_started(name) }
   claim @has_same_notes(old self)
   claim result or identical(self, old self)
@@ -508,7 +528,7 @@ fn Tracker.start(edit self, name: Str) -> Bool {
 // Starts a stage whose parent hasn't announced its own start.
 fn Tracker.start_with_ancestors(edit self, name: Str) -> Bool {
   proved require has_marker(@seen, :start, name)
-  claim if result { @has_running(name) and @has_just_started(name) }
+  claim if result { @has_running(name) and @has_just_started(name) } else { not @has_waiting(name) }
   claim @has_same_notes(old self)
   claim result or identical(self, old self)
 
@@ -601,10 +621,13 @@ fn Tracker.is_running(self, name: Str) -> Bool {
 
 fn Tracker.why_stray(self, marker: Marker) -> Reason {
   claim if result == :unknown {
-    every ran in @ended() { ran.stage.name != marker.name }
+    (every ran in @ended() { ran.stage.name != marker.name })
+      and (every skip in @ledger.skips { not stages.has_name(skip.stage, marker.name) })
+      and not @has_waiting(marker.name)
   }
 
   proof ledgers.ended_are_planned(@ledger)
+  proof ledgers.others_are_planned(@ledger, marker.name)
   if not @ledger.running[0].stage.includes(marker.name) { return :unknown }
   if marker.kind == :end { return :not_running }
   if @is_running(marker.name) { return :already_running }

@@ -47,6 +47,23 @@ pub proof fn ended_are_planned(ledger: Ledger) {
   }
 }
 
+// A name that isn't in the plan isn't among the waiting or the skipped stages.
+pub proof fn others_are_planned(ledger: Ledger, name: Text) {
+  claim if has_waiting(ledger.running, name) { has_name(ledger.running[0].stage, name) }
+  claim every skip in ledger.skips {
+    if has_name(skip.stage, name) { has_name(ledger.running[0].stage, name) }
+  } by {
+    stages.enclosed_names_are_included(ledger.running[0].stage, skip.stage)
+  }
+
+  waiting_are_children(ledger)
+  prove every depth, account in ledger.running {
+    if has_name(account.stage, name) { has_name(ledger.running[0].stage, name) }
+  } by {
+    running_is_planned(ledger, depth)
+  }
+}
+
 proof fn finished_is_a_child(ledger: Ledger, depth: Size, child: Statement) {
   require depth < ledger.running.size and ledger.running[depth].finished.has(child)
   claim ledger.running[depth].stage.children.has(child.stage)
@@ -79,5 +96,20 @@ proof fn running_is_planned(ledger: Ledger, depth: Size) {
   if depth > 0 {
     running_is_planned(ledger, depth - 1)
     prove ledger.running[depth - 1].stage.children.has(ledger.running[depth].stage)
+  }
+}
+
+proof fn running_is_enclosed(ledger: Ledger, depth: Size) {
+  require depth < ledger.running.size
+  claim stages.encloses(ledger.running[0].stage, ledger.running[depth].stage)
+
+  if depth > 0 {
+    running_is_enclosed(ledger, depth - 1)
+    prove ledger.running[depth - 1].stage.children.has(ledger.running[depth].stage)
+    stages.enclosing_is_transitive(
+      ledger.running[0].stage,
+      ledger.running[depth - 1].stage,
+      ledger.running[depth].stage,
+    )
   }
 }

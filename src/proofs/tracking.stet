@@ -9,9 +9,35 @@ spec fn Tracker.has_same_notes(self, other: Tracker) -> Bool {
     and @unlisted_count == other.unlisted_count
 }
 
-spec fn Tracker.is_waiting_nearby(self, name: Str) -> Bool {
-  @nearest_parent(name) is some(depth)
-    and any stage in @ledger.running[depth].waiting { stage.name == name }
+spec fn Tracker.can_start(self, name: Str) -> Bool {
+  depth = @nearest_parent(name) else return @has_waiting(name)
+  any stage in @ledger.running[depth].waiting { stage.name == name }
+}
+
+proof fn skipped_names_are_in_the_plan(ledger: Ledger, name: Text) {
+  claim every skip in ledger.skips {
+    if stages.has_name(skip.stage, name) {
+      any inner: Stage {
+        inner.name == name
+          and stages.encloses(skip.stage, inner)
+          and stages.encloses(ledger.running[0].stage, inner)
+      }
+    }
+  } by {
+    name_is_enclosed(ledger.running[0].stage, skip.stage, name)
+  }
+}
+
+proof fn name_is_enclosed(root: Stage, outer: Stage, name: Text) {
+  require stages.encloses(root, outer) and stages.has_name(outer, name)
+  claim any inner: Stage {
+    inner.name == name and stages.encloses(outer, inner) and stages.encloses(root, inner)
+  }
+
+  if outer.name != name and outer.children.first_where(each => each.includes(name)) is some(child) {
+    stages.enclosing_is_transitive(root, outer, child)
+    name_is_enclosed(root, child, name)
+  }
 }
 
 proof fn inner_stages_are_over(all: [Statement], skips: [Skip], outer: Stage) {
@@ -27,17 +53,6 @@ proof fn inner_stages_are_over(all: [Statement], skips: [Skip], outer: Stage) {
       }
     }
   } by {
-    enclosing_is_transitive(ran.stage, outer, inner)
-  }
-}
-
-proof fn enclosing_is_transitive(outer: Stage, middle: Stage, inner: Stage) {
-  require stages.encloses(outer, middle) and stages.encloses(middle, inner)
-  claim stages.encloses(outer, inner)
-
-  prove every child in outer.children {
-    if stages.encloses(child, middle) { stages.encloses(child, inner) }
-  } by {
-    enclosing_is_transitive(child, middle, inner)
+    stages.enclosing_is_transitive(ran.stage, outer, inner)
   }
 }
