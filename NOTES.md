@@ -20,9 +20,9 @@
 13. A record that's cut off at any byte never shows a success, or shows a stage as complete without its whole end line.
 14. A replay keeps every rule of a live run's accounts.
 15. No run is stopped to keep time for a stage that it has skipped.
-16. A live run under a plan with no skip marker is just as it was before there were skips.
+16. The rules for skips change nothing in a live run under a plan with no skip marker.
 17. A stage whose last start marker has no end after it is never `complete`, `skipped` or `ran anyway`.
-18. A live run's memory doesn't grow with the markers that name no stage, apart from a record's lines that wait for a stalled disk.
+18. A live run's memory doesn't grow with the markers that name no stage, apart from a record's lines that wait for a slow or stalled disk.
 
 ## Other rules
 - An overrun may take a later stage's time above its minimum. The later stage is then granted less than its budget, and may borrow in turn.

@@ -150,7 +150,7 @@ An empty record is valid. A last line with no line break may be torn, and is ign
 - If a pattern has a `*` after `{stage}`, a stage that the plan leaves out can be taken for one that it has. With `Finished {stage} in *`, the end of `cash in hand` ends `cash`, unless the plan lists both. So it can with a `*` before `{stage}`. With `* {stage} started`, a `sales tax` that the plan leaves out is taken for `tax`.
 - A progress message has to be ended or erased in one of the ways above. Any other text before a marker on its line hides it, unless the pattern allows for that text.
 - If /proc hides the command, as `hidepid` does one that runs as another user, phases can't see it end before its leftover processes do, and counts them as part of it.
-- A replay holds the whole record in memory, at about 80 bytes for a short line. While a disk stalls, the lines that wait for it are in memory too.
+- A replay holds the whole record in memory, at about 80 bytes for a short line. While a record's disk stalls or falls behind, the lines that wait for it are in memory too, even those for markers that name no stage.
 
 ## What's proved
 
@@ -171,12 +171,13 @@ Where stages share a name, the rules about markers go by the name alone: they ho
 - When the command fails or crashes, or the run is stopped, every stage that's still running is recorded as cut short. When it succeeds, they're recorded as having no end marker. Neither changes a stage that was over.
 - A stage is labeled "complete" only if a start marker and an end marker with its name both came, and it has no restart recorded.
 - A restart is recorded only by a start marker with the name of a stage that's over or skipped, and stays until an end marker with that name comes. A skip marker neither records nor clears one. That the end marker does clear it is only tested.
-- If the last start or end marker with a stage's name is a start, on whichever attempt, the stage isn't labeled "complete". This supposes that no two stages have the same path, and refusing such a plan is only tested.
+- If the last start or end marker with a stage's name is a start, on whichever attempt, the stage isn't labeled "complete", "skipped" or "ran anyway". This supposes that no two stages have the same path, and refusing such a plan is only tested. So is choosing between "skipped" and "ran anyway".
 - Once phases has begun to stop processes, every marker that it reads on a whole line is late. Two things are only tested: reading all the earlier output before leftovers are stopped, and treating a last line with no line break as late, whether it's a failed command's or a stopped leftover's.
 - A late marker never changes a stage's times, ends or skips a stage, or clears a restart or a late start. A late skip marker changes nothing that's reported. Which stages it makes RESTARTED or STARTED LATE is only tested.
 
 **The report and the exit**
-- Every marker starts, ends or skips a stage of its name, or is counted as ignored. The list of marker problems has each ignored marker, each stage that's out of order, and each marker that's missing from a first attempt, unless the run was cut short before it was due, the stage was skipped or started late, or its parent never ran. The problems' times and reasons, and that there are no false ones, are only tested.
+- Every marker starts, ends or skips a stage of its name, or is counted as ignored. The list of marker problems has each ignored marker that's kept (see the next rule), each stage that's out of order, and each marker that's missing from a first attempt, unless the run was cut short before it was due, the stage was skipped or started late, or its parent never ran. The problems' times and reasons, and that there are no false ones, are only tested.
+- At most 100 different markers that name no stage are kept. Once there are 100, each new one that comes adds one to the count of the others, and every other ignored marker is kept. Printing that count and cutting long names are only tested, and a live run's memory is only measured by hand.
 - An "Over budget" line names a stage whose total is more than its budget. phases finds every stage whose own work ran over, and which ran over most. That no line is left out, and their order, are only tested.
 - A run that's stopped for time has exactly one "Used up the deadline" line in its verdict, and no other run has any. Which stage it names is only tested.
 - Once the command has run, the exit code is 0 only if its own was, no lost output or failed write to the record was noticed, and no signal came in the wait for a reader or the disk. Noticing those, and printing the report after such a signal, are only tested.
