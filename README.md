@@ -51,7 +51,7 @@ To stop the command, phases sends SIGTERM, and kills all its processes after `--
 
 The report comes after all the output, so it waits for a stalled reader. If one of those signals comes during that wait, phases gives up the unwritten output, prints the report, says that output was lost, and ends by that signal. If standard error is stalled too, a further signal ends it.
 
-The exit code is the command's own, or 128 plus the signal that ended the run. Otherwise it's 124 if time ran out, 125 if phases itself failed, 126 if the command can't be run, and 127 if it doesn't exist. A command that ends in time keeps its own code, whatever it leaves running. One that's still running at the cutoff gets 124, even if it then exits with 0.
+The exit code is the command's own, or 128 plus the signal that ended the run. Otherwise it's 124 if time ran out, 125 if phases itself failed, 126 if the command can't be run, and 127 if it doesn't exist. Failing to print a live run's report doesn't change it. A command that ends in time keeps its own code, whatever it leaves running. One that's still running at the cutoff gets 124, even if it then exits with 0.
 
 ## The plan
 
@@ -106,7 +106,7 @@ Record a run under a generous plan, and then see at once what a tighter one woul
     tmp/phases --record tmp/close.rec demo/close.plan demo/close.sh
     tmp/phases --replay tmp/close.rec tighter.plan
 
-`--record` writes each marker to FILE as it's read, even an ignored one. If FILE exists or can't be created, phases exits with 125 before the command starts. If the command can't be started, no FILE is left. If a write fails, the run goes on, phases says so after the report, and a success becomes 125.
+`--record` writes each marker to FILE once its line has ended, even an ignored one. If FILE exists or can't be created, phases exits with 125 before the command starts. If the command can't be started, no FILE is left. If a write fails, the run goes on, but nothing more is written, so that the record has no gaps. Then phases says so after the report, and a success becomes 125.
 
 You can also write a record by hand, from an old log:
 
@@ -127,7 +127,7 @@ Times are as in a plan, count from the run's start, and never go back. After the
 | `warning leftovers` | Leftover processes were stopped. |
 | `warning grace expired` | The command didn't stop when asked, and was killed. |
 | `warning still running` | Some processes couldn't be killed. Of these three warnings, only the last to come counts. |
-| `warning slow reader TIME` | A slow reader held the run up for that long. |
+| `warning slow reader TIME` | A slow reader may have held the run up for as much as that. |
 | `exit N` | An ending: the command's exit code, from 0 to 255. |
 | `killed N` | An ending: the number of the signal that killed the command, from 1 to 64. |
 | `stopped` | An ending: time ran out. |
@@ -143,13 +143,32 @@ An empty record is valid. A last line with no line break may be torn, and is ign
 
 ## Limits
 
-- The blame is a guess, since phases can't know how much longer the stopped stage needed.
-- A stage that's left out with no skip marker keeps its minimum until its parent ends, since it may only be out of order. So the run can be stopped that much early. Have the command print a skip marker once the stage's parent is running, or else give an optional stage no minimum.
-- A skip can't be taken back. If the stage runs after all, it has no minimum and no times.
+**Markers**
 - An end marker that a stage prints as it fails, say from a `finally` block, is believed, so the stage is shown as complete. That includes one from a worker that outlives a crashed command, until phases begins to stop that worker. Have the command print it only on success.
 - If a pattern has a `*` after `{stage}`, a stage that the plan leaves out can be taken for one that it has. With `Finished {stage} in *`, the end of `cash in hand` ends `cash`, unless the plan lists both. So it can with a `*` before `{stage}`. With `* {stage} started`, a `sales tax` that the plan leaves out is taken for `tax`.
 - A progress message has to be ended or erased in one of the ways above. Any other text before a marker on its line hides it, unless the pattern allows for that text.
+- A comment after a pattern becomes part of the pattern, so give a comment a line of its own.
+
+**Skips**
+- A stage that's left out with no skip marker keeps its minimum until its parent ends, since it may only be out of order. So the run can be stopped that much early. Have the command print a skip marker once the stage's parent is running, or else give an optional stage no minimum.
+- A skip can't be taken back. If the stage runs after all, it has no minimum and no times.
+- After `tax` is skipped, a skip marker that's meant for tax/publish skips a top-level `publish`. Have the command announce only the outer skip.
+- A stalled reader of the output can hold back a skip marker until the run is stopped.
+
+**The report**
+- The blame is a guess, since phases can't know how much longer the stopped stage needed.
+- Millions of lines of output can bring the warning of a slow reader when there's none.
+- A live run that can't print its report keeps its exit code.
+
+**Processes**
+- If the command reads from the terminal under `timeout`, as for a password, it hangs until time runs out, and that's blamed as slow work.
+- If phases gets SIGKILL, processes that ignore SIGTERM live on. If it's paused, the report's times can be wrong.
 - If /proc hides the command, as `hidepid` does one that runs as another user, phases can't see it end before its leftover processes do, and counts them as part of it.
+
+**Records**
+- A record that's emptied during the run loses its earlier lines, and there's no warning.
+- If a successful command's last line has no line break, its marker is recorded only once the command's leftover processes are gone. So a replay under a tighter plan can miss it.
+- A replay that's stopped early drops the warning of a slow reader.
 - A replay holds the whole record in memory, at about 80 bytes for a short line. While a record's disk stalls or falls behind, the lines that wait for it are in memory too, even those for markers that name no stage.
 
 ## What's proved
