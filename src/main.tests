@@ -902,3 +902,215 @@ test "a long name that's no stage's is cut to 80 characters" with scenarios {
   report = "{posting_report}\n{problems}\n\nThe command succeeded after 31m of 2h."
   expect_replay(posting_plan, "{record}\n", 0, report)
 }
+
+test "each missing or misplaced marker is reported, and the stages are still timed" with scenarios {
+  plan = """
+    deadline: 10h
+    extract: 4h
+      ledgers: 2h
+      bank feeds: 1h
+    consolidate: 3h
+      currency: 1h
+    publish: 2h minimum 1h
+    """
+  record = """
+    1m start consolidate
+    1h end consolidate
+    1h5m start ledgers
+    2h start bank feeds
+    2h30m end bank feeds
+    2h31m end extract
+    3h end publish
+    3h1m exit 0
+    """
+  report = """
+    Timeline
+       1m  consolidate         starts with 3h
+       1h  consolidate         ends after 59m, and returns 2h1m
+     1h5m  extract             starts with 4h
+     1h5m  extract/ledgers     starts with 2h
+       2h  extract/ledgers     is closed with no end marker after 55m, and returns 1h5m
+       2h  extract/bank feeds  starts with 1h
+    2h30m  extract/bank feeds  ends after 30m, and returns 30m
+    2h31m  extract             ends after 1h26m, and returns 2h34m
+       3h  publish             starts with 2h
+       3h  publish             ends after 0s, and returns 2h
+     3h1m  the run             ends with 6h59m unspent
+
+    Stage           Result           Budget  Own  Children  Total  Borrowed  Lent  = running, + borrowing
+    the run         exit 0              10h  36m     2h25m   3h1m         -     -  ========================
+      extract       no start marker      4h   1m     1h25m  1h26m         -     -  ........=============...
+        ledgers     no end marker        2h  55m         -    55m         -     -  ........========........
+        bank feeds  complete             1h  30m         -    30m         -     -  ...............=====....
+      consolidate   complete             3h  59m         -    59m         -     -  ========................
+        currency    no markers           1h
+      publish       no start marker      2h   0s         -     0s         -     -  .......................=
+
+    Marker problems
+      1h  consolidate/currency  both markers missing, so it may not have run
+    1h5m  extract               out of order: it came after consolidate
+    1h5m  extract               start marker missing, so it may have started sooner
+      2h  extract/ledgers       end marker missing, so it may not have finished
+      3h  publish               start marker missing, so it may have started sooner
+
+    The command succeeded after 3h1m of 10h.
+    """
+  expect_replay(plan, "{record}\n", 0, report)
+}
+
+test "the stage that was stopped is blamed if an earlier overrun was tiny, and that's still listed"
+    with scenarios {
+  plan = """
+    deadline: 5h
+    fetch: 1h
+    load: 4h
+    """
+  record = """
+    2m start fetch
+    1h3m end fetch
+    1h3m start load
+    6h end load
+    6h exit 0
+    """
+  report = """
+    Timeline
+      2m  fetch    starts with 1h
+    1h2m  fetch    borrows 1m from the run
+    1h3m  fetch    ends after 1h1m
+    1h3m  load     starts with 3h57m of its 4h budget
+      5h  load     is cut short after 3h57m
+      5h  the run  ends with 0s unspent
+
+    Stage    Result     Budget    Own  Children  Total  Borrowed  Lent  = running, + borrowing
+    the run  STOPPED        5h     2m     4h58m     5h         -    1m  ========================
+      fetch  complete       1h   1h1m         -   1h1m        1m     -  ====++..................
+      load   CUT SHORT      4h  3h57m         -  3h57m         -     -  .....===================
+
+    With nothing left to borrow, the run was stopped in load after 5h of 5h.
+    Used up the deadline: load, whose own work took 3h57m, and wasn't finished.
+    Over budget: fetch, whose own work took 1h1m, 1m more than planned.
+    """
+  expect_replay(plan, "{record}\n", 124, report)
+}
+
+test "a replay of an interruption shows its late starts and its warnings" with scenarios {
+  plan = """
+    deadline: 6h
+    load: 2h
+    publish: 3h minimum 2h
+      post: 1h
+      mail: 1h
+    """
+  record = """
+    1m start load
+    1h late end load
+    1h late start post
+    1h warning grace expired
+    1h warning slow reader 4s
+    1h interrupted 15
+    """
+  report = """
+    Timeline
+    1m  load     starts with 2h
+    1h  load     is cut short after 59m
+    1h  the run  ends with 5h unspent
+
+    Stage      Result        Budget  Own  Children  Total  Borrowed  Lent  = running, + borrowing
+    the run    STOPPED           6h   1m       59m     1h         -     -  ========================
+      load     CUT SHORT         2h  59m         -    59m         -     -  ========================
+      publish  STARTED LATE      3h
+        post   STARTED LATE      1h
+        mail   not reached       1h
+
+    The run was interrupted by SIGTERM in load after 1h of 6h.
+    The command didn't stop when asked, and was killed.
+    A slow reader of the output held the run up for as much as 4s.
+    """
+  expect_replay(plan, "{record}\n", 143, report)
+}
+
+test "past the cutoff, a command that had ended keeps its code, and its torn last line counts"
+    with scenarios {
+  plan = """
+    deadline: 10s
+    load: 6s
+    publish: 4s minimum 4s
+    """
+  record = """
+    1s start load
+    3s end load
+    5.5s command ended
+    6.2s start publish
+    6.5s partial start load
+    6.5s exit 3
+    """
+  report = """
+    Timeline
+    1s  load     starts with 5s of its 6s budget
+    3s  load     ends after 2s, and returns 3s
+    6s  the run  ends with 4s unspent
+
+    Stage      Result       Budget  Own  Children  Total  Borrowed  Lent  = running, + borrowing
+    the run    exit 3          10s   4s        2s     6s         -     -  ========================
+      load     RESTARTED        6s   2s         -     2s         -     -  ....========............
+      publish  not reached      4s
+
+    Marker problems
+    6s  load  start marker ignored: it, or the stage around it, was already over
+
+    The command failed with exit code 3 after 6s of 10s.
+    The command left processes running, which were stopped.
+    """
+  expect_replay(plan, "{record}\n", 3, report)
+}
+
+test "an empty record replays as a run of which nothing is known" with scenarios {
+  plan = """
+    deadline: 10s
+    load: 6s
+    publish: 4s minimum 4s
+    """
+  report = """
+    Timeline
+    0s  the run  ends with 10s unspent
+
+    Stage      Result   Budget  Own  Children  Total  Borrowed  Lent  = running, + borrowing
+    the run    UNKNOWN     10s   0s         -     0s         -     -  ========================
+      load     unknown      6s
+      publish  unknown      4s
+
+    The record ends after 0s of 10s, so the rest is unknown.
+    """
+  expect_replay(plan, "", 125, report)
+}
+
+test "a colored marker is recognized, and is passed on with its colors" with scenarios {
+  with_tool(() => {
+    plan = """
+      deadline: 9s
+      end marker: Finished \{stage} in *
+      cash: 8s
+        cash in transit: 2s
+      """
+    scenarios.write_file("cash", plan)
+    output =
+      "\u{1b}[1;32mBEGIN cash\u{1b}[m\nBEGIN cash in transit\nFinished cash in transit in 2s\n"
+    Exec.register("close", Script { code: 3, steps: [:stdout(output)] })
+    ran = run_command("--pipe cash close")
+    expect ran.exit_code == 3 and ran.stdout == output
+    expect ran.stderr.contains("cash in transit  complete")
+    expect not ran.stderr.contains("Marker problems")
+  })
+}
+
+test "a plan whose budgets don't fit is refused before the command starts" with scenarios {
+  with_tool(() => {
+    scenarios.write_file("plan", "deadline: 2h\nextract: 1h\n  ledgers: 40m\n  bank feeds: 30m\n")
+    expect run_command("plan echo ran") == CommandResult {
+      exit_code: 125,
+      stderr: "phases: plan:2: the stages inside it have more time between them than it has\n",
+    }
+
+    expect Exec.calls.is_empty()
+  })
+}

@@ -4,6 +4,8 @@ set -eu
 . "$(dirname "$0")/helpers.sh"
 
 expect_exit 127 roomy ./missing
+expect_report "can't run ./missing"
+[ ! -s out ] || fail "a missing command printed: $(cat out)"
 expect_exit 126 roomy ./roomy
 
 # A crash cuts its stage short, even partway through a line that looks like its end marker.
