@@ -3,7 +3,8 @@
 import ./ledgers { Beginning, Ending, Skip, Statement }
 import ./millis { Millis }
 import ./stages { Stage }
-import ./tracking { History, Stray }
+import ./strays { Stray }
+import ./tracking { History }
 
 const max_unknown_name_chars = 80
 
@@ -191,7 +192,7 @@ pub fn marker_problems(history: History) -> List<Event> {
       and has_misplaced_stages(result, parent)
   }
 
-  claim every stray, _ in history.strays {
+  claim every stray, _ in history.strays.listed {
     mentions(result, listed_name(stray), match stray.marker.kind {
       :start => "start marker ignored"
       :end => "end marker ignored"
@@ -201,7 +202,7 @@ pub fn marker_problems(history: History) -> List<Event> {
 
   var problems =
     flatten(history.run).flat_map(parent => problems_of_children(parent, history.started_late))
-  for stray, seen in history.strays {
+  for stray, seen in history.strays.listed {
     invariant every parent in ledgers.whole_tree(history.run) {
       has_missing_markers(problems, parent, history.started_late)
     }

@@ -16,7 +16,7 @@ pub fn report(run: Run) -> Text {
   var sections: List<Text> = ["Timeline\n{timeline(run.history)}", stage_table(run)]
   problems = findings.marker_problems(run.history)
   if not problems.is_empty() {
-    count = run.history.unlisted_count
+    count = run.history.strays.unlisted_count
     others = if count > 0 { "Other markers that name no stage: {count}\n" } else { "" }
     sections.push("Marker problems\n{format_events(problems)}{others}")
   }

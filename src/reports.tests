@@ -181,7 +181,7 @@ fn is_running_after(script: Str, name: Str) -> Bool {
 }
 
 fn stray_count(script: Str) -> Int {
-  replay(script, false, shared_plan).strays.values().sum(seen => seen.count)
+  replay(script, false, shared_plan).strays.listed.values().sum(seen => seen.count)
 }
 
 // The Result that a stage's first attempt earns it.

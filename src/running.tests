@@ -194,7 +194,7 @@ test "a restart that was still unread at the end counts, however the run ended" 
   observer.read_chunk("BEGIN extract\nEND extract\nBEGIN ex")
   history = observer.finish(outcome, "tract\n")
   expect history.restarted.keys() == ["extract"]
-  expect history.strays.keys().map(stray => stray.reason) == [:already_over]
+  expect history.strays.listed.keys().map(stray => stray.reason) == [:already_over]
 }
 
 type Name = extract | ledgers | check | publish

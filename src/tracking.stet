@@ -3,31 +3,16 @@ import ./ledgers { Ending, Ledger, Loan, Skip, Statement }
 import ./markers { Kind, Marker }
 import ./millis { Millis }
 import ./stages { Stage }
+import ./strays { Reason, Stray, Strays }
 
 part proofs/tracking
-
-// How many different markers that name no stage are listed. Any others are only counted.
-const max_unknown_strays = 100
-
-// A marker that fit nowhere, and so didn't change the accounts.
-pub data Stray { marker: Marker, reason: Reason }
-pub data Sightings { first_at: Millis, count: Size }
-
-pub table Reason  | message: Str {
-  unknown         | "the plan has no such stage"
-  already_running | "it was already running"
-  already_over    | "it, or the stage around it, was already over"
-  not_running     | "it wasn't running"
-  too_early       | "the stage around it hadn't started"
-}
 
 // Only `Tracker.finish` makes one.
 pub type History {
   pub readonly run: Statement,
   pub readonly loans: List<Loan>,
   pub readonly skips: List<Skip>,
-  pub readonly strays: Map<Stray, Sightings>,
-  pub readonly unlisted_count: Size,  // of the markers that name no stage, and aren't in `strays`
+  pub readonly strays: Strays,
   // the paths of the stages that started again, and didn't end again
   pub readonly restarted: Set<Text>,
   pub readonly ended_again: Set<Text>,  // the paths of those that ever did end again
@@ -91,9 +76,7 @@ pub spec fn has_distinct_paths(all: [Statement], skips: [Skip]) -> Bool {
 
 pub type Tracker {
   pub readonly ledger: Ledger,
-  strays: Map<Stray, Sightings> = Map(),
-  unknown_stray_count: Size = 0,
-  unlisted_count: Size = 0,
+  strays: Strays = Strays(),
   restarted: Set<Text> = Set(),
   ended_again: Set<Text> = Set(),
   started_late: Set<Text> = Set(),
@@ -113,9 +96,6 @@ pub type Tracker {
   }
   claim every stage in @repeating { is_over(@ended(), @ledger.skips, stage) }
   claim every ran in @ended() { @last_ended.has(ran.stage.name) }
-
-  // However many markers name no stage, only so many are kept.
-  claim @strays.count((stray, _) => stray.reason == :unknown) == @unknown_stray_count <= 100
 
   // A start marker with no end marker after it always leaves a trace.
   claim if has_distinct_paths(@ended(), @ledger.skips) {
@@ -184,12 +164,12 @@ spec fn Tracker.can_skip(self, name: Str) -> Bool {
 spec fn Tracker.has_counted(self, marker: Marker, earlier: Tracker) -> Bool {
   counted = Stray { marker, reason: earlier.why_stray(marker) }
   is_unlisted = not stages.has_name(earlier.ledger.running[0].stage, marker.name)
-    and not earlier.strays.has(counted)
-    and earlier.unknown_stray_count == 100
-  @unlisted_count == earlier.unlisted_count + (if is_unlisted { 1 } else { 0 })
+    and not earlier.strays.listed.has(counted)
+    and earlier.strays.listed_unknown_count == 100
+  @strays.unlisted_count == earlier.strays.unlisted_count + (if is_unlisted { 1 } else { 0 })
     and every stray: Stray {
-      (@strays.get(stray)?.count else 0)
-        == (earlier.strays.get(stray)?.count else 0)
+      (@strays.listed.get(stray)?.count else 0)
+        == (earlier.strays.listed.get(stray)?.count else 0)
           + if stray == counted and not is_unlisted { 1 } else { 0 }
     }
 }
@@ -269,9 +249,7 @@ pub fn Tracker.apply(edit self, marker: Marker) {
 
   // No marker is dropped. It starts, ends or skips a stage of its name, or else it's counted as a
   // stray and leaves the accounts alone.
-  claim (@has_placed(marker, old self)
-      and identical(@strays, old @strays)
-      and @unlisted_count == old @unlisted_count)
+  claim (@has_placed(marker, old self) and identical(@strays, old @strays))
     or (@has_counted(marker, old self) and identical(@ledger, old @ledger))
 
   // Only a skip marker skips a stage. Outside a repeat, it does so whenever it can.
@@ -306,7 +284,7 @@ pub fn Tracker.apply(edit self, marker: Marker) {
   // A skip says nothing of any attempt, so it leaves the repeats and restarts alone.
   if marker.kind == :skip {
     if @repeated_parent(marker) is not none or not @skip(marker.name) {
-      @count(Stray { marker, reason: @why_stray(marker) })
+      @strays.count(Stray { marker, reason: @why_stray(marker) }, @ledger.now)
     }
 
     return
@@ -322,7 +300,7 @@ pub fn Tracker.apply(edit self, marker: Marker) {
     @repeating.clear()
   } else {
     reason = @why_stray(marker)
-    @count(Stray { marker, reason })
+    @strays.count(Stray { marker, reason }, @ledger.now)
     if reason == :already_running and not is_in_repeat {
       @repeating.clear()  // The command is back in a stage that's running.
     } else if reason != :unknown {
@@ -358,7 +336,7 @@ pub fn Tracker.apply_late(edit self, marker: Marker, edit ahead: Tracker) {
 
   stage = ahead.repeating.last() else return
   if marker.kind == :start and stage.name == marker.name and @is_done_with(stage) {
-    @count(Stray { marker, reason: :already_over })
+    @strays.count(Stray { marker, reason: :already_over }, @ledger.now)
     @set_restarted(stage, true)
   }
 }
@@ -391,19 +369,6 @@ fn Tracker.is_done_with(self, stage: Stage) -> Bool {
   ) else return false
   proof ledgers.finished_have_ended(@ledger.running, depth)
   true
-}
-
-fn Tracker.count(edit self, stray: Stray) {
-  if stray.reason == :unknown and not @strays.has(stray) {
-    if @unknown_stray_count == max_unknown_strays {
-      @unlisted_count += 1
-      return
-    }
-
-    @unknown_stray_count += 1
-  }
-
-  @strays.get_or_insert(stray, Sightings { first_at: @ledger.now, count: 0 }).count += 1
 }
 
 // The ledger times only a stage's first attempt, but the last decides whether it finished.
@@ -645,23 +610,13 @@ pub fn Tracker.finish(take self, has_succeeded: Bool) -> History {
 
   // Nothing that was recorded is lost, however the run ends.
   claim result.run.ended_at == old @ledger.now and result.loans == old @ledger.loans
-  claim result.skips == old @ledger.skips and result.unlisted_count == old @unlisted_count
+  claim result.skips == old @ledger.skips
   claim identical(result.strays, old @strays) and identical(result.restarted, old @restarted)
   claim identical(result.ended_again, old @ended_again)
   claim identical(result.started_late, old @started_late)
   claim result.seen == old @seen and identical(result.unanswered, old @unanswered)
 
-  Tracker {
-    ledger,
-    strays,
-    unlisted_count,
-    restarted,
-    ended_again,
-    started_late,
-    seen,
-    unanswered,
-    ..,
-  } = take self
+  Tracker { ledger, strays, restarted, ended_again, started_late, seen, unanswered, .. } = take self
 
   loans = copy ledger.loans
   skips = copy ledger.skips
@@ -670,7 +625,6 @@ pub fn Tracker.finish(take self, has_succeeded: Bool) -> History {
     loans,
     skips,
     strays,
-    unlisted_count,
     restarted,
     ended_again,
     started_late,

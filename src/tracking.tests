@@ -24,7 +24,8 @@ fn shape(script: Str, has_succeeded: Bool = true) -> Text {
 }
 
 fn strays(script: Str) -> List<Text> {
-  replay(script).strays.map((stray, seen) => "{stray.marker.name} {stray.reason.name} {seen.count}")
+  replay(script).strays.listed
+    .map((stray, seen) => "{stray.marker.name} {stray.reason.name} {seen.count}")
 }
 
 test "markers nest, and a shared name means the nearest stage" {
@@ -104,7 +105,7 @@ test "whatever the markers, each is accounted for and the books balance" (
   used = all[1..].count(stage => stage.beginning == :announced)
     + all[1..].count(stage => stage.ending == :announced)
     + history.skips.size
-  expect used + history.strays.values().sum(seen => seen.count) == marker_count
+  expect used + history.strays.listed.values().sum(seen => seen.count) == marker_count
 
   for statement in all {
     inside = flatten(statement).map(inner => inner.stage.path)

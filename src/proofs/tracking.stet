@@ -6,7 +6,6 @@ spec fn Tracker.has_same_notes(self, other: Tracker) -> Bool {
     and identical(@unanswered, other.unanswered)
     and identical(@restarted, other.restarted)
     and identical(@strays, other.strays)
-    and @unlisted_count == other.unlisted_count
 }
 
 spec fn Tracker.can_start(self, name: Str) -> Bool {
