@@ -41,8 +41,8 @@ pub fn status_of(ran: Statement, history: History) -> Status {
   claim (result.label == "complete")
     == (ran.beginning == :announced
       and ran.ending == :announced
-      and not history.restarted.has(ran.stage.path))
-  claim (result.label == "RESTARTED") == history.restarted.has(ran.stage.path)
+      and not history.attempts.restarted.has(ran.stage.path))
+  claim (result.label == "RESTARTED") == history.attempts.restarted.has(ran.stage.path)
   claim if ran.ending == :cut_short { result.label is "CUT SHORT" | "RESTARTED" }
 
   // However the run ended, no stage is complete unless both of its markers really came.
@@ -51,13 +51,13 @@ pub fn status_of(ran: Statement, history: History) -> Status {
       and tracking.has_marker(history.seen, :end, ran.stage.name)
   }
 
-  status(ran.beginning, ran.ending, history.restarted.has(ran.stage.path))
+  status(ran.beginning, ran.ending, history.attempts.restarted.has(ran.stage.path))
 }
 
 // For a stage that was skipped, or is inside one that was.
 pub fn status_of_skipped(stage: Stage, history: History) -> Status {
-  if history.restarted.has(stage.path) { return :restarted }
-  if history.ended_again.has(stage.path) { :ran_anyway } else { :skipped }
+  if history.attempts.restarted.has(stage.path) { return :restarted }
+  if history.attempts.ended_again.has(stage.path) { :ran_anyway } else { :skipped }
 }
 
 // If the latest marker with a name is a start, whichever attempt that was, the stage isn't shown as
@@ -92,7 +92,7 @@ pub proof fn unfinished_work_is_never_skipped(history: History, skip: Skip, stag
 // A stage of this name was started only after it was skipped, or after the stage around it was
 // over. Its row has no times, and says "RESTARTED" or "no markers".
 pub spec fn was_passed_over(history: History, name: Str) -> Bool {
-  any path in history.restarted {
+  any path in history.attempts.restarted {
     tracking.has_stage(history.stages(), history.skips, name, path)
       and every ran in history.stages() { ran.stage.path != path }
   }
@@ -188,7 +188,7 @@ spec fn place(parent: Statement, child: Statement) -> Int {
 
 pub fn marker_problems(history: History) -> List<Event> {
   claim every parent in ledgers.whole_tree(history.run) {
-    has_missing_markers(result, parent, history.started_late)
+    has_missing_markers(result, parent, history.attempts.started_late)
       and has_misplaced_stages(result, parent)
   }
 
@@ -200,11 +200,11 @@ pub fn marker_problems(history: History) -> List<Event> {
     })
   }
 
-  var problems =
-    flatten(history.run).flat_map(parent => problems_of_children(parent, history.started_late))
+  var problems = flatten(history.run)
+    .flat_map(parent => problems_of_children(parent, history.attempts.started_late))
   for stray, seen in history.strays.listed {
     invariant every parent in ledgers.whole_tree(history.run) {
-      has_missing_markers(problems, parent, history.started_late)
+      has_missing_markers(problems, parent, history.attempts.started_late)
     }
 
     invariant every parent in ledgers.whole_tree(history.run) {

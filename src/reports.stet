@@ -146,7 +146,7 @@ fn add_unstarted(
 
   shown: Status = if status == :skipped {
     findings.status_of_skipped(stage, history)
-  } else if history.started_late.has(stage.path) {
+  } else if history.attempts.started_late.has(stage.path) {
     :started_late
   } else {
     status

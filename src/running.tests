@@ -180,12 +180,13 @@ test "a second attempt that starts while the run is being stopped is a restart" 
     :sleep(1h),
   ]
   played = play(Script { steps, ignores_signals: true })
-  expect played.history.run.total() == 70_000 and played.history.restarted.keys() == ["extract"]
+  expect played.history.run.total() == 70_000
+    and played.history.attempts.restarted.keys() == ["extract"]
 }
 
 test "a second attempt that crashes before its start marker's line break is a restart" {
   played = play(Script { code: 3, steps: [:stdout("BEGIN extract\nEND extract\nBEGIN extract")] })
-  expect played.history.restarted.keys() == ["extract"]
+  expect played.history.attempts.restarted.keys() == ["extract"]
 }
 
 test "a restart that was still unread at the end counts, however the run ended" {
@@ -193,7 +194,7 @@ test "a restart that was still unread at the end counts, however the run ended" 
   var observer = Observer(plans.parse(samples.plan))
   observer.read_chunk("BEGIN extract\nEND extract\nBEGIN ex")
   history = observer.finish(outcome, "tract\n")
-  expect history.restarted.keys() == ["extract"]
+  expect history.attempts.restarted.keys() == ["extract"]
   expect history.strays.listed.keys().map(stray => stray.reason) == [:already_over]
 }
 
@@ -241,7 +242,7 @@ test "markers that come during a stop restart what they would have in time, and 
   var restarted = Set<Text>()
   heeded = late.filter(marker => marker.0 != :skip)
   for count in 0..=heeded.size {
-    restarted.add_all(history_in_time(early + heeded[..count]).restarted)
+    restarted.add_all(history_in_time(early + heeded[..count]).attempts.restarted)
   }
 
   for statement in ran {

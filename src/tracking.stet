@@ -1,4 +1,5 @@
 // Turns markers into nested stages, and makes the best of those that are missing or misplaced.
+import ./attempts { Attempts }
 import ./ledgers { Ending, Ledger, Loan, Skip, Statement }
 import ./markers { Kind, Marker }
 import ./millis { Millis }
@@ -13,17 +14,16 @@ pub type History {
   pub readonly loans: List<Loan>,
   pub readonly skips: List<Skip>,
   pub readonly strays: Strays,
-  // the paths of the stages that started again, and didn't end again
-  pub readonly restarted: Set<Text>,
-  pub readonly ended_again: Set<Text>,  // the paths of those that ever did end again
-  pub readonly started_late: Set<Text>,  // the paths of those that late markers would have started
-  pub readonly seen: ProofOnly<List<Marker>>,  // all the markers that were applied
+  pub readonly attempts: Attempts,
+  pub readonly seen: ProofOnly<List<Marker>>,         // all the markers that were applied
   pub readonly unanswered: ProofOnly<SpecSet<Text>>,  // the names with a start, and no end since
 }
   claim every ran in @stages() { is_backed_by(ran, @seen) }
   claim if has_distinct_paths(@stages(), @skips) {
     every name: Text {
-      if @unanswered.has(name) { shows_unfinished(@stages(), @skips, @restarted, name) }
+      if @unanswered.has(name) {
+        shows_unfinished(@stages(), @skips, @attempts.restarted, name)
+      }
     }
   }
 
@@ -77,9 +77,7 @@ pub spec fn has_distinct_paths(all: [Statement], skips: [Skip]) -> Bool {
 pub type Tracker {
   pub readonly ledger: Ledger,
   strays: Strays = Strays(),
-  restarted: Set<Text> = Set(),
-  ended_again: Set<Text> = Set(),
-  started_late: Set<Text> = Set(),
+  attempts: Attempts = Attempts(),
   last_ended: Map<Text, Stage> = Map(),  // for each name, the latest stage to end
   repeating: List<Stage> = [],           // the stages that are being run again, outermost first
   pub readonly seen: ProofOnly<List<Marker>> = proof_only([]),
@@ -107,8 +105,9 @@ pub type Tracker {
 // A stage that's still waiting could yet be skipped.
 spec fn Tracker.has_trace(self, name: Str) -> Bool {
   @has_running(name)
-    or is_marked_unfinished(@ended(), @ledger.skips, @restarted, name)
-    or (shows_unfinished(@ended(), @ledger.skips, @restarted, name) and not @has_waiting(name))
+    or is_marked_unfinished(@ended(), @ledger.skips, @attempts.restarted, name)
+    or (shows_unfinished(@ended(), @ledger.skips, @attempts.restarted, name)
+      and not @has_waiting(name))
 }
 
 spec fn Tracker.has_waiting(self, name: Str) -> Bool { ledgers.has_waiting(@ledger.running, name) }
@@ -268,14 +267,14 @@ pub fn Tracker.apply(edit self, marker: Marker) {
   }
 
   // A restart stays recorded until an end marker with that stage's name comes.
-  claim every path in old @restarted {
-    @restarted.has(path)
+  claim every path in old @attempts.restarted {
+    @attempts.restarted.has(path)
       or (marker.kind == :end and has_stage(old @ended(), old @ledger.skips, marker.name, path))
   }
 
   // One is recorded only for a stage that's over, and by a start marker with its name.
-  claim every path in @restarted {
-    (old @restarted).has(path)
+  claim every path in @attempts.restarted {
+    (old @attempts.restarted).has(path)
       or (marker.kind == :start and has_stage(old @ended(), old @ledger.skips, marker.name, path))
   }
 
@@ -317,21 +316,22 @@ pub fn Tracker.apply(edit self, marker: Marker) {
 pub fn Tracker.apply_late(edit self, marker: Marker, edit ahead: Tracker) {
   proved require marker.kind != :skip
   claim identical(@ledger, old @ledger)
-  claim every path in old @restarted { @restarted.has(path) }
-  claim every path in @restarted {
-    (old @restarted).has(path)
+  claim every path in old @attempts.restarted { @attempts.restarted.has(path) }
+  claim every path in @attempts.restarted {
+    (old @attempts.restarted).has(path)
       or (marker.kind == :start and has_stage(@ended(), @ledger.skips, marker.name, path))
   }
 
   // A stage is noted as started late just if it would now be running and isn't, and it stays noted.
   claim every path: Text {
-    @started_late.has(path)
-      == ((old @started_late).has(path) or (ahead.is_inside(path) and not @is_inside(path)))
+    @attempts.started_late.has(path)
+      == ((old @attempts.started_late).has(path)
+        or (ahead.is_inside(path) and not @is_inside(path)))
   }
 
   ahead.apply(marker)
   for account in ahead.ledger.running {
-    if not @is_inside(account.stage.path) { _ = @started_late.add(account.stage.path) }
+    if not @is_inside(account.stage.path) { @attempts.note_late_start(account.stage.path) }
   }
 
   stage = ahead.repeating.last() else return
@@ -374,16 +374,11 @@ fn Tracker.is_done_with(self, stage: Stage) -> Bool {
 // The ledger times only a stage's first attempt, but the last decides whether it finished.
 fn Tracker.note_attempt(edit self, marker: Marker) {
   proved require marker.kind != :skip and not @unanswered.has(marker.name)
-  claim identical(self, Tracker {
-    ..old self,
-    restarted: @restarted,
-    ended_again: @ended_again,
-    repeating: @repeating,
-  })
-
+  claim identical(self, Tracker { ..old self, attempts: @attempts, repeating: @repeating })
+  claim identical(@attempts.started_late, old @attempts.started_late)
   claim every path: Text {
-    @restarted.has(path) == (old @restarted).has(path)
-      or (@restarted.has(path) == (marker.kind == :start)
+    @attempts.restarted.has(path) == (old @attempts.restarted).has(path)
+      or (@attempts.restarted.has(path) == (marker.kind == :start)
         and has_stage(@ended(), @ledger.skips, marker.name, path))
   }
 
@@ -414,17 +409,14 @@ fn Tracker.note_attempt(edit self, marker: Marker) {
 fn Tracker.set_restarted(edit self, stage: Stage, is_restarted: Bool) {
   proved require is_over(@ended(), @ledger.skips, stage)
     and (is_restarted or not @unanswered.has(stage.name))
-  claim identical(self, Tracker { ..old self, restarted: @restarted, ended_again: @ended_again })
+  claim identical(self, Tracker { ..old self, attempts: @attempts })
+  claim identical(@attempts.started_late, old @attempts.started_late)
   claim every path: Text {
-    @restarted.has(path)
-      == if path == stage.path { is_restarted } else { (old @restarted).has(path) }
+    @attempts.restarted.has(path)
+      == if path == stage.path { is_restarted } else { (old @attempts.restarted).has(path) }
   }
 
-  if is_restarted {
-    _ = @restarted.add(stage.path)
-  } else if @restarted.swap_remove(stage.path) {
-    _ = @ended_again.add(stage.path)
-  }
+  if is_restarted { @attempts.note_restart(stage.path) } else { @attempts.note_end(stage.path) }
 }
 
 // While a stage is being run again, the stages inside it are the nearest. Returns the position in
@@ -611,24 +603,12 @@ pub fn Tracker.finish(take self, has_succeeded: Bool) -> History {
   // Nothing that was recorded is lost, however the run ends.
   claim result.run.ended_at == old @ledger.now and result.loans == old @ledger.loans
   claim result.skips == old @ledger.skips
-  claim identical(result.strays, old @strays) and identical(result.restarted, old @restarted)
-  claim identical(result.ended_again, old @ended_again)
-  claim identical(result.started_late, old @started_late)
+  claim identical(result.strays, old @strays) and identical(result.attempts, old @attempts)
   claim result.seen == old @seen and identical(result.unanswered, old @unanswered)
 
-  Tracker { ledger, strays, restarted, ended_again, started_late, seen, unanswered, .. } = take self
+  Tracker { ledger, strays, attempts, seen, unanswered, .. } = take self
 
   loans = copy ledger.loans
   skips = copy ledger.skips
-  History {
-    run: ledger.finish(has_succeeded),
-    loans,
-    skips,
-    strays,
-    restarted,
-    ended_again,
-    started_late,
-    seen,
-    unanswered,
-  }
+  History { run: ledger.finish(has_succeeded), loans, skips, strays, attempts, seen, unanswered }
 }

@@ -4,7 +4,7 @@ part of tracking
 spec fn Tracker.has_same_notes(self, other: Tracker) -> Bool {
   @seen == other.seen
     and identical(@unanswered, other.unanswered)
-    and identical(@restarted, other.restarted)
+    and identical(@attempts, other.attempts)
     and identical(@strays, other.strays)
 }
 
