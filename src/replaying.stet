@@ -44,7 +44,7 @@ pub fn replay(root: Stage, record: [Entry]) -> Run {
     }
   }
 
-  var tracker = Tracker(root), ahead: Tracker? = none
+  var tracker = Tracker(root)
   var recorded = Outcome.unknown, cleanup = Cleanup.clean, held_up = 0s
   var is_overdue = false, has_ended_in_time = false
   for done, entry in record {
@@ -64,10 +64,10 @@ pub fn replay(root: Stage, record: [Entry]) -> Run {
       :ending(outcome) => recorded = outcome
 
       // This waited for the leftovers to go, but may start the attempt in which the command failed.
-      :partial(marker) if has_ended_in_time => tracker.follow_late(marker, edit ahead)
+      :partial(marker) if has_ended_in_time => tracker.apply_late(marker)
       _ if is_overdue => {}
-      :marker(marker) if ahead is none => tracker.apply(marker)
-      :marker(marker) | :late(marker) | :partial(marker) => tracker.follow_late(marker, edit ahead)
+      :marker(marker) if not tracker.has_had_late_marker() => tracker.apply(marker)
+      :marker(marker) | :late(marker) | :partial(marker) => tracker.apply_late(marker)
       :command_ended => has_ended_in_time = true
       :cleanup(warning) => cleanup = warning
       :held_up(length) => held_up = Duration.from_ms(length)

@@ -257,12 +257,9 @@ test "whatever is skipped, and whichever markers are late, no unfinished work is
 ) {
   outline = "deadline: 9s\nemea: 3s\napac: 3s\n  banks: 2s\n    load: 1s"
   var tracker = tracking.Tracker(replay("", true, outline).run.stage)
-  var ahead: tracking.Tracker? = none
   timely = skips.filter(marker => marker.0 == :skip) + in_time
   for (kind, name) in timely { tracker.apply(Marker { kind, name: name.name }) }
-  for (kind, name) in late {
-    tracker.follow_late(Marker { kind, name: name.name }, edit ahead)
-  }
+  for (kind, name) in late { tracker.apply_late(Marker { kind, name: name.name }) }
 
   run = Run { outcome: :killed(9), history: tracker.finish(false), cleanup: :clean, held_up: 0s }
   shown = results_in(report(run).lines().map(line => copy line))

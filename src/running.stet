@@ -33,7 +33,6 @@ type Observer {
   patterns: Patterns,
   splitter: Splitter,
   tracker: Tracker,
-  ahead: Tracker? = none,  // what `tracker` would be if the late markers had come in time
   has_late_output: Bool = false,
   began: MonotonicTime,
 }
@@ -90,7 +89,7 @@ fn Observer.read_late_chunk(edit self, chunk: [u8]) {
 fn Observer.read_late_line(edit self, line: Str) {
   marker = @patterns.recognize(line) else return
   Journal.add(@tracker.ledger.now, if @has_late_output { :late(marker) } else { :partial(marker) })
-  @tracker.follow_late(marker, edit @ahead)
+  @tracker.apply_late(marker)
 }
 
 fn Observer.finish(

@@ -80,6 +80,8 @@ pub type Tracker {
   attempts: Attempts = Attempts(),
   last_ended: Map<Text, Stage> = Map(),  // for each name, the latest stage to end
   repeating: List<Stage> = [],           // the stages that are being run again, outermost first
+  // From the first late marker on, what this tracker would be if those had come in time.
+  ahead: Box<Tracker>? = none,
   pub readonly seen: ProofOnly<List<Marker>> = proof_only([]),
   unanswered: ProofOnly<SpecSet<Text>> = proof_only(SpecSet<Text>()),
 }
@@ -311,9 +313,26 @@ pub fn Tracker.apply(edit self, marker: Marker) {
   if marker.kind == :start { @unanswered = proof_only(@unanswered.with_key(marker.name)) }
 }
 
-// A late marker can't change the accounts, but a start or a restart is noted. `ahead` is a copy of
-// this tracker that follows such markers, to tell what they would have done.
-pub fn Tracker.apply_late(edit self, marker: Marker, edit ahead: Tracker) {
+pub fn Tracker.has_had_late_marker(self) -> Bool { @ahead is not none }
+
+// A late marker can't change the accounts, but a start or a restart is noted.
+pub fn Tracker.apply_late(edit self, marker: Marker) {
+  claim identical(@ledger, old @ledger) and @seen == old @seen
+  claim if marker.kind == :skip {
+    identical(self, Tracker { ..old self, ahead: @ahead })
+      and @ahead is some(copied)
+      and identical(copied, old @ahead else Box.of(old self))
+  }
+
+  var ahead = @ahead.take() else Box.of(self)
+
+  // A late skip is kept even from the copy, or it would hide a late start of its stage.
+  if marker.kind != :skip { @follow_ahead(marker, edit ahead.value) }
+  @ahead = ahead
+}
+
+// Applies the marker to `ahead`, and notes what it started or restarted there.
+fn Tracker.follow_ahead(edit self, marker: Marker, edit ahead: Tracker) {
   proved require marker.kind != :skip
   claim identical(@ledger, old @ledger)
   claim every path in old @attempts.restarted { @attempts.restarted.has(path) }
@@ -339,21 +358,6 @@ pub fn Tracker.apply_late(edit self, marker: Marker, edit ahead: Tracker) {
     @strays.count(Stray { marker, reason: :already_over }, @ledger.now)
     @set_restarted(stage, true)
   }
-}
-
-// Like `apply_late`, but `ahead` is none until the first late marker makes the copy. A late skip
-// is kept from the copy too, or it would hide a late start of its stage.
-pub fn Tracker.follow_late(edit self, marker: Marker, edit ahead: Tracker?) {
-  claim identical(@ledger, old @ledger) and @seen == old @seen
-  claim if marker.kind == :skip {
-    identical(self, old self)
-      and ahead is some(copied)
-      and identical(copied, old ahead else old self)
-  }
-
-  var follower = ahead.take() else self
-  if marker.kind != :skip { @apply_late(marker, edit follower) }
-  ahead = follower
 }
 
 fn Tracker.is_inside(self, path: Str) -> Bool {
