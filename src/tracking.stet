@@ -282,31 +282,19 @@ pub fn Tracker.apply(edit self, marker: Marker) {
 
   @seen = proof_only(@seen + [marker])
 
-  // A skip says nothing of any attempt, so it leaves the repeats and restarts alone.
-  if marker.kind == :skip {
-    if @repeated_parent(marker) is not none or not @skip(marker.name) {
-      @strays.count(Stray { marker, reason: @why_stray(marker) }, @ledger.now)
-    }
-
-    return
-  }
-
   // The helpers have to keep the type's claims, so a start counts as unanswered only after them.
-  @unanswered = proof_only(@unanswered.without(marker.name))
-  is_in_repeat = @repeated_parent(marker) is not none
-  is_placed = not is_in_repeat
-    and if marker.kind == :start { @start(marker.name) } else { @end(marker.name) }
+  if marker.kind != :skip { @unanswered = proof_only(@unanswered.without(marker.name)) }
 
-  if is_placed {
-    @repeating.clear()
-  } else {
-    reason = @why_stray(marker)
-    @strays.count(Stray { marker, reason }, @ledger.now)
-    if reason == :already_running and not is_in_repeat {
-      @repeating.clear()  // The command is back in a stage that's running.
-    } else if reason != :unknown {
-      @note_attempt(marker)
-    }
+  // A marker in a repeat is for a stage that's over, so it has no place in the accounts.
+  is_in_repeat = @repeated_parent(marker) is not none
+  is_placed = not is_in_repeat and @place(marker)
+  why_ignored = if is_placed { none } else { some(@why_stray(marker)) }
+  if why_ignored is some(reason) { @strays.count(Stray { marker, reason }, @ledger.now) }
+
+  match effect_on_repeats(marker.kind, why_ignored, is_in_repeat) {
+    :no_effect => {}
+    :ends_them => @repeating.clear()
+    :marks_attempt => @note_attempt(marker)
   }
 
   prove marker.kind != :start or @has_trace(marker.name)
@@ -373,6 +361,18 @@ fn Tracker.is_done_with(self, stage: Stage) -> Bool {
   ) else return false
   proof ledgers.finished_have_ended(@ledger.running, depth)
   true
+}
+
+type Effect = no_effect | ends_them | marks_attempt
+
+// A skip says nothing of any attempt. Repeats end when the command is back among the stages that
+// the accounts follow, as it is when it starts or ends one, or starts one that's still running.
+table effect_on_repeats(kind: Kind, why_ignored: Reason?, is_in_repeat: Bool) -> Effect {
+  :skip | _                      | _     => :no_effect
+  _     | some(:unknown)         | _     => :no_effect
+  _     | none                   | _     => :ends_them
+  _     | some(:already_running) | false => :ends_them
+  _     | _                      | _     => :marks_attempt
 }
 
 // The ledger times only a stage's first attempt, but the last decides whether it finished.
@@ -468,6 +468,18 @@ fn Tracker.nearest_parent(self, name: Str) -> Size? {
 // The depth of the innermost running stage that has this name in, or inside, a waiting child.
 fn Tracker.nearest_waiting(self, name: Str) -> Size? {
   @ledger.running.find_last_where(account => account.waiting.any(stage => stage.includes(name)))
+}
+
+// Returns false, and changes nothing, if the marker has no place in the accounts.
+fn Tracker.place(edit self, marker: Marker) -> Bool {
+  proved require has_marker(@seen, marker.kind, marker.name)
+  proved require marker.kind != :end or not @unanswered.has(marker.name)
+
+  match marker.kind {
+    :start => @start(marker.name)
+    :end => @end(marker.name)
+    :skip => @skip(marker.name)
+  }
 }
 
 fn Tracker.start(edit self, name: Str) -> Bool {
