@@ -16,6 +16,7 @@ import ./records { BadRecord }
 import ./replaying
 import ./reports
 import ./running
+import ./runs
 
 const default_grace = 10s
 
@@ -72,7 +73,7 @@ fn describe_losses(output_error: io.Error?, record_error: io.Error?) -> List<Tex
 }
 
 // Standard error may be stalled too, and a further signal wouldn't always end a plain print.
-fn report_after_signal(run: running.Run, losses: [Text]) {
+fn report_after_signal(run: runs.Run, losses: [Text]) {
   _ = interruptions.write_until_signal(() => {
     var text = "\n{reports.report(run)}"
     for loss in losses { text.add("\nphases: {loss}") }
@@ -105,12 +106,12 @@ fn print_replay(plan: Plan, path: Path, name: Str) -> u8 {
 }
 
 fn main() -> u8 {
-  claim before reports.report(run) { running.matches_outcome(run.history, run.outcome) }
+  claim before reports.report(run) { runs.matches_outcome(run.history, run.outcome) }
 
   // Once the command has run, the exit code is 0 only if its own was, and nothing was lost.
   claim every running.run(_, _) returned answer {
     (run, output_error, late_signal) = answer
-    every recording.with_record<(running.Run, io.Error?, SignalKind?)>(_, _) returned recorded {
+    every recording.with_record<(runs.Run, io.Error?, SignalKind?)>(_, _) returned recorded {
       (_, record_error, disk_signal) = recorded
       (result == 0)
         == (run.outcome is :exited(0)

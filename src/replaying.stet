@@ -3,9 +3,10 @@ import ./ledgers
 import ./markers { Marker }
 import ./outcomes { Cleanup, Outcome }
 import ./records { Entry }
-import ./running { Run }
+import ./running
 import ./stages { Stage }
 import ./tracking { Tracker }
+import ./runs
 
 // Where the record's last line is, beside the plan's cutoff.
 type Reach = before_cutoff | at_cutoff | past_cutoff
@@ -22,9 +23,9 @@ spec fn came_by(record: [Entry], marker: Marker, time: Int) -> Bool {
   any entry in record { entry.event == :marker(marker) and entry.at <= time }
 }
 
-pub fn replay(root: Stage, record: [Entry]) -> Run {
+pub fn replay(root: Stage, record: [Entry]) -> runs.Run {
   proved require records.is_in_order(record)
-  claim running.matches_outcome(result.history, result.outcome)
+  claim runs.matches_outcome(result.history, result.outcome)
 
   // It makes up no result for the command, and so no success.
   claim result.outcome is :unknown | :stopped(:out_of_time)
@@ -84,5 +85,5 @@ pub fn replay(root: Stage, record: [Entry]) -> Run {
   }
 
   outcome = outcome_of(recorded, reach, has_ended_in_time)
-  Run { outcome, history: tracker.finish(outcome.is_success()), cleanup, held_up }
+  runs.Run { outcome, history: tracker.finish(outcome.is_success()), cleanup, held_up }
 }

@@ -14,20 +14,12 @@ import ./plans { Plan }
 import ./recording { Journal }
 import ./relaying { Backlog, Relay }
 import ./tracking { History, Tracker }
+import ./runs
 
 const caught_signals: List<SignalKind> = interruptions.stop_signals + [:tstp]
 
 // How long processes get to finish by themselves after the command, as a `tee` needs to.
 const straggler_time = 1s
-
-pub data Run { outcome: Outcome, history: History, cleanup: Cleanup, held_up: Duration }
-
-pub fn Run.was_held_up(self) -> Bool { @held_up >= 1s }
-
-// The run is cut short, and with it each stage that was running, unless the command exited with 0.
-pub spec fn matches_outcome(history: History, outcome: Outcome) -> Bool {
-  history.run.ending == if outcome is :exited(0) { :announced } else { :cut_short }
-}
 
 type Observer {
   patterns: Patterns,
@@ -98,7 +90,7 @@ fn Observer.finish(
   unread: [u8],
   cleanup: Cleanup = :clean,
 ) -> History {
-  claim matches_outcome(result, outcome)
+  claim runs.matches_outcome(result, outcome)
   claim if outcome is :stopped(_) { result.run.ended_at == old @tracker.ledger.now }
   claim last Tracker.finish(tracker, _) returned _
     and ledgers.winds_up(result.run, tracker.ledger.running, outcome is :exited(0))
@@ -209,8 +201,8 @@ fn stop_leftovers(
   (outcome, if cleanup == :may_be_running { cleanup } else { :killed_leftovers })
 }
 
-fn supervise(plan: Plan, job: Job, signals: sockets.SignalQueue) -> (Run, Relay) {
-  claim if succeeds { matches_outcome(result.0.history, result.0.outcome) }
+fn supervise(plan: Plan, job: Job, signals: sockets.SignalQueue) -> (runs.Run, Relay) {
+  claim if succeeds { runs.matches_outcome(result.0.history, result.0.outcome) }
 
   // A command that was seen to fail or crash is never taken for a success.
   claim if succeeds and result.0.outcome is :exited(code) {
@@ -275,12 +267,12 @@ fn supervise(plan: Plan, job: Job, signals: sockets.SignalQueue) -> (Run, Relay)
   }
 
   history = observer.finish(outcome, relay.drain(), cleanup)
-  finished = Run { outcome, history, cleanup, held_up: relay.held_up }
+  finished = runs.Run { outcome, history, cleanup, held_up: relay.held_up }
   record_ending(finished)
   (finished, relay)
 }
 
-fn record_ending(finished: Run) {
+fn record_ending(finished: runs.Run) {
   at = finished.history.run.ended_at
   Journal.add(at, :cleanup(finished.cleanup))
   if finished.was_held_up() { Journal.add(at, :held_up(finished.held_up.ms())) }
@@ -289,8 +281,8 @@ fn record_ending(finished: Run) {
 
 // Also returns the error that lost some of the command's output, and the signal that came while we
 // waited for our reader to take the last of it, if there were any.
-pub fn run(plan: Plan, job: Job) -> (Run, io.Error?, SignalKind?) {
-  claim if succeeds { matches_outcome(result.0.history, result.0.outcome) }
+pub fn run(plan: Plan, job: Job) -> (runs.Run, io.Error?, SignalKind?) {
+  claim if succeeds { runs.matches_outcome(result.0.history, result.0.outcome) }
 
   with Backlog = relaying.new_backlog() {
     ((finished, signal), output_error) = relaying.with_writer(() => {
