@@ -6,7 +6,6 @@ import io
 import net
 import sockets
 import system
-import unix { SignalKind }
 import ./interruptions
 import ./launching { Job, LaunchError }
 import ./outcomes { own_failure_code }
@@ -15,7 +14,7 @@ import ./recording
 import ./records { BadRecord }
 import ./replaying
 import ./reports
-import ./running
+import ./running { LiveRun }
 import ./runs
 
 const default_grace = 10s
@@ -109,16 +108,14 @@ fn main() -> u8 {
   claim before reports.report(run) { runs.matches_outcome(run.history, run.outcome) }
 
   // Once the command has run, the exit code is 0 only if its own was, and nothing was lost.
-  claim every running.run(_, _) returned answer {
-    (run, output_error, late_signal) = answer
-    every recording.with_record<(runs.Run, io.Error?, SignalKind?)>(_, _) returned recorded {
-      (_, record_error, disk_signal) = recorded
+  claim every running.run(_, _) returned live {
+    every recording.with_record<LiveRun>(_, _) returned recorded {
       (result == 0)
-        == (run.outcome is :exited(0)
-          and output_error is none
-          and late_signal is none
-          and record_error is none
-          and disk_signal is none)
+        == (live.run.outcome is :exited(0)
+          and live.output_error is none
+          and live.reader_signal is none
+          and recorded.record_error is none
+          and recorded.disk_signal is none)
     }
   }
 
@@ -166,16 +163,14 @@ fn main() -> u8 {
     }
   }
 
-  ((run, output_error, reader_signal), record_error, disk_signal) = recording.with_record(
-    record,
-    () => running.run(plan, job),
-  ) catch e {
+  recorded = recording.with_record(record, () => running.run(plan, job)) catch e {
     if options.record is some(file) { remove_record(file.path()) }
     return complain_of_launch(program, e)
   }
 
-  losses = describe_losses(output_error, record_error)
-  if (reader_signal else disk_signal) is some(signal) {
+  LiveRun { run, output_error, reader_signal } = recorded.answer
+  losses = describe_losses(output_error, recorded.record_error)
+  if (reader_signal else recorded.disk_signal) is some(signal) {
     report_after_signal(run, losses)
     Signals.exit_with_signal(signal)
     return signal.exit_code()

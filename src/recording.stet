@@ -54,18 +54,23 @@ fn Lines.take_unwritten(edit self) -> (Text, Bool)? {
   (replace(edit @unwritten, ""), @is_closed)
 }
 
-// Calls `run` while another task writes the journal to the file, if there is one. Also returns the
-// error that cut the record short, and the signal that came while we waited for the disk, if there
-// were any.
-pub fn with_record<R: Owned, E>(
-  record: io.File?,
-  run: fn() -> R fails E,
-) -> (R, io.Error?, SignalKind?) {
-  file = record else return (run(), none, none)
+// What a call returned, and what became of the record that was written meanwhile.
+pub data Recorded<R> {
+  answer: R,
+  record_error: io.Error? = none,   // what cut the record short
+  disk_signal: SignalKind? = none,  // what came while we waited for the disk to take the last lines
+}
+
+// Calls `run` while another task writes the journal to the file, if there is one.
+pub fn with_record<R: Owned, E>(record: io.File?, run: fn() -> R fails E) -> Recorded<R> {
+  file = record else return Recorded { answer: run() }
   changed = tasks.Notify.new()
   Journal.open(changed)
-  ((answer, signal), error) = tasks.all(() => (run(), finish()), () => write_journal(file, changed))
-  (answer, error, signal)
+  (recorded, record_error) = tasks.all(
+    () => Recorded { answer: run(), disk_signal: finish() },
+    () => write_journal(file, changed),
+  )
+  Recorded { ..recorded, record_error }
 }
 
 fn finish() -> SignalKind? {

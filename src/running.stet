@@ -279,18 +279,25 @@ fn record_ending(finished: runs.Run) {
   Journal.add(at, :ending(finished.outcome))
 }
 
-// Also returns the error that lost some of the command's output, and the signal that came while we
-// waited for our reader to take the last of it, if there were any.
-pub fn run(plan: Plan, job: Job) -> (runs.Run, io.Error?, SignalKind?) {
-  claim if succeeds { runs.matches_outcome(result.0.history, result.0.outcome) }
+// A run, and what became of the command's output.
+pub data LiveRun {
+  run: runs.Run,
+  output_error: io.Error?,     // what lost some of it
+  reader_signal: SignalKind?,  // what came while we waited for our reader to take the last of it
+}
+
+pub fn run(plan: Plan, job: Job) -> LiveRun {
+  claim if succeeds { runs.matches_outcome(result.run.history, result.run.outcome) }
 
   with Backlog = relaying.new_backlog() {
-    ((finished, signal), output_error) = relaying.with_writer(() => {
+    var reader_signal: SignalKind? = none
+    (finished, output_error) = relaying.with_writer(() => {
       var (supervised, relay) =
         sockets.receive_signals(caught_signals, signals => supervise(plan, job, signals))
-      (supervised, interruptions.write_until_signal(() => relay.finish()))
+      reader_signal = interruptions.write_until_signal(() => relay.finish())
+      supervised
     })
 
-    (finished, output_error, signal)
+    LiveRun { run: finished, output_error, reader_signal }
   }
 }

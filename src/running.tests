@@ -25,7 +25,7 @@ fn play(script: Script) -> runs.Run {
   sim.set_max_delay(0ms)  // These tests expect exact times.
   Exec.register("close", script)
   plan = plans.parse(samples.plan)
-  with_round_trip(plan, () => run(plan, job()).0)
+  with_round_trip(plan, () => run(plan, job()).run)
 }
 
 test "markers are timed as they arrive, on either stream" {
@@ -108,7 +108,10 @@ test "if the command dies or hangs, the deadline holds and only ended stages are
   ]
   Exec.register("close", Script { steps })
   simulate(() => {
-    (played, output_error, _) = run(plans.parse(samples.plan), job()) catch _ { return }
+    LiveRun { run: played, output_error, .. } = run(plans.parse(samples.plan), job()) catch _ {
+      return
+    }
+
     expect played.history.run.total() <= 100_000
     if output_error is not none { return }
 
@@ -147,7 +150,7 @@ test "an interruption that races the markers and the exit never makes a stage co
   Exec.register("close", Script { steps })
   Signals.after(each(999ms, 1s, 1001ms), :term)
   simulate(only: [], () => {
-    played = run(plans.parse(samples.plan), job()).0
+    played = run(plans.parse(samples.plan), job()).run
     expect played.outcome is :exited(0) | :stopped(:interrupted(:term))
     expect played.history.run.children.map(ran => ran.ending)
       == [if played.outcome == :exited(0) { :announced } else { :cut_short }]
@@ -167,7 +170,7 @@ test "output that's still in the pipe when the command ends is read, and passed 
   output = "BEGIN extract\n{"a line of the log\n".repeat(1000)}END extract\n"
   Exec.register("close", Script { code: 3, steps: [:stdout(output)] })
   simulate(only: [], () => {
-    played = run(plans.parse(samples.plan), job()).0
+    played = run(plans.parse(samples.plan), job()).run
     expect played.history.run.children[0].ending == :announced
     expect Stdout.out == output.bytes
   })
@@ -336,12 +339,12 @@ test "a signal gives up the output only once the command is gone, and leaves its
     ignores_signals: true,
   })
 
-  (played, output_error, late_signal) = with Stdout = SlowReader {} {
+  LiveRun { run: played, output_error, reader_signal } = with Stdout = SlowReader {} {
     run(plans.parse(samples.plan), job())
   }
 
   expect played.outcome == :stopped(:interrupted(:term)) and played.history.run.total() == 1000
-  expect late_signal == if delay == 2s { none } else { some(signal) }
+  expect reader_signal == if delay == 2s { none } else { some(signal) }
   expect (output_error is not none) == (delay == 20s)
 }
 
@@ -372,5 +375,5 @@ test "a record replays exactly, however the command's end, a signal and the cuto
   Exec.register("close", Script { steps, ignores_signals: true })
   Machine.ends_at = Clock.monotonic() + each(999ms, 1s, 1001ms, 1002ms)
   Signals.after(each(1s, 1001ms, 1h), :term)
-  simulate(only: [], () => { _ = with_round_trip(plan, () => run(plan, job()).0) })
+  simulate(only: [], () => { _ = with_round_trip(plan, () => run(plan, job()).run) })
 }

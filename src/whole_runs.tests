@@ -172,7 +172,7 @@ fn report_of(nodes: [Node], script: Script) -> Text {
   Exec.register("close", script)
   job = Job { program: "close", arguments: [], channel: :pipe, grace: 10s }
   plan = plans.parse(plan_text(nodes))
-  reports.report(with_round_trip(plan, () => running.run(plan, job).0))
+  reports.report(with_round_trip(plan, () => running.run(plan, job).run))
 }
 
 table headline(run_result: Str) -> Str {
