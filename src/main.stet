@@ -15,7 +15,7 @@ import ./records { BadRecord }
 import ./replaying
 import ./reports
 import ./running { LiveRun }
-import ./runs
+import ./runs { Run }
 
 const default_grace = 10s
 
@@ -72,7 +72,7 @@ fn describe_losses(output_error: io.Error?, record_error: io.Error?) -> List<Tex
 }
 
 // Standard error may be stalled too, and a further signal wouldn't always end a plain print.
-fn report_after_signal(run: runs.Run, losses: [Text]) {
+fn report_after_signal(run: Run, losses: [Text]) {
   _ = interruptions.write_until_signal(() => {
     var text = "\n{reports.report(run)}"
     for loss in losses { text.add("\nphases: {loss}") }

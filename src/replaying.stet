@@ -3,10 +3,9 @@ import ./ledgers
 import ./markers { Marker }
 import ./outcomes { Cleanup, Outcome }
 import ./records { Entry }
-import ./running
 import ./stages { Stage }
 import ./tracking { Tracker }
-import ./runs
+import ./runs { Run }
 
 // Where the record's last line is, beside the plan's cutoff.
 type Reach = before_cutoff | at_cutoff | past_cutoff
@@ -23,7 +22,7 @@ spec fn came_by(record: [Entry], marker: Marker, time: Int) -> Bool {
   any entry in record { entry.event == :marker(marker) and entry.at <= time }
 }
 
-pub fn replay(root: Stage, record: [Entry]) -> runs.Run {
+pub fn replay(root: Stage, record: [Entry]) -> Run {
   proved require records.is_in_order(record)
   claim runs.matches_outcome(result.history, result.outcome)
 
@@ -85,5 +84,5 @@ pub fn replay(root: Stage, record: [Entry]) -> runs.Run {
   }
 
   outcome = outcome_of(recorded, reach, has_ended_in_time)
-  runs.Run { outcome, history: tracker.finish(outcome.is_success()), cleanup, held_up }
+  Run { outcome, history: tracker.finish(outcome.is_success()), cleanup, held_up }
 }

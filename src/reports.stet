@@ -6,14 +6,13 @@ import ./findings { Event, Overrun, Status }
 import ./ledgers { Loan, Statement }
 import ./millis { Millis, format }
 import ./outcomes { Cleanup, Outcome }
-import ./running
 import ./stages { Stage }
 import ./tracking { History }
-import ./runs
+import ./runs { Run }
 
 const chart_width = 24
 
-pub fn report(run: runs.Run) -> Text {
+pub fn report(run: Run) -> Text {
   var sections: List<Text> = ["Timeline\n{timeline(run.history)}", stage_table(run)]
   problems = findings.marker_problems(run.history)
   if not problems.is_empty() {
@@ -78,7 +77,7 @@ fn refund(returned: Millis) -> Text {
   if returned > 0 { ", and returns {format(returned)}" } else { "" }
 }
 
-fn stage_table(run: runs.Run) -> Text {
+fn stage_table(run: Run) -> Text {
   // A row says "complete" only if the stage whose times it shows is.
   claim before row(name, status, ran, _) {
     if status == "complete" {
@@ -214,7 +213,7 @@ fn summary(outcome: Outcome) -> Text {
   }
 }
 
-fn verdict(run: runs.Run) -> List<Text> {
+fn verdict(run: Run) -> List<Text> {
   // Nothing is called over budget unless it took longer than its budget.
   claim every line in result {
     if line.starts_with("Over budget") { calls_out_a_slow_stage(line, run.history.run) }
@@ -262,7 +261,7 @@ fn opening_line(outcome: Outcome, whole: Statement) -> Text {
   "{headline(outcome)}{whereabouts(whole)} after {format(whole.total())} of {format(whole.stage.budget)}{caveat}."
 }
 
-fn warnings(run: runs.Run) -> List<Text> {
+fn warnings(run: Run) -> List<Text> {
   claim every line in result {
     not line.starts_with("Over budget") and not line.starts_with("Used up")
   }

@@ -1,6 +1,5 @@
 import ./markers { Kind, Marker }
 import ./samples { replay }
-import ./runs
 
 test "the run's bar is full, however short the run" {
   run = replay(each("", "1ms", "5ms", "7s")).run
@@ -27,7 +26,7 @@ const regions_plan = "deadline: 10s\nemea: 4s\n  load: 2s\napac: 4s\n  load: 2s"
 
 fn report_lines(outline: Str, script: Str, outcome: Outcome) -> List<Text> {
   history = replay(script, outcome.is_success(), outline)
-  report(runs.Run { outcome, history, cleanup: :clean, held_up: 0s }).lines().map(line => copy line)
+  report(Run { outcome, history, cleanup: :clean, held_up: 0s }).lines().map(line => copy line)
 }
 
 fn results(outline: Str, script: Str, outcome: Outcome = :exited(1)) -> List<Text> {
@@ -262,12 +261,7 @@ test "whatever is skipped, and whichever markers are late, no unfinished work is
   for (kind, name) in timely { tracker.apply(Marker { kind, name: name.name }) }
   for (kind, name) in late { tracker.apply_late(Marker { kind, name: name.name }) }
 
-  run = runs.Run {
-    outcome: :killed(9),
-    history: tracker.finish(false),
-    cleanup: :clean,
-    held_up: 0s,
-  }
+  run = Run { outcome: :killed(9), history: tracker.finish(false), cleanup: :clean, held_up: 0s }
 
   shown = results_in(report(run).lines().map(line => copy line))
   heeded = timely.filter(marker => marker.0 != :skip) + late.filter(marker => marker.0 == :start)
@@ -432,7 +426,7 @@ test "just the stages whose own work and total both ran over are over budget, wo
 
 fn last_line(outcome: Outcome, cleanup: Cleanup = :clean, held_up: Duration = 0s) -> Text? {
   history = replay("+load 1s", outcome.is_success(), flat_plan)
-  verdict(runs.Run { outcome, history, cleanup, held_up }).last()
+  verdict(Run { outcome, history, cleanup, held_up }).last()
 }
 
 test "the verdict says how the command died" {

@@ -5,10 +5,10 @@ import ./recording { Journal }
 import ./records
 import ./replaying
 import ./reports
-import ./runs
+import ./runs { Run }
 
 // Calls `play`, and expects its record to give the same report under the same plan.
-pub fn with_round_trip<E>(plan: Plan, play: fn() -> runs.Run fails E) -> runs.Run {
+pub fn with_round_trip<E>(plan: Plan, play: fn() -> Run fails E) -> Run {
   Journal.open(tasks.Notify.new())
   played = play()
   (record, _) = Journal.take_unwritten() else panic("every run has an ending")

@@ -14,7 +14,7 @@ import ./plans { Plan }
 import ./recording { Journal }
 import ./relaying { Backlog, Relay }
 import ./tracking { History, Tracker }
-import ./runs
+import ./runs { Run }
 
 const caught_signals: List<SignalKind> = interruptions.stop_signals + [:tstp]
 
@@ -201,7 +201,7 @@ fn stop_leftovers(
   (outcome, if cleanup == :may_be_running { cleanup } else { :killed_leftovers })
 }
 
-fn supervise(plan: Plan, job: Job, signals: sockets.SignalQueue) -> (runs.Run, Relay) {
+fn supervise(plan: Plan, job: Job, signals: sockets.SignalQueue) -> (Run, Relay) {
   claim if succeeds { runs.matches_outcome(result.0.history, result.0.outcome) }
 
   // A command that was seen to fail or crash is never taken for a success.
@@ -267,12 +267,12 @@ fn supervise(plan: Plan, job: Job, signals: sockets.SignalQueue) -> (runs.Run, R
   }
 
   history = observer.finish(outcome, relay.drain(), cleanup)
-  finished = runs.Run { outcome, history, cleanup, held_up: relay.held_up }
+  finished = Run { outcome, history, cleanup, held_up: relay.held_up }
   record_ending(finished)
   (finished, relay)
 }
 
-fn record_ending(finished: runs.Run) {
+fn record_ending(finished: Run) {
   at = finished.history.run.ended_at
   Journal.add(at, :cleanup(finished.cleanup))
   if finished.was_held_up() { Journal.add(at, :held_up(finished.held_up.ms())) }
@@ -281,7 +281,7 @@ fn record_ending(finished: runs.Run) {
 
 // A run, and what became of the command's output.
 pub data LiveRun {
-  run: runs.Run,
+  run: Run,
   output_error: io.Error?,     // what lost some of it
   reader_signal: SignalKind?,  // what came while we waited for our reader to take the last of it
 }

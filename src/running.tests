@@ -9,7 +9,6 @@ import ./markers { Kind }
 import ./plans
 import ./round_trips { with_round_trip }
 import ./samples
-import ./runs
 
 with Exec, Scripts = FakeExec.new(),
   Net = FakeStreams.new(),
@@ -21,7 +20,7 @@ fn job() -> Job {
   Job { program: "close", arguments: [], channel: :pipe, grace: 10s }
 }
 
-fn play(script: Script) -> runs.Run {
+fn play(script: Script) -> Run {
   sim.set_max_delay(0ms)  // These tests expect exact times.
   Exec.register("close", script)
   plan = plans.parse(samples.plan)
