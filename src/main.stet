@@ -6,11 +6,12 @@ import io
 import net
 import sockets
 import system
+import unix { SignalKind }
 import ./interruptions
 import ./launching { Job, LaunchError }
-import ./outcomes { own_failure_code }
+import ./outcomes { Outcome, own_failure_code }
 import ./plans { BadPlan, Plan }
-import ./recording
+import ./recording { Recorded }
 import ./records { BadRecord }
 import ./replaying
 import ./reports
@@ -40,22 +41,146 @@ Options is cli.Cli {
 
 type Grace = Duration where it > 0s, "has to be more than 0s"
 
+fn main() -> u8 {
+  claim before reports.report(run) { runs.matches_outcome(run.history, run.outcome) }
+
+  // Once the command has run, the exit code is 0 only if its own was, and nothing was lost.
+  claim every running.run(_, _) returned live {
+    every recording.with_record<LiveRun>(_, _) returned recorded {
+      (result == 0)
+        == (live.run.outcome is :exited(0)
+          and live.output_error is none
+          and live.reader_signal is none
+          and recorded.record_error is none
+          and recorded.disk_signal is none)
+    }
+  }
+
+  options = cli.read<Options>("phases") catch e {
+    return if cli.report(e) == 0 { 0 } else { own_failure_code }
+  }
+
+  carry_out(options) catch e { complain(e.code, e.message) }
+}
+
+// Why phases gave up before it had printed a report.
+data Complaint { code: FailureCode = own_failure_code, message: Text }
+type FailureCode = u8 where it != 0
+
 fn complain(code: u8, message: Str) -> u8 {
   io.report(code, "phases: {system.unquoted_line(message)}")
 }
 
-fn complain_of_launch(program: Str, error: LaunchError) -> u8 {
-  match error {
-    :no_terminal(cause) =>
-      complain(own_failure_code, "can't open a pseudo-terminal ({cause}), so try --pipe")
-    :not_runnable => complain(126, "can't run {program}: it isn't a program")
-    :not_started(cause) =>
-      complain(if cause == :missing { 127 } else { 126 }, "can't run {program}: {cause}")
+fn carry_out(options: Options) -> u8 {
+  mode = options.mode()
+  plan = read_plan(options.plan)
+  match mode {
+    :replay(file) => print_replay(plan, file)
+    :live(job) => report_live(run_live(plan, job, options.record))
+  }
+}
+
+type Mode = live(Job) | replay(cli.File)
+
+fn Options.mode(self) -> Mode {
+  var words = @command.texts()
+  if words.first() == "--" { _ = words.remove(0) }
+
+  if @replay is some(file) {
+    if not words.is_empty() or @grace is not none or @pipe or @record is not none {
+      fail Complaint { message: "--replay can't be used with a program or another option" }
+    }
+
+    return :replay(file)
+  }
+
+  program = words.first() else fail Complaint { message: "name a program to run after the plan" }
+  :live(Job {
+    program,
+    arguments: words[1..],
+    channel: if @pipe { :pipe } else { :terminal },
+    grace: @grace else default_grace,
+  })
+}
+
+fn read_plan(file: cli.File) -> Plan {
+  plans.parse(io.read_text(file.path())) catch e {
+    message: Text = match e {
+      io.Error(cause) => "{cause}"
+      BadPlan(mistake) => {
+        place = if mistake.line_number is some(number) { ":{number}" } else { "" }
+        "{file.text()}{place}: {mistake.message}"
+      }
+    }
+
+    fail Complaint { message }
+  }
+}
+
+fn print_replay(plan: Plan, file: cli.File) -> u8 {
+  claim if succeeds and result == 0 {
+    any replaying.replay(_, _) returned run { run.outcome is :exited(0) }
+  }
+
+  record = records.parse(io.read(file.path())) catch e {
+    message: Text = match e {
+      io.Error(cause) => "{cause}"
+      BadRecord(mistake) => "{file.text()}:{mistake.line_number}: {mistake.message}"
+    }
+
+    fail Complaint { message }
+  }
+
+  run = replaying.replay(plan.root, record)
+  io.write_stdout("{reports.report(run)}\n") catch e {
+    fail Complaint { message: "can't print the report: {e}" }
+  }
+
+  run.outcome.exit_code()
+}
+
+fn run_live(plan: Plan, job: Job, record: cli.File?) -> Recorded<LiveRun> {
+  created = if record is some(file) { some(create_record(file)) } else { none }
+  recording.with_record(created, () => running.run(plan, job)) catch e {
+    if record is some(file) { remove_record(file.path()) }
+    fail launch_complaint(job.program, e)
+  }
+}
+
+fn create_record(file: cli.File) -> io.File {
+  io.create_new(file.path(), replacing: none) catch e {
+    fail Complaint { message: "can't create {file.text()}: {e.reason}" }
   }
 }
 
 fn remove_record(path: Path) {
   io.remove(path, durable: false) catch e { _ = complain(own_failure_code, "can't remove {e}") }
+}
+
+fn launch_complaint(program: Str, error: LaunchError) -> Complaint {
+  match error {
+    :no_terminal(cause) => Complaint {
+      message: "can't open a pseudo-terminal ({cause}), so try --pipe",
+    }
+    :not_runnable => Complaint { code: 126, message: "can't run {program}: it isn't a program" }
+    :not_started(cause) => Complaint {
+      code: if cause == :missing { 127 } else { 126 },
+      message: "can't run {program}: {cause}",
+    }
+  }
+}
+
+fn report_live(recorded: Recorded<LiveRun>) -> u8 {
+  LiveRun { run, output_error, reader_signal } = recorded.answer
+  losses = describe_losses(output_error, recorded.record_error)
+  if (reader_signal else recorded.disk_signal) is some(signal) {
+    report_after_signal(run, losses)
+    return end_by(signal)
+  }
+
+  io.print_error("\n{reports.report(run)}")
+  for loss in losses { _ = complain(own_failure_code, loss) }
+  end_after(run.outcome, has_losses: not losses.is_empty())
 }
 
 fn describe_losses(output_error: io.Error?, record_error: io.Error?) -> List<Text> {
@@ -83,104 +208,16 @@ fn report_after_signal(run: Run, losses: [Text]) {
   })
 }
 
-fn print_replay(plan: Plan, path: Path, name: Str) -> u8 {
-  claim if result == 0 {
-    any replaying.replay(_, _) returned run { run.outcome is :exited(0) }
+fn end_after(outcome: Outcome, has_losses: Bool) -> u8 {
+  match outcome {
+    :stopped(:interrupted(signal)) => end_by(signal)
+    :exited(0) if has_losses => own_failure_code
+    else => outcome.exit_code()
   }
-
-  record = records.parse(io.read(path)) catch e {
-    return match e {
-      io.Error(cause) => complain(own_failure_code, "{cause}")
-      BadRecord(mistake) =>
-        complain(own_failure_code, "{name}:{mistake.line_number}: {mistake.message}")
-    }
-  }
-
-  run = replaying.replay(plan.root, record)
-  io.write_stdout("{reports.report(run)}\n") catch e {
-    return complain(own_failure_code, "can't print the report: {e}")
-  }
-
-  run.outcome.exit_code()
 }
 
-fn main() -> u8 {
-  claim before reports.report(run) { runs.matches_outcome(run.history, run.outcome) }
-
-  // Once the command has run, the exit code is 0 only if its own was, and nothing was lost.
-  claim every running.run(_, _) returned live {
-    every recording.with_record<LiveRun>(_, _) returned recorded {
-      (result == 0)
-        == (live.run.outcome is :exited(0)
-          and live.output_error is none
-          and live.reader_signal is none
-          and recorded.record_error is none
-          and recorded.disk_signal is none)
-    }
-  }
-
-  options = cli.read<Options>("phases") catch e {
-    return if cli.report(e) == 0 { 0 } else { own_failure_code }
-  }
-
-  var words = options.command.texts()
-  if words.first() == "--" { _ = words.remove(0) }
-  if options.replay is none {
-    if words.is_empty() {
-      return complain(own_failure_code, "name a program to run after the plan")
-    }
-  } else if not words.is_empty()
-      or options.grace is not none
-      or options.pipe
-      or options.record is not none {
-    return complain(own_failure_code, "--replay can't be used with a program or another option")
-  }
-
-  plan = plans.parse(io.read_text(options.plan.path())) catch e {
-    return match e {
-      io.Error(cause) => complain(own_failure_code, "{cause}")
-      BadPlan(mistake) => {
-        place = if mistake.line_number is some(number) { ":{number}" } else { "" }
-        complain(own_failure_code, "{options.plan.text()}{place}: {mistake.message}")
-      }
-    }
-  }
-
-  if options.replay is some(file) { return print_replay(plan, file.path(), file.text()) }
-
-  program = words[0]
-  job = Job {
-    program,
-    arguments: words[1..],
-    channel: if options.pipe { :pipe } else { :terminal },
-    grace: options.grace else default_grace,
-  }
-
-  var record: io.File? = none
-  if options.record is some(file) {
-    record = io.create_new(file.path(), replacing: none) catch e {
-      return complain(own_failure_code, "can't create {file.text()}: {e.reason}")
-    }
-  }
-
-  recorded = recording.with_record(record, () => running.run(plan, job)) catch e {
-    if options.record is some(file) { remove_record(file.path()) }
-    return complain_of_launch(program, e)
-  }
-
-  LiveRun { run, output_error, reader_signal } = recorded.answer
-  losses = describe_losses(output_error, recorded.record_error)
-  if (reader_signal else recorded.disk_signal) is some(signal) {
-    report_after_signal(run, losses)
-    Signals.exit_with_signal(signal)
-    return signal.exit_code()
-  }
-
-  io.print_error("\n{reports.report(run)}")
-  for loss in losses { _ = complain(own_failure_code, loss) }
-  if run.outcome.is_success() and not losses.is_empty() { return own_failure_code }
-
-  // Shells expect a program to end by the signal that it received.
-  if run.outcome is :stopped(:interrupted(signal)) { Signals.exit_with_signal(signal) }
-  run.outcome.exit_code()
+// Shells expect a program to end by the signal that it received.
+fn end_by(signal: SignalKind) -> u8 {
+  Signals.exit_with_signal(signal)
+  signal.exit_code()
 }
