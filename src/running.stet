@@ -9,7 +9,7 @@ import ./launching { Job, Launched }
 import ./ledgers
 import ./lines { Splitter }
 import ./markers { Patterns }
-import ./outcomes { Cleanup, Outcome }
+import ./outcomes { Cleanup, Outcome, StopReason }
 import ./plans { Plan }
 import ./recording { Journal }
 import ./relaying { Backlog, Relay }
@@ -149,6 +149,59 @@ fn was_running_at(cutoff: Int, ended_at: Int?) -> Bool {
   ended_at is none or ended_at == cutoff + 1
 }
 
+// What has become of the command's processes when the watch is over.
+type Situation =
+  | all_ended(Outcome)         // They ended by themselves.
+  | has_leftovers(SignalKind)  // The command has ended, and the others have to get this signal.
+  | must_stop(StopReason)      // The command itself is still running.
+
+// Several things can come at once, so the order of the rows matters. A command that's paused for
+// the terminal has an outcome, but hasn't ended.
+table situation_of(
+  is_out_of_time: Bool,
+  tree_outcome: Outcome?,
+  interruption: SignalKind?,
+  has_command_ended: Bool,
+) -> Situation {
+  true  | _                      | _            | _     => :must_stop(:out_of_time)
+  false | some(:stopped(reason)) | _            | _     => :must_stop(reason)
+  false | some(outcome)          | _            | _     => :all_ended(outcome)
+  false | none                   | some(signal) | false => :must_stop(:interrupted(signal))
+  false | none                   | some(signal) | true  => :has_leftovers(signal)
+  false | none                   | none         | _     => :has_leftovers(:term)
+}
+
+// Follows the output until time runs out, all the processes end, a signal comes, or the command's
+// leftovers have had their time.
+fn watch(
+  child: exec.Child,
+  pid: Int,
+  signals: sockets.SignalQueue,
+  edit relay: Relay,
+  edit observer: Observer,
+) -> Situation {
+  began = observer.began
+  (overdue_output, tree_outcome, interruption, command_ended_at) = tasks.race(
+    () => observer.follow(edit relay),
+    () => launching.wait_for_outcome(child),
+    () => wait_for_interruption(signals),
+    () => wait_for_stragglers(pid, began),
+  )
+
+  is_out_of_time =
+    overdue_output is not none and was_running_at(observer.tracker.ledger.now, command_ended_at)
+  situation = situation_of(is_out_of_time, tree_outcome, interruption, command_ended_at is not none)
+  if overdue_output is some(chunk) {
+    if situation is :must_stop(_) {
+      observer.read_late_chunk(chunk)
+    } else {
+      observer.read_chunk(chunk)
+    }
+  }
+
+  situation
+}
+
 // Keeps relaying meanwhile, or a command that prints as it cleans up could block.
 fn stop(
   child: exec.Child,
@@ -232,38 +285,14 @@ fn supervise(plan: Plan, job: Job, signals: sockets.SignalQueue) -> (Run, Relay)
   var observer = Observer(plan)
   Launched { child, pid, output } = launching.launch(job)
   var relay = Relay(output)
-  began = observer.began
-  (overdue, ended, interruption, ended_at) = tasks.race(
-    () => observer.follow(edit relay),
-    () => launching.wait_for_outcome(child),
-    () => wait_for_interruption(signals),
-    () => wait_for_stragglers(pid, began),
-  )
-
-  // This is none if the command has ended, and its leftovers haven't.
-  known: Outcome? = match (overdue, ended, interruption) {
-    (some(_), _, _) if was_running_at(observer.tracker.ledger.now, ended_at) =>
-      :stopped(:out_of_time)
-    (_, some(own_end), _) => own_end
-    (_, _, some(signal)) if ended_at is none => :stopped(:interrupted(signal))
-    else => none
-  }
-
-  if overdue is some(chunk) {
-    if known is some(:stopped(_)) {
-      observer.read_late_chunk(chunk)
-    } else {
-      observer.read_chunk(chunk)
-    }
-  }
-
-  (outcome, cleanup): (Outcome, Cleanup) = match known {
-    none => stop_leftovers(child, interruption else :term, job.grace, edit relay, edit observer)
-    some(:stopped(reason)) => {
+  situation = watch(child, pid, signals, edit relay, edit observer)
+  (outcome, cleanup): (Outcome, Cleanup) = match situation {
+    :all_ended(own_end) => (own_end, :clean)
+    :has_leftovers(signal) => stop_leftovers(child, signal, job.grace, edit relay, edit observer)
+    :must_stop(reason) => {
       signal: SignalKind = if reason is :interrupted(received) { received } else { :term }
       (:stopped(reason), stop(child, signal, job.grace, edit relay, edit observer).0)
     }
-    some(own_end) => (own_end, :clean)
   }
 
   history = observer.finish(outcome, relay.drain(), cleanup)
