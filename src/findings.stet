@@ -1,102 +1,11 @@
-// What a run's history shows: how each stage fared, what was wrong with the markers, and which
-// stages used up the time.
-import ./ledgers { Beginning, Ending, Skip, Statement }
+// What a run's history shows: what was wrong with the markers, and which stages used up the time.
+import ./ledgers { Statement }
 import ./millis { Millis }
 import ./stages { Stage }
 import ./strays { Stray }
 import ./tracking { History }
 
 const max_unknown_name_chars = 80
-
-pub table Status  | label: Str {
-  complete        | "complete"
-  no_start_marker | "no start marker"
-  no_end_marker   | "no end marker"
-  no_markers      | "no markers"
-  cut_short       | "CUT SHORT"
-  restarted       | "RESTARTED"
-  started_late    | "STARTED LATE"
-  skipped         | "skipped"
-  ran_anyway      | "ran anyway"
-  not_reached     | "not reached"
-  unknown         | "unknown"
-}
-
-table status(beginning: Beginning, ending: Ending, is_restarted: Bool) -> Status {
-  _          | _            | true  => :restarted
-  _          | :cut_short   | false => :cut_short
-  :announced | :announced   | false => :complete
-  :inferred  | :announced   | false => :no_start_marker
-  :announced | :unannounced | false => :no_end_marker
-  :inferred  | :unannounced | false => :no_markers
-}
-
-// A stage is called complete only if both of its markers came, and no later attempt is unfinished.
-claim every beginning: Beginning, ending: Ending, is_restarted: Bool {
-  (status(beginning, ending, is_restarted).label == "complete")
-    == (beginning == :announced and ending == :announced and not is_restarted)
-}
-
-pub fn status_of(ran: Statement, history: History) -> Status {
-  claim (result.label == "complete")
-    == (ran.beginning == :announced
-      and ran.ending == :announced
-      and not history.attempts.restarted.has(ran.stage.path))
-  claim (result.label == "RESTARTED") == history.attempts.restarted.has(ran.stage.path)
-  claim if ran.ending == :cut_short { result.label is "CUT SHORT" | "RESTARTED" }
-
-  // However the run ended, no stage is complete unless both of its markers really came.
-  claim if history.stages().has(ran) and result.label == "complete" {
-    tracking.has_marker(history.seen, :start, ran.stage.name)
-      and tracking.has_marker(history.seen, :end, ran.stage.name)
-  }
-
-  status(ran.beginning, ran.ending, history.attempts.restarted.has(ran.stage.path))
-}
-
-// For a stage that was skipped, or is inside one that was.
-pub fn status_of_skipped(stage: Stage, history: History) -> Status {
-  if history.attempts.restarted.has(stage.path) { return :restarted }
-  if history.attempts.ended_again.has(stage.path) { :ran_anyway } else { :skipped }
-}
-
-// If the latest marker with a name is a start, whichever attempt that was, the stage isn't shown as
-// complete. Where stages share the name, this holds for one of them, and doesn't say which.
-pub proof fn unfinished_work_is_never_complete(history: History, ran: Statement) {
-  require tracking.has_distinct_paths(history.stages(), history.skips)
-  require history.stages().has(ran) and history.unanswered.has(ran.stage.name)
-  claim was_passed_over(history, ran.stage.name) or any namesake in history.stages() {
-    namesake.stage.name == ran.stage.name and status_of(namesake, history).label != "complete"
-  }
-
-  prove every other in history.stages() {
-    tracking.is_over(history.stages(), history.skips, other.stage)
-  }
-}
-
-// Nor is it shown as "skipped" or "ran anyway". Where stages share the name, it may be another of
-// them that's restarted or lacks its end marker.
-pub proof fn unfinished_work_is_never_skipped(history: History, skip: Skip, stage: Stage) {
-  require tracking.has_distinct_paths(history.stages(), history.skips)
-  require history.skips.has(skip) and stages.encloses(skip.stage, stage)
-  require history.unanswered.has(stage.name)
-  claim (any namesake: Stage {
-    namesake.name == stage.name
-      and tracking.is_over(history.stages(), history.skips, namesake)
-      and status_of_skipped(namesake, history).label == "RESTARTED"
-  }) or any ran in history.stages() { ran.stage.name == stage.name and ran.ending != :announced }
-
-  stages.enclosed_names_are_included(skip.stage, stage)
-}
-
-// A stage of this name was started only after it was skipped, or after the stage around it was
-// over. Its row has no times, and says "RESTARTED" or "no markers".
-pub spec fn was_passed_over(history: History, name: Str) -> Bool {
-  any path in history.attempts.restarted {
-    tracking.has_stage(history.stages(), history.skips, name, path)
-      and every ran in history.stages() { ran.stage.path != path }
-  }
-}
 
 // The children whose turn hadn't come when the run was cut short. Any others that didn't start
 // should have had markers, unless they were skipped.

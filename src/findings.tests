@@ -1,4 +1,5 @@
 import ./samples { replay }
+import ./statuses
 
 const flawless = "+extract +ledgers -ledgers +check -check -extract +publish +check -check -publish"
 
@@ -27,7 +28,7 @@ test "any one marker that's lost, repeated or moved is reported" {
 test "after a crash at any point, just the stages that ended are complete, and no marker is missed" {
   seen = copy flawless.words().list()[..each(0..=10)]
   history = replay(seen.join(" "), has_succeeded: false)
-  expect flatten(history.run).count(ran => status_of(ran, history) == :complete)
+  expect flatten(history.run).count(ran => statuses.status_of(ran, history) == :complete)
     == seen.count(word => word.starts_with("-"))
   expect marker_problems(history).is_empty()
 }

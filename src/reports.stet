@@ -2,11 +2,11 @@
 import printf
 import unicode
 import unix { SignalKind }
-import ./findings { Event, Overrun, Status }
+import ./findings { Event, Overrun }
 import ./ledgers { Loan, Statement }
 import ./millis { Millis, format }
 import ./outcomes { Cleanup, Outcome }
-import ./stages { Stage }
+import ./statuses
 import ./tracking { History }
 import ./runs { Run }
 
@@ -81,7 +81,7 @@ fn stage_table(run: Run) -> Text {
   // A row says "complete" only if the stage whose times it shows is.
   claim before row(name, status, ran, _) {
     if status == "complete" {
-      findings.status_of(ran, run.history) == :complete and name.ends_with(ran.stage.name)
+      statuses.status_of(ran, run.history) == :complete and name.ends_with(ran.stage.name)
     }
   }
 
@@ -98,64 +98,17 @@ fn stage_table(run: Run) -> Text {
       "Lent",
       "= running, + borrowing",
     ],
-    row(whole.stage.path, summary(run.outcome), whole, run.history),
+    row(whole.stage.path, statuses.label_of_run(run.outcome), whole, run.history),
   ]
-  not_yet_due: Status = if run.outcome == :unknown { :unknown } else { :not_reached }
-  add_children(edit rows, whole, "  ", not_yet_due, run.history)
+  for standing in statuses.of_stages(run) {
+    name = "{"  ".repeat(standing.depth)}{standing.stage.name}"
+    rows.push(match standing.ran {
+      some(ran) => row(name, standing.status.label, ran, run.history)
+      none => [name, standing.status.label, format(standing.stage.budget)]
+    })
+  }
+
   unicode.format_table(rows, [:left, :left, :right, :right, :right, :right, :right, :right])
-}
-
-// Lists them in the plan's order, whether or not they ran.
-fn add_children(
-  edit rows: List<List<Text>>,
-  parent: Statement,
-  indent: Str,
-  not_yet_due: Status,
-  history: History,
-) {
-  proved require not_yet_due is :not_reached | :unknown
-
-  not_reached = findings.not_reached(parent)
-  skipped = Set.of(parent.skipped.map(stage => stage.name))
-  for stage in parent.stage.children {
-    if parent.children.first_where(child => child.stage.name == stage.name) is some(ran) {
-      rows.push(row("{indent}{stage.name}", findings.status_of(ran, history).label, ran, history))
-      add_children(edit rows, ran, "{indent}  ", not_yet_due, history)
-    } else if skipped.has(stage.name) {
-      add_unstarted(edit rows, stage, indent, :skipped, history)
-    } else {
-      add_unstarted(
-        edit rows,
-        stage,
-        indent,
-        if not_reached.has(stage.name) { not_yet_due } else { :no_markers },
-        history,
-      )
-    }
-  }
-}
-
-fn add_unstarted(
-  edit rows: List<List<Text>>,
-  stage: Stage,
-  indent: Str,
-  status: Status,
-  history: History,
-) {
-  proved require status is :not_reached | :unknown | :no_markers | :skipped
-
-  shown: Status = if status == :skipped {
-    findings.status_of_skipped(stage, history)
-  } else if history.attempts.started_late.has(stage.path) {
-    :started_late
-  } else {
-    status
-  }
-
-  rows.push(["{indent}{stage.name}", shown.label, format(stage.budget)])
-  for child in stage.children {
-    add_unstarted(edit rows, child, "{indent}  ", status, history)
-  }
 }
 
 fn row(name: Str, status: Str, ran: Statement, history: History) -> List<Text> {
@@ -202,15 +155,6 @@ fn paint(edit cells: List<Text>, from: Millis, until: Millis, run_length: Millis
   first = min(from * chart_width / run_length, chart_width - 1)
   last = max((until * chart_width).ceil_div(run_length) - 1, first)
   for at in first..=last { cells[at] = mark }
-}
-
-fn summary(outcome: Outcome) -> Text {
-  match outcome {
-    :exited(code) => "exit {code}"
-    :killed(_) => "CRASHED"
-    :stopped(_) => "STOPPED"
-    :unknown => "UNKNOWN"
-  }
 }
 
 fn verdict(run: Run) -> List<Text> {

@@ -1,5 +1,6 @@
 import ./markers { Kind, Marker }
 import ./samples { replay }
+import ./stages { Stage }
 
 test "the run's bar is full, however short the run" {
   run = replay(each("", "1ms", "5ms", "7s")).run

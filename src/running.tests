@@ -9,6 +9,7 @@ import ./markers { Kind }
 import ./plans
 import ./round_trips { with_round_trip }
 import ./samples
+import ./statuses
 
 with Exec, Scripts = FakeExec.new(),
   Net = FakeStreams.new(),
@@ -249,7 +250,7 @@ test "markers that come during a stop restart what they would have in time, and 
   }
 
   for statement in ran {
-    expect (findings.status_of(statement, history) == :restarted)
+    expect (statuses.status_of(statement, history) == :restarted)
       == (statement.ending != :cut_short and restarted.has(statement.stage.path))
   }
 }
