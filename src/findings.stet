@@ -54,13 +54,14 @@ pub fn flatten(statement: Statement) -> List<Statement> {
   all
 }
 
-pub data Event { at: Millis, stage: Text, message: Text }
+// A line of the timeline, or of the marker problems.
+pub data Remark { at: Millis, stage: Text, message: Text }
 
-pub fn Event.new(at: Millis, stage: Stage, message: Str) -> Event {
-  Event { at, stage: stage.path, message }
+pub fn Remark.new(at: Millis, stage: Stage, message: Str) -> Remark {
+  Remark { at, stage: stage.path, message }
 }
 
-spec fn mentions(problems: [Event], stage: Str, words: Str) -> Bool {
+spec fn mentions(problems: [Remark], stage: Str, words: Str) -> Bool {
   any problem in problems {
     problem.stage == stage and problem.message.starts_with(words)
   }
@@ -68,7 +69,11 @@ spec fn mentions(problems: [Event], stage: Str, words: Str) -> Bool {
 
 // Each child that lacks a marker is reported, unless the run was cut short before that was due, or
 // the child started late.
-spec fn has_missing_markers(problems: [Event], parent: Statement, started_late: Set<Text>) -> Bool {
+spec fn has_missing_markers(
+  problems: [Remark],
+  parent: Statement,
+  started_late: Set<Text>,
+) -> Bool {
   (every child in parent.children {
     (child.beginning != :inferred or mentions(problems, child.stage.path, "start marker missing"))
       and (child.ending != :unannounced
@@ -82,7 +87,7 @@ spec fn has_missing_markers(problems: [Event], parent: Statement, started_late: 
 }
 
 // Each child that ran after one that the plan puts later is reported.
-spec fn has_misplaced_stages(problems: [Event], parent: Statement) -> Bool {
+spec fn has_misplaced_stages(problems: [Remark], parent: Statement) -> Bool {
   every at, child in parent.children {
     every sooner in 0..at {
       place(parent, parent.children[sooner]) <= place(parent, child)
@@ -95,7 +100,7 @@ spec fn place(parent: Statement, child: Statement) -> Int {
   parent.stage.children.find_where(stage => stage.name == child.stage.name) else -1
 }
 
-pub fn marker_problems(history: History) -> List<Event> {
+pub fn marker_problems(history: History) -> List<Remark> {
   claim every parent in ledgers.whole_tree(history.run) {
     has_missing_markers(result, parent, history.attempts.started_late)
       and has_misplaced_stages(result, parent)
@@ -122,7 +127,7 @@ pub fn marker_problems(history: History) -> List<Event> {
 
     repeats = if seen.count > 1 { " {seen.count} times" } else { "" }
     message = "{stray.marker.kind.name} marker ignored{repeats}: {stray.reason.message}"
-    problems.push(Event { at: seen.first_at, stage: listed_name(stray), message })
+    problems.push(Remark { at: seen.first_at, stage: listed_name(stray), message })
   }
 
   problems.sort_by(problem => problem.at)
@@ -138,11 +143,11 @@ fn listed_name(stray: Stray) -> Text {
   if stray.reason == :unknown and start != name { "{start}..." } else { name }
 }
 
-fn problems_of_children(parent: Statement, started_late: Set<Text>) -> List<Event> {
+fn problems_of_children(parent: Statement, started_late: Set<Text>) -> List<Remark> {
   claim has_missing_markers(result, parent, started_late) and has_misplaced_stages(result, parent)
 
   planned = parent.stage.children
-  var problems = List<Event>(), furthest = 0
+  var problems = List<Remark>(), furthest = 0
   for done, child in parent.children {
     invariant every sooner in 0..done { place(parent, parent.children[sooner]) <= furthest }
 
@@ -150,20 +155,24 @@ fn problems_of_children(parent: Statement, started_late: Set<Text>) -> List<Even
       else panic("only a planned stage can run")
     if position < furthest {
       problems.push(
-        Event(child.started_at, child.stage, "out of order: it came after {planned[furthest].path}")
+        Remark(
+          child.started_at,
+          child.stage,
+          "out of order: it came after {planned[furthest].path}",
+        )
       )
     }
 
     furthest = max(furthest, position)
     if child.beginning == :inferred {
       problems.push(
-        Event(child.started_at, child.stage, "start marker missing, so it may have started sooner")
+        Remark(child.started_at, child.stage, "start marker missing, so it may have started sooner")
       )
     }
 
     if child.ending == :unannounced {
       problems.push(
-        Event(child.ended_at, child.stage, "end marker missing, so it may not have finished")
+        Remark(child.ended_at, child.stage, "end marker missing, so it may not have finished")
       )
     }
   }
@@ -171,7 +180,7 @@ fn problems_of_children(parent: Statement, started_late: Set<Text>) -> List<Even
   excused = not_reached(parent)
   for stage in parent.unstarted {
     if not excused.has(stage.name) and not started_late.has(stage.path) {
-      problems.push(Event(parent.ended_at, stage, "both markers missing, so it may not have run"))
+      problems.push(Remark(parent.ended_at, stage, "both markers missing, so it may not have run"))
     }
   }
 

@@ -1,10 +1,10 @@
-import ./samples { replay }
+import ./samples { history_of }
 import ./statuses
 
 const flawless = "+extract +ledgers -ledgers +check -check -extract +publish +check -check -publish"
 
 fn problems(script: Str, has_succeeded: Bool = true) -> List<Text> {
-  marker_problems(replay(script, has_succeeded)).map(found => "{found.stage}: {found.message}")
+  marker_problems(history_of(script, has_succeeded)).map(found => "{found.stage}: {found.message}")
 }
 
 expect problems(flawless).is_empty()
@@ -27,7 +27,7 @@ test "any one marker that's lost, repeated or moved is reported" {
 
 test "after a crash at any point, just the stages that ended are complete, and no marker is missed" {
   seen = copy flawless.words().list()[..each(0..=10)]
-  history = replay(seen.join(" "), has_succeeded: false)
+  history = history_of(seen.join(" "), has_succeeded: false)
   expect flatten(history.run).count(ran => statuses.status_of(ran, history) == :complete)
     == seen.count(word => word.starts_with("-"))
   expect marker_problems(history).is_empty()
@@ -49,14 +49,14 @@ test "a stage that was passed over before a crash is reported" {
 }
 
 test "the stage that used up the time is blamed, and not the one that it squeezed" {
-  run = replay("+extract +ledgers 58s -ledgers +check 1h").run
+  run = history_of("+extract +ledgers 58s -ledgers +check 1h").run
   expect run.children[0].children[1].ending == :cut_short
   expect overruns(run)
     == [Overrun { stage: "extract/ledgers", own: 58_000, own_budget: 20_000, is_over_budget: true }]
 }
 
 test "the worst overrun comes first, and time between stages counts too" {
-  run = replay("+extract +ledgers 21s -ledgers 9s").run
+  run = history_of("+extract +ledgers 21s -ledgers 9s").run
   expect overruns(run).map(overrun => "{overrun.stage} {overrun.excess()}")
     == ["extract 4000", "extract/ledgers 1000"]
 }

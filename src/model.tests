@@ -41,7 +41,7 @@ pub type Model {
   repeating: List<Size> = [],
   pub readonly now: Int = 0,
   pub is_rest_unknown: Bool = false,
-  events: List<Note> = [],
+  happenings: List<Note> = [],
   problems: List<Note> = [],
   unknown: List<Text> = [],  // the kind and name of each listed marker that names no stage
   other_unknown: Int = 0,
@@ -82,7 +82,7 @@ pub fn Model.tick(edit self) -> Bool {
   if payer != worker {
     @nodes[payer].lent += 1
     loan = @note(worker, "from {@nodes[payer].path}")
-    count(edit @events, loan, earlier => earlier.at + earlier.count == loan.at)
+    count(edit @happenings, loan, earlier => earlier.at + earlier.count == loan.at)
   }
 
   @now += 1
@@ -116,7 +116,7 @@ fn Model.open(edit self, at: Size, has_start_marker: Bool) {
 
   budget = @nodes[at].budget
   shortfall = if granted == budget { "" } else { " of its {format(budget)} budget" }
-  @events.push(@note(at, "starts with {format(granted)}{shortfall}"))
+  @happenings.push(@note(at, "starts with {format(granted)}{shortfall}"))
   @nodes[at].reserve = granted - @promised_by(at)
   @nodes[at].has_start_marker = has_start_marker
   @running.push(at)
@@ -137,14 +137,14 @@ fn Model.close(edit self, ending: Ending) {
 
   unused = @nodes[at].reserve + @promised_by(at)
   if at == 0 {
-    @events.push(@note(at, "ends with {format(unused)} unspent"))
+    @happenings.push(@note(at, "ends with {format(unused)} unspent"))
     return
   }
 
   @nodes[@parent(at)].reserve += unused
   after = "after {format(@nodes[at].total)}"
   refund = if unused == 0 { "" } else { ", and returns {format(unused)}" }
-  @events.push(@note(at, match ending {
+  @happenings.push(@note(at, match ending {
     :marked => "ends {after}{refund}"
     :unmarked => "is closed with no end marker {after}{refund}"
     :cut => "is cut short {after}"
@@ -169,8 +169,8 @@ fn Model.nearest(self, name: Str) -> Size? {
 }
 
 // The stage and those around it that haven't started, outermost first.
-fn Model.unstarted_line(self, at: Size) -> List<Size> {
-  if @started.has(at) { [] } else { @unstarted_line(@parent(at)) + [at] }
+fn Model.unstarted_chain(self, at: Size) -> List<Size> {
+  if @started.has(at) { [] } else { @unstarted_chain(@parent(at)) + [at] }
 }
 
 // A child of this name, or else the first that's found inside a child.
@@ -190,8 +190,8 @@ fn Model.in_repeat(self, name: Str) -> Size? {
 }
 
 // The stages from `outer` down to `inner`.
-fn Model.line(self, outer: Size, inner: Size) -> List<Size> {
-  if inner == outer { [outer] } else { @line(outer, @parent(inner)) + [inner] }
+fn Model.chain(self, outer: Size, inner: Size) -> List<Size> {
+  if inner == outer { [outer] } else { @chain(outer, @parent(inner)) + [inner] }
 }
 
 pub fn Model.apply(edit self, kind: Kind, name: Str) {
@@ -203,10 +203,10 @@ pub fn Model.apply(edit self, kind: Kind, name: Str) {
 }
 
 // Whether it was skipped, or a stage around it was.
-fn Model.is_skipped(self, at: Size) -> Bool { @line(0, at).any(outer => @skipped.has(outer)) }
+fn Model.is_skipped(self, at: Size) -> Bool { @chain(0, at).any(outer => @skipped.has(outer)) }
 
 // The stages that a start marker would start, outermost first.
-fn Model.line_to_start(self, name: Str) -> List<Size>? {
+fn Model.chain_to_start(self, name: Str) -> List<Size>? {
   repeated = @in_repeat(name)
   candidates: List<Size> = if (repeated else @nearest(name)) is some(at) {
     [at]
@@ -214,11 +214,11 @@ fn Model.line_to_start(self, name: Str) -> List<Size>? {
     @all().filter(at => @nodes[at].name == name)
   }
 
-  lines = candidates.filter(at => not @is_skipped(at)).map(at => @unstarted_line(at))
+  chains = candidates.filter(at => not @is_skipped(at)).map(at => @unstarted_chain(at))
   for parent in reverse @running {
-    line =
-      lines.first_where(each => each.first() is some(top) and @parent(top) == parent) else continue
-    return line
+    chain =
+      chains.first_where(each => each.first() is some(top) and @parent(top) == parent) else continue
+    return chain
   }
 
   none
@@ -229,17 +229,17 @@ fn Model.why_not_start(self, name: Str) -> Text {
 }
 
 fn Model.start(edit self, name: Str) {
-  line = @line_to_start(name) else return @ignore("start", name, @why_not_start(name))
-  for at in line { @open(at, at == line.last()) }
+  chain = @chain_to_start(name) else return @ignore("start", name, @why_not_start(name))
+  for at in chain { @open(at, at == chain.last()) }
 }
 
 fn Model.skip(edit self, name: Str) {
-  line = @line_to_start(name) else return @count_stray("skip", name, @why_not_start(name))
-  [at] = line else return @count_stray("skip", name, "the stage around it hadn't started")
+  chain = @chain_to_start(name) else return @count_stray("skip", name, @why_not_start(name))
+  [at] = chain else return @count_stray("skip", name, "the stage around it hadn't started")
   minimum = @nodes[at].minimum
   @nodes[@parent(at)].reserve += minimum
   @skipped.push(at)
-  @events.push(
+  @happenings.push(
     @note(at, if minimum == 0 { "is skipped" } else { "is skipped, and returns {format(minimum)}" })
   )
 }
@@ -295,7 +295,7 @@ fn Model.ignore(edit self, kind: Str, name: Str, reason: Str) {
   @nodes[meant].is_restarted = kind == "start" and (@ended.has(meant) or @is_skipped(meant))
   if kind == "start" {
     @nodes[meant].has_started_again = true
-    @repeating = @line(if repeated is none { meant } else { @repeating[0] }, meant)
+    @repeating = @chain(if repeated is none { meant } else { @repeating[0] }, meant)
   } else if @repeating.has(meant) {
     @repeating.retain(at => at < meant)
   }
@@ -313,7 +313,7 @@ pub fn Model.note_late(edit self, markers: [(Kind, Text)]) {
     for opened in ahead.started[earlier..] { @nodes[opened].is_started_late = is_start }
 
     at = ahead.repeating.last() else continue
-    is_over = @is_skipped(at) or @line(0, at).any(outer => @ended.has(outer))
+    is_over = @is_skipped(at) or @chain(0, at).any(outer => @ended.has(outer))
     if is_start and @nodes[at].name == name and is_over {
       @count_stray("start", name, already_over)
       @nodes[at].is_restarted = @ended.has(at) or @is_skipped(at)
@@ -329,9 +329,9 @@ pub fn Model.finish(edit self, has_succeeded: Bool) {
 
 // In the lines that follow, a | stands for the gap between two columns.
 pub fn Model.timeline(self) -> List<Text> {
-  @events.map(event => {
-    loan = if event.count == 0 { "" } else { "borrows {format(event.count)} " }
-    "{format(event.at)}|{event.stage}|{loan}{event.text}"
+  @happenings.map(note => {
+    loan = if note.count == 0 { "" } else { "borrows {format(note.count)} " }
+    "{format(note.at)}|{note.stage}|{loan}{note.text}"
   })
 }
 

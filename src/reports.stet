@@ -2,7 +2,7 @@
 import printf
 import unicode
 import unix { SignalKind }
-import ./findings { Event, Overrun }
+import ./findings { Remark, Overrun }
 import ./ledgers { Loan, Statement }
 import ./millis { Millis, format }
 import ./outcomes { Cleanup, Outcome }
@@ -18,26 +18,26 @@ pub fn report(run: Run) -> Text {
   if not problems.is_empty() {
     count = run.history.strays.unlisted_count
     others = if count > 0 { "Other markers that name no stage: {count}\n" } else { "" }
-    sections.push("Marker problems\n{format_events(problems)}{others}")
+    sections.push("Marker problems\n{format_remarks(problems)}{others}")
   }
 
   sections.push(verdict(run).map(line => printf.replace_control_chars(line)).join("\n"))
   sections.join("\n")
 }
 
-fn format_events(events: [Event]) -> Text {
-  rows: List<List<Text>> = events.map(event => [format(event.at), event.stage, event.message])
+fn format_remarks(remarks: [Remark]) -> Text {
+  rows: List<List<Text>> = remarks.map(remark => [format(remark.at), remark.stage, remark.message])
   unicode.format_table(rows, [:right])
 }
 
 fn timeline(history: History) -> Text {
-  var events = history.run.children.flat_map(child => starts_and_ends(child))
+  var remarks = history.run.children.flat_map(child => starts_and_ends(child))
   for skip in history.skips {
-    events.insert(skip.turn, Event(skip.at, skip.stage, "is skipped{refund(skip.stage.minimum)}"))
+    remarks.insert(skip.turn, Remark(skip.at, skip.stage, "is skipped{refund(skip.stage.minimum)}"))
   }
 
   for loan in history.loans {
-    events.push(Event {
+    remarks.push(Remark {
       at: loan.from,
       stage: loan.borrower,
       message: "borrows {format(loan.amount())} from {loan.lender}",
@@ -46,13 +46,13 @@ fn timeline(history: History) -> Text {
 
   // The sort is stable, so at a tie the stages stay nested, and a loan follows its borrower's
   // start.
-  events.sort_by(event => event.at)
+  remarks.sort_by(remark => remark.at)
   run = history.run
-  events.push(Event(run.ended_at, run.stage, "ends with {format(run.returned)} unspent"))
-  format_events(events)
+  remarks.push(Remark(run.ended_at, run.stage, "ends with {format(run.returned)} unspent"))
+  format_remarks(remarks)
 }
 
-fn starts_and_ends(ran: Statement) -> List<Event> {
+fn starts_and_ends(ran: Statement) -> List<Remark> {
   shortfall = if ran.granted < ran.stage.budget {
     " of its {format(ran.stage.budget)} budget"
   } else {
@@ -65,12 +65,12 @@ fn starts_and_ends(ran: Statement) -> List<Event> {
     :cut_short => "is cut short after {format(ran.total())}"
   }
 
-  var events: List<Event> = [
-    Event(ran.started_at, ran.stage, "starts with {format(ran.granted)}{shortfall}"),
+  var remarks: List<Remark> = [
+    Remark(ran.started_at, ran.stage, "starts with {format(ran.granted)}{shortfall}"),
   ]
-  for child in ran.children { events.append(starts_and_ends(child)) }
-  events.push(Event(ran.ended_at, ran.stage, ending))
-  events
+  for child in ran.children { remarks.append(starts_and_ends(child)) }
+  remarks.push(Remark(ran.ended_at, ran.stage, ending))
+  remarks
 }
 
 fn refund(returned: Millis) -> Text {

@@ -1,19 +1,19 @@
 import ./markers { Kind, Marker }
-import ./samples { replay }
+import ./samples { history_of }
 import ./stages { Stage }
 
 test "the run's bar is full, however short the run" {
-  run = replay(each("", "1ms", "5ms", "7s")).run
+  run = history_of(each("", "1ms", "5ms", "7s")).run
   expect chart(run, [], run.total()) == "=".repeat(chart_width)
 }
 
 test "a stage that takes no time at the very end is still drawn" {
-  run = replay("1s +extract").run
+  run = history_of("1s +extract").run
   expect chart(run.children[0], [], run.total()) == ".".repeat(chart_width - 1) + "="
 }
 
 test "the timeline shows returned time, and a missing end marker" {
-  expect timeline(replay("+extract 4s -extract +publish 1s")).lines() == [
+  expect timeline(history_of("+extract 4s -extract +publish 1s")).lines() == [
     "0s  extract  starts with 50s",
     "4s  extract  ends after 4s, and returns 46s",
     "4s  publish  starts with 40s",
@@ -26,7 +26,7 @@ const flat_plan = "deadline: 10s\nload: 4s\npublish: 4s"
 const regions_plan = "deadline: 10s\nemea: 4s\n  load: 2s\napac: 4s\n  load: 2s"
 
 fn report_lines(outline: Str, script: Str, outcome: Outcome) -> List<Text> {
-  history = replay(script, outcome.is_success(), outline)
+  history = history_of(script, outcome.is_success(), outline)
   report(Run { outcome, history, cleanup: :clean, held_up: 0s }).lines().map(line => copy line)
 }
 
@@ -146,7 +146,7 @@ fn word(kind: Kind, name: Name) -> Text {
 // The stage that a marker would mean if it came after `script`, provided that stage is over. This
 // works from the stages that a crash at that point shows to have been running.
 fn repeated_stage(script: Str, kind: Kind, name: Str, repeating: [Text]) -> Text? {
-  history = replay(script, false, shared_plan)
+  history = history_of(script, false, shared_plan)
   all = findings.flatten(history.run)
   open = all.filter(ran => ran.ending == :cut_short)
   if repeating.map(path => "{path}/{name}").last_where(path => shared_paths.has(path))
@@ -177,12 +177,12 @@ fn is_skipped(history: History, path: Str) -> Bool {
 }
 
 fn is_running_after(script: Str, name: Str) -> Bool {
-  findings.flatten(replay(script, false, shared_plan).run)
+  findings.flatten(history_of(script, false, shared_plan).run)
     .any(ran => ran.ending == :cut_short and ran.stage.name == name)
 }
 
 fn stray_count(script: Str) -> Int {
-  replay(script, false, shared_plan).strays.listed.values().sum(seen => seen.count)
+  history_of(script, false, shared_plan).strays.listed.values().sum(seen => seen.count)
 }
 
 // The Result that a stage's first attempt earns it.
@@ -223,7 +223,7 @@ test "wherever a run crashes, just the stages with an unfinished repeat are REST
     script.add(" {word(kind, name)}")
     if kind != :skip and stray_count(script) == earlier_strays { repeating.clear() }
 
-    history = replay(script, false, shared_plan)
+    history = history_of(script, false, shared_plan)
     shown = results(shared_plan, script, :killed(9))
     for at, path in shared_paths {
       if first_result(history.run, path) is some(earned) {
@@ -257,7 +257,7 @@ test "whatever is skipped, and whichever markers are late, no unfinished work is
   late: Markers,
 ) {
   outline = "deadline: 9s\nemea: 3s\napac: 3s\n  banks: 2s\n    load: 1s"
-  var tracker = tracking.Tracker(replay("", true, outline).run.stage)
+  var tracker = tracking.Tracker(history_of("", true, outline).run.stage)
   timely = skips.filter(marker => marker.0 == :skip) + in_time
   for (kind, name) in timely { tracker.apply(Marker { kind, name: name.name }) }
   for (kind, name) in late { tracker.apply_late(Marker { kind, name: name.name }) }
@@ -286,7 +286,7 @@ test "whatever a command repeats, and wherever it crashes, just its finished wor
   moves: Moves,
 ) {
   outline = "{shared_plan}\nload: 10s"  // With three children, the run itself never ends.
-  var inside: List<Stage> = [replay("", true, outline).run.stage], script = ""
+  var inside: List<Stage> = [history_of("", true, outline).run.stage], script = ""
   var starts = Map<Text, Int>(), timed = Set<Text>()
   for move in moves {
     current = copy inside[inside.size - 1]
@@ -426,7 +426,7 @@ test "just the stages whose own work and total both ran over are over budget, wo
 }
 
 fn last_line(outcome: Outcome, cleanup: Cleanup = :clean, held_up: Duration = 0s) -> Text? {
-  history = replay("+load 1s", outcome.is_success(), flat_plan)
+  history = history_of("+load 1s", outcome.is_success(), flat_plan)
   verdict(Run { outcome, history, cleanup, held_up }).last()
 }
 
@@ -453,14 +453,14 @@ test "if the outcome is unknown, so are just the stages that would be not reache
 }
 
 test "skips keep their places in the timeline, even within one millisecond" {
-  expect timeline(replay("+extract +ledgers 20s ~publish ~check 1s -ledgers")).lines()[..5] == [
+  expect timeline(history_of("+extract +ledgers 20s ~publish ~check 1s -ledgers")).lines()[..5] == [
     " 0s  extract          starts with 50s",
     " 0s  extract/ledgers  starts with 20s",
     "20s  publish          is skipped, and returns 30s",
     "20s  extract/check    is skipped, and returns 10s",
     "20s  extract/ledgers  borrows 1s from extract",
   ]
-  expect timeline(replay("+publish ~extract ~check -publish")).lines()[..4] == [
+  expect timeline(history_of("+publish ~extract ~check -publish")).lines()[..4] == [
     "0s  publish        starts with 40s",
     "0s  extract        is skipped, and returns 15s",
     "0s  publish/check  is skipped",

@@ -19,7 +19,7 @@ import ./runs { Run }
 const caught_signals: List<SignalKind> = interruptions.stop_signals + [:tstp]
 
 // How long processes get to finish by themselves after the command, as a `tee` needs to.
-const straggler_time = 1s
+const leftover_time = 1s
 
 type Observer {
   patterns: Patterns,
@@ -134,12 +134,12 @@ fn wait_for_interruption(signals: sockets.SignalQueue) -> SignalKind? {
 
 // Waits for the command to end, and then for its leftovers' time to pass. Returns when it was seen
 // to end, or none if this is canceled while it's still running.
-fn wait_for_stragglers(pid: Int, began: MonotonicTime) -> Int? {
+fn wait_for_leftovers(pid: Int, began: MonotonicTime) -> Int? {
   if not launching.wait_for_command(pid) { return none }
 
   ended_at = elapsed(began)
   Journal.note_command_end(ended_at)
-  _ = tasks.sleep(straggler_time)
+  _ = tasks.sleep(leftover_time)
   ended_at
 }
 
@@ -185,7 +185,7 @@ fn watch(
     () => observer.follow(edit relay),
     () => launching.wait_for_outcome(child),
     () => wait_for_interruption(signals),
-    () => wait_for_stragglers(pid, began),
+    () => wait_for_leftovers(pid, began),
   )
 
   is_out_of_time =
@@ -270,7 +270,7 @@ fn supervise(plan: Plan, job: Job, signals: sockets.SignalQueue) -> (Run, Relay)
 
   // A command that was seen to end before the accounts did is never reported as out of time.
   claim if succeeds and result.0.outcome is :stopped(:out_of_time) {
-    every wait_for_stragglers(_, _) returned seen {
+    every wait_for_leftovers(_, _) returned seen {
       if seen is some(ended_at) { ended_at > result.0.history.run.ended_at }
     }
   }

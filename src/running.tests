@@ -261,7 +261,7 @@ fn endings(history: History) -> List<(Text, ledgers.Ending)> {
 
 test "leftovers' markers count until they're asked to stop, and end no stage after that" (
   own: Markers,
-  straggling: Markers,
+  lingering: Markers,
   late: Markers,
   has_succeeded: Bool,
   has_last_line_break: Bool,
@@ -270,14 +270,14 @@ test "leftovers' markers count until they're asked to stop, and end no stage aft
   steps: List<ScriptStep> = [
     :stdout(output_of(own)),
     :sleep(2999ms),
-    :stdout(output_of(straggling)),
+    :stdout(output_of(lingering)),
     :sleep(2ms),
     :stdout(if has_last_line_break { ending } else { ending.trim_end() }),
   ]
   code: u8 = if has_succeeded { 0 } else { 3 }
   Machine.ends_at = Clock.monotonic() + 2s
   played = play(Script { code, steps, ignores_signals: true })
-  expected = Observer(plans.parse(samples.plan)).finish(:exited(code), output_of(own + straggling))
+  expected = Observer(plans.parse(samples.plan)).finish(:exited(code), output_of(own + lingering))
   expect endings(played.history) == endings(expected)
   expect played.outcome == :exited(code) and played.cleanup == :killed_leftovers
   expect played.history.run.total() == 3001 and Exec.signals[0] == :term

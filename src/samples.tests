@@ -15,7 +15,7 @@ pub const plan = """
   """
 
 // "+a" starts a stage, "-a" ends one, "~a" skips one, and any other word is a time to let pass.
-pub fn replay(script: Str, has_succeeded: Bool = true, outline: Str = plan) -> History {
+pub fn history_of(script: Str, has_succeeded: Bool = true, outline: Str = plan) -> History {
   var tracker = Tracker(plans.parse(outline).root), now = 0
   for word in script.words() {
     if word.strip_prefix("+") is some(name) {

@@ -55,14 +55,14 @@ pub spec fn has_name(stage: Stage, name: Str) -> Bool {
 
 // The stages from one of this one's children down to a stage of this name. That's the child itself
 // if there is one, or else the first in the plan.
-pub fn Stage.line_to(self, name: Str) -> List<Stage> {
+pub fn Stage.chain_to(self, name: Str) -> List<Stage> {
   proved require any child in @children { has_name(child, name) }
   claim result.last() is some(found) and found.name == name
   claim every stage in result { encloses(self, stage) }
 
   if @children.first_where(each => each.name == name) is some(child) { return [child] }
   child = @children.first_where(each => each.includes(name)) else panic("a child includes the name")
-  [child] + child.line_to(name)
+  [child] + child.chain_to(name)
 }
 
 pub fn encloses(outer: Stage, inner: Stage) -> Bool {

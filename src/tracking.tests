@@ -1,5 +1,5 @@
 import ./findings { flatten }
-import ./samples { replay }
+import ./samples { history_of }
 
 // Writes each stage as name[start..end children]. A ? stands for a missing marker, and a ! for a
 // stage that was cut short.
@@ -20,11 +20,11 @@ fn sketch(statements: [Statement]) -> Text {
 }
 
 fn shape(script: Str, has_succeeded: Bool = true) -> Text {
-  sketch(replay(script, has_succeeded).run.children)
+  sketch(history_of(script, has_succeeded).run.children)
 }
 
 fn strays(script: Str) -> List<Text> {
-  replay(script).strays.listed
+  history_of(script).strays.listed
     .map((stray, seen) => "{stray.marker.name} {stray.reason.name} {seen.count}")
 }
 
@@ -63,7 +63,7 @@ test "a marker that fits nowhere is counted, and changes nothing" {
 test "a skip applies to the nearest stage of its name, and whatever is running goes on" {
   script = "+extract +ledgers 1s ~check ~publish 1s -ledgers -extract"
   expect shape(script) == "extract[0..2 ledgers[0..2]]" and strays(script).is_empty()
-  expect replay(script).skips.map(skip => skip.stage.path) == ["extract/check", "publish"]
+  expect history_of(script).skips.map(skip => skip.stage.path) == ["extract/check", "publish"]
 }
 
 test "a skip that's ignored gets a start's reason, unless the stage around it is yet to start" {
@@ -87,7 +87,7 @@ test "whatever the markers, each is accounted for and the books balance" (
   steps: List<Step>,
   has_succeeded: Bool,
 ) {
-  var tracker = Tracker(replay("").run.stage), now = 0, marker_count = 0
+  var tracker = Tracker(history_of("").run.stage), now = 0, marker_count = 0
   for step in steps {
     match step {
       :start(name) => tracker.apply(Marker { kind: :start, name: name.name })

@@ -30,19 +30,19 @@ fn Tracker.note_attempt(edit self, marker: Marker) {
     @has_trace(marker.name)
   }
 
-  // `line` ends with the stage that's meant, and belongs at `depth` among those being repeated.
-  (depth, line): (Int, List<Stage>) = if @repeated_parent(marker) is some(parent) {
+  // `chain` ends with the stage that's meant, and belongs at `depth` among those being repeated.
+  (depth, chain): (Int, List<Stage>) = if @repeated_parent(marker) is some(parent) {
     proof inner_stages_are_over(@ended(), @ledger.skips, @repeating[parent])
-    (parent + 1, @repeating[parent].line_to(marker.name))
+    (parent + 1, @repeating[parent].chain_to(marker.name))
   } else {
     (0, [@finished_stage(marker.name) else return])
   }
 
-  meant = line[line.size - 1]
+  meant = chain[chain.size - 1]
   @set_restarted(meant, marker.kind == :start)
   if marker.kind == :start {
     @repeating.truncate(depth)
-    @repeating.append(line)
+    @repeating.append(chain)
   } else if @repeating.find_where(stage => stage.path == meant.path) is some(position) {
     @repeating.truncate(position)
   }
