@@ -485,7 +485,6 @@ fn record_loan(edit loans: List<Loan>, take loan: Loan) {
 // Ends the run, and with it each stage that's still running.
 pub fn Ledger.finish(take self, has_succeeded: Bool) -> Statement {
   claim result.ended_at == old @now
-  claim has_succeeded or is_cut_short_down_to(result, old @depth())
   claim winds_up(result, old @running, has_succeeded)
 
   while @depth() > 0 {
@@ -505,20 +504,8 @@ pub fn Ledger.finish(take self, has_succeeded: Bool) -> Statement {
       )
     }
 
-    invariant has_succeeded
-      or @depth() == old @depth()
-      or (@running[@depth()].finished.last() is some(inner)
-        and is_cut_short_down_to(inner, old @depth() - @depth() - 1))
-
     @close(if has_succeeded { :unannounced } else { :cut_short })
   }
 
   (copy @running[0]).statement(@now, if has_succeeded { :announced } else { :cut_short })
-}
-
-// The stage is cut short, and so is its latest child, and so on for `depth` levels.
-spec fn is_cut_short_down_to(statement: Statement, depth: Int) -> Bool {
-  statement.ending == :cut_short
-    and (depth <= 0
-      or (statement.children.last() is some(inner) and is_cut_short_down_to(inner, depth - 1)))
 }

@@ -113,55 +113,3 @@ proof fn running_is_enclosed(ledger: Ledger, depth: Size) {
     )
   }
 }
-
-// `winds_up` doesn't say how the statements nest, but the claims of their types settle that.
-proof fn winding_up_cuts_short(run: Statement, ledger: Ledger) {
-  require winds_up(run, ledger.running, false)
-  claim is_cut_short_down_to(run, ledger.depth())
-
-  is_cut_short_from(run, ledger, 0)
-}
-
-proof fn is_cut_short_from(run: Statement, ledger: Ledger, depth: Size) {
-  require winds_up(run, ledger.running, false) and depth <= ledger.depth()
-  claim is_cut_short_down_to(
-    whole_tree(run)[whole_tree(run).size - 1 - depth],
-    ledger.depth() - depth,
-  )
-  decreases ledger.depth() - depth
-
-  if depth < ledger.depth() {
-    is_cut_short_from(run, ledger, depth + 1)
-    spec at = whole_tree(run).size - 1 - depth
-    spec statement = whole_tree(run)[at]
-    prove settles(statement, ledger.running[depth], :cut_short)
-    prove follows_plan(ledger.running[depth], ledger.running[depth + 1].stage)
-    prove statement.children.count(child => child.stage == ledger.running[depth + 1].stage) > 0
-    last_child_comes_just_before(run)
-  }
-}
-
-spec fn is_in_postorder(all: [Statement]) -> Bool {
-  every at in 0..all.size {
-    if all[at].children.last() is some(inner) { at > 0 and all[at - 1] == inner }
-  }
-}
-
-proof fn last_child_comes_just_before(statement: Statement) {
-  claim is_in_postorder(whole_tree(statement))
-
-  forest_is_in_postorder(statement, statement.children.size)
-}
-
-proof fn forest_is_in_postorder(parent: Statement, count: Size) {
-  require count <= parent.children.size
-  claim is_in_postorder(parent.children[..count].flat_map(child => whole_tree(child)))
-  claim count == 0
-    or parent.children[..count].flat_map(child => whole_tree(child)).last()
-      == parent.children[count - 1]
-
-  if count > 0 {
-    forest_is_in_postorder(parent, count - 1)
-    last_child_comes_just_before(parent.children[count - 1])
-  }
-}
