@@ -56,6 +56,12 @@ fn main() -> u8 {
     }
   }
 
+  // A replay exits with 0 only if the run that it shows is a success.
+  claim if result == 0 {
+    print_replay never called
+      or any replaying.replay(_, _) returned run { run.outcome is :exited(0) }
+  }
+
   options = cli.read<Options>("phases") catch e {
     return if cli.report(e) == 0 { 0 } else { own_failure_code }
   }
@@ -118,10 +124,6 @@ fn read_plan(file: cli.File) -> Plan {
 }
 
 fn print_replay(plan: Plan, file: cli.File) -> u8 {
-  claim if succeeds and result == 0 {
-    any replaying.replay(_, _) returned run { run.outcome is :exited(0) }
-  }
-
   record = records.parse(io.read(file.path())) catch e {
     message: Text = match e {
       io.Error(cause) => "{cause}"

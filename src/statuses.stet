@@ -53,6 +53,9 @@ pub fn of_stages(run: Run) -> List<Standing> {
 fn add_children(edit standings: List<Standing>, parent: Statement, depth: Int, run: Run) {
   from parent
 
+  proved require every standing in standings { is_earned(standing, run.history) }
+  claim every standing in standings { is_earned(standing, run.history) }
+
   not_reached = findings.not_reached(parent)
   skipped = Set.of(parent.skipped.map(stage => stage.name))
   for stage in parent.stage.children {
@@ -84,6 +87,9 @@ fn add_untimed(
   run: Run,
 ) {
   from stage
+
+  proved require every standing in standings { is_earned(standing, run.history) }
+  claim every standing in standings { is_earned(standing, run.history) }
 
   standings.push(Standing {
     stage,

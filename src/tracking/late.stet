@@ -37,7 +37,14 @@ fn Tracker.follow_ahead(edit self, marker: Marker, edit ahead: Tracker) {
   }
 
   ahead.apply(marker)
-  for account in ahead.ledger.running {
+  for done, account in ahead.ledger.running {
+    invariant every path: Text {
+      @attempts.started_late.has(path)
+        == ((old @attempts.started_late).has(path)
+          or (ahead.ledger.running[..done].any(each => each.stage.path == path)
+            and not @is_inside(path)))
+    }
+
     if not @is_inside(account.stage.path) { @attempts.note_late_start(account.stage.path) }
   }
 
