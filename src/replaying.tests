@@ -1,4 +1,5 @@
 import ./plans
+import ./printouts
 import ./records
 import ./reports
 
@@ -10,18 +11,9 @@ fn report_of(record: Str) -> Text {
 }
 
 // The Result of the run, of load and of publish.
-fn results(record: Str) -> List<Text> {
-  report = report_of(record)
-  report.split_text("\n\n").list()[1].lines()[1..].map(line => {
-    copy line.split_text("  ").filter(cell => not cell.is_empty())[1].trim()
-  })
-}
+fn results(record: Str) -> List<Text> { printouts.results(report_of(record)) }
 
-fn verdict(record: Str) -> List<Text> {
-  report = report_of(record)
-  section = report.split_text("\n\n").last() else panic("there's a verdict")
-  section.lines().map(line => copy line)
-}
+fn verdict(record: Str) -> List<Text> { printouts.verdict(report_of(record)) }
 
 test "an empty record leaves everything unknown" {
   expect results("") == ["UNKNOWN", "unknown", "unknown"]

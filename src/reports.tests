@@ -1,4 +1,5 @@
 import ./markers { Kind, Marker }
+import ./printouts
 import ./samples { history_of }
 import ./stages { Stage }
 
@@ -25,24 +26,18 @@ test "the timeline shows returned time, and a missing end marker" {
 const flat_plan = "deadline: 10s\nload: 4s\npublish: 4s"
 const regions_plan = "deadline: 10s\nemea: 4s\n  load: 2s\napac: 4s\n  load: 2s"
 
-fn report_lines(outline: Str, script: Str, outcome: Outcome) -> List<Text> {
+fn report_of(outline: Str, script: Str, outcome: Outcome) -> Text {
   history = history_of(script, outcome.is_success(), outline)
-  report(Run { outcome, history, cleanup: :clean, held_up: 0s }).lines().map(line => copy line)
+  report(Run { outcome, history, cleanup: :clean, held_up: 0s })
 }
 
+fn report_lines(outline: Str, script: Str, outcome: Outcome) -> List<Text> {
+  report_of(outline, script, outcome).lines().map(line => copy line)
+}
+
+// The Result of each stage, in the plan's order.
 fn results(outline: Str, script: Str, outcome: Outcome = :exited(1)) -> List<Text> {
-  results_in(report_lines(outline, script, outcome))
-}
-
-// Reads the Result of each stage out of the printed table, in the plan's order.
-fn results_in(lines: [Text]) -> List<Text> {
-  heading = lines.find_where(line => line.starts_with("Stage ")) else panic("there's a table")
-  rows = lines[heading + 2..]
-  end = rows.find_where(line => line.is_empty()) else panic("a blank line follows the table")
-  rows[..end].map(line => {
-    cells = line.split_text("  ").filter(cell => not cell.is_empty())
-    copy cells[1].trim()
-  })
+  copy printouts.results(report_of(outline, script, outcome))[1..]
 }
 
 test "a second attempt that doesn't end is RESTARTED, however the run ends" {
@@ -264,7 +259,7 @@ test "whatever is skipped, and whichever markers are late, no unfinished work is
 
   run = Run { outcome: :killed(9), history: tracker.finish(false), cleanup: :clean, held_up: 0s }
 
-  shown = results_in(report(run).lines().map(line => copy line))
+  shown = copy printouts.results(report(run))[1..]
   heeded = timely.filter(marker => marker.0 != :skip) + late.filter(marker => marker.0 == :start)
   for at, name in Name.all {
     kinds = heeded.filter(marker => marker.1 == name).map(marker => marker.0)

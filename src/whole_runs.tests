@@ -9,6 +9,7 @@ import ./leftovers { FakeCommand }
 import ./markers { Kind }
 import ./model { Model, Node }
 import ./plans
+import ./printouts
 import ./records
 import ./replaying
 import ./reports
@@ -86,12 +87,9 @@ fn flawless(nodes: [Node], parent: Size) -> List<(Kind, Text)> {
   markers
 }
 
-// The lines of one of the report's sections, without its heading or the chart.
-fn cells(section: Str) -> List<Text> {
-  section.lines()[1..].map(line => {
-    all = line.split_text("  ").map(cell => cell.trim()).filter(cell => not cell.is_empty())
-    all.first_items(8).join("|")
-  })
+// The lines of one of the report's sections as the model writes them, without the chart.
+fn rows_of(section: Str) -> List<Text> {
+  printouts.cells(section).map(cells => cells.first_items(8).join("|"))
 }
 
 fn marker_of(step: Step, edit due: List<(Kind, Text)>) -> (Kind, Text)? {
@@ -183,10 +181,10 @@ table headline(run_result: Str) -> Str {
 }
 
 fn expect_agreement(report: Str, model: Model, run_result: Str, has_leftovers: Bool) {
-  sections = report.split_text("\n\n").list()
-  expect cells(sections[0]) == model.timeline()
-  expect cells(sections[1]) == model.rows(run_result)
-  problems = if sections.size == 4 { cells(sections[2]) } else { [] }
+  sections = printouts.sections(report)
+  expect rows_of(sections[0]) == model.timeline()
+  expect rows_of(sections[1]) == model.rows(run_result)
+  problems = if sections.size == 4 { rows_of(sections[2]) } else { [] }
   expect problems.sorted() == model.marker_problems().sorted()
   var verdict = model.verdict(headline(run_result), run_result == "STOPPED")
   if has_leftovers {
