@@ -1,32 +1,16 @@
-import exec { FakeExec, FakeStreams, Script, ScriptStep, Scripts }
+import exec { Script, ScriptStep }
 import queue
 import sim
-import system { FakeStdout }
-import unix { Machine, ProcessControl }
+import unix { Machine }
 import ./findings
-import ./leftovers { FakeCommand }
 import ./markers { Kind }
 import ./plans
-import ./round_trips { with_round_trip }
 import ./samples
 import ./statuses
 
-with Exec, Scripts = FakeExec.new(),
-  Net = FakeStreams.new(),
-  Machine, ProcessControl = FakeCommand {},
-  Signals = sockets.FakeSignals.new(),
-  Stdout, Console = FakeStdout.new()
+with running
 
-fn job() -> Job {
-  Job { program: "close", arguments: [], channel: :pipe, grace: 10s }
-}
-
-fn play(script: Script) -> Run {
-  sim.set_max_delay(0ms)  // These tests expect exact times.
-  Exec.register("close", script)
-  plan = plans.parse(samples.plan)
-  with_round_trip(plan, () => run(plan, job()).run)
-}
+fn play(script: Script) -> Run { play_under(plans.parse(samples.plan), script) }
 
 test "markers are timed as they arrive, on either stream" {
   played = play(Script {
@@ -205,14 +189,8 @@ test "a restart that was still unread at the end counts, however the run ended" 
 type Name = extract | ledgers | check | publish
 type Markers = List<(Kind, Name)> where it.size <= 10
 
-table keyword(kind: Kind) -> Str {
-  :start => "BEGIN"
-  :end   => "END"
-  :skip  => "SKIP"
-}
-
 fn output_of(printed: [(Kind, Name)]) -> Text {
-  printed.map(((kind, name)) => "{keyword(kind)} {name.name}\n").join("")
+  printed.map(((kind, name)) => samples.marker_line(kind, name.name)).join("")
 }
 
 fn history_in_time(printed: [(Kind, Name)]) -> History {

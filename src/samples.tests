@@ -1,5 +1,5 @@
 // A plan that several modules' tests share, and a short way to write a run of it.
-import ./markers { Marker }
+import ./markers { Kind, Marker }
 import ./millis
 import ./plans
 import ./tracking { History, Tracker }
@@ -13,6 +13,15 @@ pub const plan = """
   publish: 40s minimum 30s
     check: 10s
   """
+
+// A marker as a command prints it under that plan.
+pub fn marker_line(kind: Kind, name: Str) -> Text {
+  match kind {
+    :start => "BEGIN {name}\n"
+    :end => "END {name}\n"
+    :skip => "SKIP {name}\n"
+  }
+}
 
 // "+a" starts a stage, "-a" ends one, "~a" skips one, and any other word is a time to let pass.
 pub fn history_of(script: Str, has_succeeded: Bool = true, outline: Str = plan) -> History {

@@ -1,11 +1,6 @@
 // Plays generated plans and commands, and compares the printed report with the model's.
-import exec { FakeExec, FakeStreams, Script, ScriptStep, Scripts }
-import sim
-import sockets
-import system { FakeStdout }
-import unix { Machine, ProcessControl }
-import ./launching { Job }
-import ./leftovers { FakeCommand }
+import exec { Script, ScriptStep }
+import unix { Machine }
 import ./markers { Kind }
 import ./model { Model, Node }
 import ./plans
@@ -13,14 +8,10 @@ import ./printouts
 import ./records
 import ./replaying
 import ./reports
-import ./round_trips { with_round_trip }
-import ./running
+import ./running { play_under }
+import ./samples { marker_line }
 
-with Exec, Scripts = FakeExec.new(),
-  Net = FakeStreams.new(),
-  Machine, ProcessControl = FakeCommand {},
-  Signals = sockets.FakeSignals.new(),
-  Stdout, Console = FakeStdout.new()
+with running
 
 // With so few names and milliseconds, names are often shared and times often tie.
 type Name = load | check | post | sign
@@ -111,10 +102,6 @@ fn marker_of(step: Step, edit due: List<(Kind, Text)>) -> (Kind, Text)? {
   }
 }
 
-fn print_marker(kind: Kind, name: Str) -> ScriptStep {
-  :stdout("{if kind == :start { "BEGIN" } else { kind.name.upper_ascii() }} {name}\n")
-}
-
 // A command with `last_words` ignores SIGTERM, and one of its processes prints them five seconds
 // on.
 fn compare(nodes: List<Node>, steps: [(Step, Few)], finale: Finale, last_words: Markers?) {
@@ -123,7 +110,7 @@ fn compare(nodes: List<Node>, steps: [(Step, Few)], finale: Finale, last_words: 
   var script = List<ScriptStep>(), due = flawless(nodes, 0).reversed()
   for (step, pause) in steps {
     if marker_of(step, edit due) is some((kind, name)) {
-      script.push(print_marker(kind, name))
+      script.push(:stdout(marker_line(kind, name)))
       if is_in_time {
         model.apply(kind, name)
       } else if lingers or elapsed == model.now + 1 {
@@ -142,7 +129,7 @@ fn compare(nodes: List<Node>, steps: [(Step, Few)], finale: Finale, last_words: 
   }
 
   for (kind, name) in last_words else [] {
-    script.push(print_marker(kind, name.name))
+    script.push(:stdout(marker_line(kind, name.name)))
     late.push((kind, name.name))
   }
 
@@ -166,11 +153,7 @@ fn compare(nodes: List<Node>, steps: [(Step, Few)], finale: Finale, last_words: 
 }
 
 fn report_of(nodes: [Node], script: Script) -> Text {
-  sim.set_max_delay(0ms)
-  Exec.register("close", script)
-  job = Job { program: "close", arguments: [], channel: :pipe, grace: 10s }
-  plan = plans.parse(plan_text(nodes))
-  reports.report(with_round_trip(plan, () => running.run(plan, job).run))
+  reports.report(play_under(plans.parse(plan_text(nodes)), script))
 }
 
 table headline(run_result: Str) -> Str {
@@ -307,7 +290,7 @@ test "a live run agrees with the model, however many of its markers name no stag
   var model = Model(nodes), script = List<ScriptStep>()
   for burst in bursts {
     for number in burst.first..burst.first + burst.count {
-      script.push(print_marker(burst.kind, burst.stem.numbered(number)))
+      script.push(:stdout(marker_line(burst.kind, burst.stem.numbered(number))))
       model.apply(burst.kind, burst.stem.numbered(number))
     }
   }
