@@ -1,12 +1,22 @@
 # phases
 
-Runs a long command on Linux under a deadline. It turns the start and end messages in the command's output into nested stages, gives each a time budget, and lends spare time between them. When there's nothing left to borrow, it stops the run, and shows which stage used up the deadline.
+phases runs a long command on Linux under a deadline, and shows which part of it used up the time. It's meant for a job such as a quarterly close, which runs as one command but has many stages inside it.
 
-    stet build -o tmp/phases
-    tmp/phases demo/close.plan demo/close.sh        # borrows a little, and finishes
-    tmp/phases demo/close.plan demo/close.sh 4.8    # runs out of time
+You write a plan that gives each stage a time budget. phases tells which stage is running from the start and end messages that the command prints, which are called markers. A stage that overruns may borrow time that others didn't need, but never the minimum that the plan promises to a later stage. When there's nothing left to borrow, phases stops the command. However the run ends, it prints a report.
 
-The second run is stopped in `currency`, but the report blames `bank feeds`:
+The accounts are proved: no spare time is lent twice, the times add up, and no overrun takes a promised minimum. It's also proved that a stage is called complete only if a start and an end marker with its name both came. Reading the plan, recognizing markers, laying out the report, and all that involves real processes and the clock are only tested. [The full list](#whats-proved-and-whats-only-tested) says exactly what each proof covers.
+
+## A first run
+
+Build the program, and run the pretend close in demo/. Run these commands, and all those below, from the top of the project.
+
+```sh
+stet build -o tmp/phases
+tmp/phases demo/close.plan demo/close.sh        # borrows a little, and finishes
+tmp/phases demo/close.plan demo/close.sh 4.8    # runs out of time
+```
+
+In the second run, the bank feeds take 4.8 seconds. The run is stopped later, in `currency`, but the report blames `bank feeds`. Your times will differ by a few milliseconds.
 
 ```text
 Timeline
@@ -40,20 +50,26 @@ The other 3s was promised to consolidate/eliminations (1s), publish (2s).
 Used up the deadline: extract/bank feeds, whose own work took 4.803s, 3.303s more than planned.
 ```
 
-## Usage
+The timeline shows each start, end and loan, the table adds them up for each stage, and the last lines give the verdict. In the table, Own is the time that a stage spent outside its children. Borrowed is what came from outside a stage, for itself or its children, and Lent is what overruns took from its own spare time. If a marker is missing or misplaced, the report also has a list of marker problems.
 
-    phases [--record FILE] [--grace TIME] [--pipe] PLAN PROGRAM [ARGUMENT...]
-    phases --replay FILE PLAN
+## A first plan
 
-Both of the command's output streams go to standard output, and the report goes to standard error. The command writes to a pseudo-terminal, so that buffering doesn't make its markers late. If that makes it start a pager or print colors that you don't want, pass `--pipe`.
+A plan has a deadline, and a line for each stage with its name and its budget. A stage may also have a minimum, which is kept for it however slow the earlier stages are. By default, the command marks a stage by printing `BEGIN` or `END` and the stage's name on a line of their own.
 
-To stop the command, phases sends SIGTERM, and kills all its processes after `--grace` (10s). SIGINT, SIGTERM, SIGHUP and SIGQUIT are passed on in the same way.
+```sh
+cat > tmp/first.plan <<'END'
+deadline: 5s
+fetch: 1s
+publish: 3s minimum 2s
+END
+tmp/phases tmp/first.plan sh -c '
+  echo BEGIN fetch; sleep 2; echo END fetch
+  echo BEGIN publish; sleep 1; echo END publish'
+```
 
-The report comes after all the output, so it waits for a stalled reader. If one of those signals comes during that wait, phases gives up the unwritten output, prints the report, says that output was lost, and ends by that signal. If standard error is stalled too, a further signal ends it.
+Here `fetch` borrows a second, and the run succeeds. If you change `sleep 2` to `sleep 4`, the run is stopped after 3 seconds, because the other 2 are promised to `publish`.
 
-The exit code is the command's own, or 128 plus the signal that ended the run. Otherwise it's 124 if time ran out, 125 if phases itself failed, 126 if the command can't be run, and 127 if it doesn't exist. Failing to print a live run's report doesn't change it. A command that ends in time keeps its own code, whatever it leaves running. One that's still running at the cutoff gets 124, even if it then exits with 0.
-
-## The plan
+To put stages inside another, indent them. If your command already logs its stages in its own words, give the plan a pattern for each marker, in which `{stage}` stands for the name and `*` for any text. The demo's plan, demo/close.plan, does both:
 
 ```text
 # A quarterly close, with seconds in place of hours.
@@ -70,53 +86,94 @@ consolidate: 3.5s
 publish: 2s minimum 2s
 ```
 
-Indentation nests the stages, and the budgets inside a stage have to fit in its own. A stage's minimum is by default the sum of its children's. A marker matches a whole line, in which `*` stands for any text or none. The default markers are `BEGIN {stage}` and `END {stage}`.
+## Trying other plans
+
+You can record a run under a generous plan, and then see at once what a tighter one would have done. This replay is stopped in `currency` after 4.5 seconds.
+
+```sh
+rm -f tmp/close.rec    # phases never overwrites a record
+tmp/phases --record tmp/close.rec demo/close.plan demo/close.sh
+tmp/phases --replay tmp/close.rec demo/tighter.plan
+```
+
+You can also write a record by hand, from an old log:
+
+```sh
+cat > tmp/first.rec <<'END'
+0.1s start fetch
+2.5s end fetch
+2.5s start publish
+4s end publish
+4s exit 0
+END
+tmp/phases --replay tmp/first.rec tmp/first.plan
+```
+
+## The rules in full
+
+NOTES.md has a few finer ones, such as what a marker means when stages share a name.
+
+### The command line
+
+    phases [--record FILE] [--grace TIME] [--pipe] PLAN PROGRAM [ARGUMENT...]
+    phases --replay FILE PLAN
+
+Both of the command's output streams go to standard output, and the report goes to standard error. The command writes to a pseudo-terminal, so that buffering doesn't make its markers late. If that makes it start a pager or print colors that you don't want, pass `--pipe`.
+
+To stop the command, phases sends SIGTERM, and kills all its processes after `--grace` (10s). SIGINT, SIGTERM, SIGHUP and SIGQUIT are passed on in the same way.
+
+The report comes after all the output, so it waits for a stalled reader. If one of those signals comes during that wait, phases gives up the unwritten output, prints the report, says that output was lost, and ends by that signal. If standard error is stalled too, a further signal ends it.
+
+The exit code is the command's own, or 128 plus the signal that ended the run. Otherwise it's 124 if time ran out, 125 if phases itself failed, 126 if the command can't be run, and 127 if it doesn't exist. Failing to print a live run's report doesn't change it. A command that ends in time keeps its own code, whatever it leaves running. One that's still running at the cutoff gets 124, even if it then exits with 0.
+
+### Plans and markers
+
+A time is written as in `250ms`, `1.5s` or `1h30m`. A line that begins with `#` is a comment. The budgets inside a stage have to fit in its own. A stage's minimum is by default the sum of its children's.
+
+A marker matches a whole line, in which `*` stands for any text or none. The default markers are `BEGIN {stage}` and `END {stage}`.
 
 In looking for markers, a carriage return ends a line, and so does erasing the whole line (ESC[2K) or moving to its first column (ESC[G, ESC[0G, ESC[1G). A backspace takes back the line's last character, if it has one. The output is still passed on unchanged.
+
+The report lists the first 100 different markers, by kind and name, that name no stage, with their repeats. If there are more, its marker problems end with `Other markers that name no stage: N`, which counts each one that came. Such a name is cut to its first 80 characters and `...` if it's longer. Other problems are all listed, and a record keeps every marker whole.
+
+### How time is lent
 
 - A stage that starts is granted its budget, or as much of it as its parent can spare, but never less than its minimum.
 - It sets aside its children's minimums. The rest is its reserve, which pays for its own work and for its children's grants above their minimums.
 - When its reserve is empty, it borrows from its parent's, then its grandparent's, and so on.
 - When it ends, its unused time goes to its parent's reserve.
 
-In the table, Borrowed is what came from outside a stage, for itself or its children, and Lent is what overruns took from its own reserve.
+So an overrun may take a later stage's time above its minimum. The later stage is then granted less than its budget, and may borrow in turn.
 
-If the command says when it skips a stage, give the plan a third pattern. It has no default, and can't be the same as either of the others:
-
-    skip marker: [*] Skipping {stage}
-
-A skip marker applies to a stage that hasn't started, and whose parent is running. The stage needn't be next, and whatever is running goes on. Its minimum goes at once to its parent's reserve. It and all the stages inside it have the Result `skipped`, no times and no missing markers. Any other skip marker is reported as ignored, and restarts nothing.
-
-If a start marker comes for a skipped stage after all, even a late one, its Result is RESTARTED. If its end marker follows in time, it's `ran anyway`, until it starts again. Each stage inside a skipped one goes by its own markers, and stays `skipped` if no start comes for it. Those markers are reported as ignored.
-
-If a stage's start marker comes again after the stage is over, and no end marker for it follows, its Result is RESTARTED, however the run ends. No other stage's Result changes, not even its parent's. Only the first attempt is timed as that stage, and a later one counts toward whichever stage is running.
-
-A marker is late if it comes once the run or its leftover processes are being stopped, or is a failed command's last line with no line break. A late marker never ends or skips a stage. If it would have started one, that stage is STARTED LATE and has no times, and so is any stage around it that would have started with it. It may have done some or all of its work.
-
-The report lists the first 100 different markers, by kind and name, that name no stage, with their repeats. If there are more, its marker problems end with `Other markers that name no stage: N`, which counts each one that came. Such a name is cut to its first 80 characters and `...` if it's longer. Other problems are all listed, and a record keeps every marker whole.
+### Which stage is blamed
 
 When time runs out, the stage that "Used up the deadline" is the one whose Own is furthest over its plan, which is its budget less its children's. If there's none, or it's over by less than a hundredth of the stopped stage's Own, the stopped stage is blamed: the innermost that was running, or the run if none was.
 
 Any other stage gets an "Over budget" line if its Total is more than its Budget, and its own work also took more than its children's budgets leave for it. So a parent isn't listed just because a child was slow. The stage that "Used up the deadline" may be within its Budget.
 
-## Trying other plans
+### Skipped stages
 
-Record a run under a generous plan, and then see at once what a tighter one would have done:
+If the command says when it skips a stage, give the plan a third pattern. It has no default, and can't be the same as either of the others:
 
-    tmp/phases --record tmp/close.rec demo/close.plan demo/close.sh
-    tmp/phases --replay tmp/close.rec tighter.plan
+```text
+skip marker: [*] Skipping {stage}
+```
+
+A skip marker applies to a stage that hasn't started, and whose parent is running. The stage needn't be next, and whatever is running goes on. Its minimum goes at once to its parent's reserve. It and all the stages inside it have the Result `skipped`, no times and no missing markers. Any other skip marker is reported as ignored, and restarts nothing.
+
+If a start marker comes for a skipped stage after all, even a late one, its Result is RESTARTED. If its end marker follows in time, it's `ran anyway`, until it starts again. Each stage inside a skipped one goes by its own markers, and stays `skipped` if no start comes for it. Those markers are reported as ignored.
+
+### Restarts and late markers
+
+If a stage's start marker comes again after the stage is over, and no end marker for it follows, its Result is RESTARTED, however the run ends. No other stage's Result changes, not even its parent's. Only the first attempt is timed as that stage, and a later one counts toward whichever stage is running.
+
+A marker is late if it comes once the run or its leftover processes are being stopped, or is a failed command's last line with no line break. A late marker never ends or skips a stage. If it would have started one, that stage is STARTED LATE and has no times, and so is any stage around it that would have started with it. It may have done some or all of its work.
+
+### Records and replays
 
 `--record` writes each marker to FILE once its line has ended, even an ignored one. If FILE exists or can't be created, phases exits with 125 before the command starts. If the command can't be started, no FILE is left. If a write fails, the run goes on, but nothing more is written, so that the record has no gaps. Then phases says so after the report, and a success becomes 125.
 
-You can also write a record by hand, from an old log:
-
-```text
-1m start bank feeds
-1h30m2.250s end bank feeds
-2h exit 0
-```
-
-Times are as in a plan, count from the run's start, and never go back. After the time comes one of these:
+Each line of a record begins with a time. Times are as in a plan, count from the run's start, and never go back. After the time comes one of these:
 
 | Line | Meaning |
 |-|-|
@@ -171,9 +228,9 @@ An empty record is valid. A last line with no line break may be torn, and is ign
 - A replay that's stopped early drops the warning of a slow reader.
 - A replay holds the whole record in memory, at about 80 bytes for a short line. While a record's disk stalls or falls behind, the lines that wait for it are in memory too, even those for markers that name no stage.
 
-## What's proved
+## What's proved and what's only tested
 
-These hold with any plan, markers and timing. They start from the markers that were recognized and the times at which they were read, so a marker that's misread, or held back by a slow reader, is outside them. Late markers are left out too, except where a rule names them.
+The compiler proves the rules below, apart from the parts that are marked as only tested. The rules hold with any plan, markers and timing. They start from the markers that were recognized and the times at which they were read, so a marker that's misread, or held back by a slow reader, is outside them. Late markers are left out too, except where a rule names them.
 
 Where stages share a name, the rules about markers go by the name alone: they hold for some stage of that name. Choosing the one that a marker means is only tested.
 
@@ -214,3 +271,11 @@ Where stages share a name, the rules about markers go by the name alone: they ho
 The rest is only tested: reading the plan, cutting output into lines, recognizing markers, finding the stage for each row, laying out and printing the report, the warning of a slow reader, and all that involves real processes, signals, terminals and the clock. On generated plans, commands and records, the report's text is compared with that of a plain model, apart from the chart.
 
 Arithmetic and indexes that the compiler can't show to be safe are checked at run time, and so is that the clock never goes back. A failed check ends phases with exit code 101.
+
+## Working on the code
+
+The project's checks are `stet prove --thorough` and then `stet test --thorough --scripts`.
+
+A live run begins in src/main.stet, and running.stet supervises the command. Its output is cut into lines by lines.stet, markers.stet recognizes the markers, and tracking.stet turns them into stages, whose accounts are in ledgers.stet. For a replay, replaying.stet feeds the same tracker from a record. Then statuses.stet chooses each Result, findings.stet finds the marker problems and the overruns, and reports.stet lays them out.
+
+Most tests are beside the module that they test. Those in src/scenes/ run the whole program on a simulated machine, and the scripts in test/ run it on a real one. src/whole_runs.tests compares its reports with those of the slow model in src/model.tests.
