@@ -77,45 +77,48 @@ fn complain(code: u8, message: Str) -> u8 {
   io.report(code, "phases: {system.unquoted_line(message)}")
 }
 
+// Each path is taken straight from its option, so that `stet needs` can tell which is which.
 fn carry_out(options: Options) -> u8 {
-  mode = options.mode()
-  plan = read_plan(options.plan)
-  match mode {
-    :replay(file) => print_replay(plan, file)
-    :live(job) => report_live(run_live(plan, job, options.record))
+  options.check()
+  plan = read_plan(options.plan.path(), options.plan.text())
+  if options.replay is some(file) { return print_replay(plan, file.path(), file.text()) }
+  report_live(run_live(plan, options))
+}
+
+fn Options.check(self) {
+  has_program = not @command_words().is_empty()
+  if @replay is none {
+    if not has_program {
+      fail Complaint { message: "name a program to run after the plan" }
+    }
+  } else if has_program or @grace is not none or @pipe or @record is not none {
+    fail Complaint { message: "--replay can't be used with a program or another option" }
   }
 }
 
-type Mode = live(Job) | replay(cli.File)
-
-fn Options.mode(self) -> Mode {
+fn Options.command_words(self) -> List<Text> {
   var words = @command.texts()
   if words.first() == "--" { _ = words.remove(0) }
+  words
+}
 
-  if @replay is some(file) {
-    if not words.is_empty() or @grace is not none or @pipe or @record is not none {
-      fail Complaint { message: "--replay can't be used with a program or another option" }
-    }
-
-    return :replay(file)
-  }
-
-  program = words.first() else fail Complaint { message: "name a program to run after the plan" }
-  :live(Job {
-    program,
+fn Options.job(self) -> Job {
+  words = @command_words()
+  Job {
+    program: words[0],
     arguments: words[1..],
     channel: if @pipe { :pipe } else { :terminal },
     grace: @grace else default_grace,
-  })
+  }
 }
 
-fn read_plan(file: cli.File) -> Plan {
-  plans.parse(io.read_text(file.path())) catch e {
+fn read_plan(path: Path, name: Str) -> Plan {
+  plans.parse(io.read_text(path)) catch e {
     message: Text = match e {
       io.Error(cause) => "{cause}"
       BadPlan(mistake) => {
         place = if mistake.line_number is some(number) { ":{number}" } else { "" }
-        "{file.text()}{place}: {mistake.message}"
+        "{name}{place}: {mistake.message}"
       }
     }
 
@@ -123,11 +126,11 @@ fn read_plan(file: cli.File) -> Plan {
   }
 }
 
-fn print_replay(plan: Plan, file: cli.File) -> u8 {
-  record = records.parse(io.read(file.path())) catch e {
+fn print_replay(plan: Plan, path: Path, name: Str) -> u8 {
+  record = records.parse(io.read(path)) catch e {
     message: Text = match e {
       io.Error(cause) => "{cause}"
-      BadRecord(mistake) => "{file.text()}:{mistake.line_number}: {mistake.message}"
+      BadRecord(mistake) => "{name}:{mistake.line_number}: {mistake.message}"
     }
 
     fail Complaint { message }
@@ -141,17 +144,19 @@ fn print_replay(plan: Plan, file: cli.File) -> u8 {
   run.outcome.exit_code()
 }
 
-fn run_live(plan: Plan, job: Job, record: cli.File?) -> Recorded<LiveRun> {
-  created = if record is some(file) { some(create_record(file)) } else { none }
-  recording.with_record(created, () => running.run(plan, job)) catch e {
-    if record is some(file) { remove_record(file.path()) }
+fn run_live(plan: Plan, options: Options) -> Recorded<LiveRun> {
+  job = options.job()
+  var record: io.File? = none
+  if options.record is some(file) { record = create_record(file.path(), file.text()) }
+  recording.with_record(record, () => running.run(plan, job)) catch e {
+    if options.record is some(file) { remove_record(file.path()) }
     fail launch_complaint(job.program, e)
   }
 }
 
-fn create_record(file: cli.File) -> io.File {
-  io.create_new(file.path(), replacing: none) catch e {
-    fail Complaint { message: "can't create {file.text()}: {e.reason}" }
+fn create_record(path: Path, name: Str) -> io.File {
+  io.create_new(path, replacing: none) catch e {
+    fail Complaint { message: "can't create {name}: {e.reason}" }
   }
 }
 
